@@ -1,4 +1,4 @@
-// What really happens inside the kiln. The console never imports this file.
+// What really happens inside the kiln. Nothing that estimates or advises imports this file.
 import ./burners { Burners }
 import ./cones { Glimpse }
 import ./heatwork { Heat }

@@ -1,0 +1,70 @@
+// The console's belief about each shelf. It's built from notes, and a note can hold only a reading
+// of the thermometer or a glimpse of cones.
+import ./cones { Glimpse }
+import ./heatwork { Heat }
+import ./shelves { Shelf, Spyhole }
+
+// There's one reading for each minute.
+pub type Note = reading(celsius: Int) | look(spyhole: Spyhole, glimpse: Glimpse)
+
+// `offset` is how much hotter than the thermometer the shelf is thought to run.
+pub data Belief { heat: Heat = 0, offset: Int = 0 }
+
+pub data Estimate { reading: Int = 20, beliefs: [Belief; 4] = [Belief {}; 4] }
+
+pub fn Estimate.heat(self, shelf: Shelf) -> Heat { @beliefs[Int(shelf)].heat }
+
+pub fn Estimate.degrees(self, shelf: Shelf) -> Int { @reading + @beliefs[Int(shelf)].offset }
+
+pub fn Estimate.after(self, note: Note) -> Estimate {
+  match note {
+    :reading(celsius) => @after_reading(celsius)
+    :look(spyhole, glimpse) => @after_look(spyhole, glimpse)
+  }
+}
+
+fn Estimate.after_reading(self, reading: Int) -> Estimate {
+  // Time alone never lowers an estimate. Only a look at the cones can.
+  claim every shelf: Shelf { result.heat(shelf) >= @heat(shelf) }
+
+  var beliefs = @beliefs
+  for edit belief in beliefs { belief.heat += heatwork.minute_at(@reading + belief.offset) }
+  Estimate { reading, beliefs }
+}
+
+// The shelf that was seen moves just far enough to agree with its cones. The two shelves that have
+// no spyhole are placed evenly between the top and the bottom.
+fn Estimate.after_look(self, spyhole: Spyhole, glimpse: Glimpse) -> Estimate {
+  bounds = glimpse.bounds()
+  if bounds.has(@heat(spyhole.shelf)) { return self }
+  agreed = max(bounds.least, min(@heat(spyhole.shelf), bounds.most))
+  top = if spyhole == :top { corrected(@beliefs[0], agreed) } else { @beliefs[0] }
+  bottom = if spyhole == :bottom { corrected(@beliefs[3], agreed) } else { @beliefs[3] }
+  Estimate {
+    ..self,
+    beliefs: [top, a_third_toward(top, bottom), a_third_toward(bottom, top), bottom],
+  }
+}
+
+// If the cones are 10 °C ahead of the estimate, the shelf must be running 10 °C hotter than it was
+// thought to.
+fn corrected(belief: Belief, heat: Heat) -> Belief {
+  error = heatwork.rating(heat) - heatwork.rating(belief.heat)
+  Belief { heat, offset: belief.offset + error.round().to_int_clamped(-1000, 1000) }
+}
+
+// Heatwork grows exponentially with temperature, so its fair average is a geometric one.
+fn a_third_toward(near: Belief, far: Belief) -> Belief {
+  Belief {
+    heat: (F64(near.heat).powi(2) * F64(far.heat)).cbrt().to_int_clamped(0),
+    offset: (F64(2 * near.offset + far.offset) / 3.0).round().to_int_clamped(),
+  }
+}
+
+// After a look, that shelf's estimate fits what was seen, and is no further from the truth.
+pub proof fn a_look_never_misleads(before: Estimate, spyhole: Spyhole, truth: Heat) {
+  spec seen = cones.glimpse(truth)
+  spec revised = before.after(:look(spyhole, seen)).heat(spyhole.shelf)
+  claim seen.bounds().has(revised)
+  claim (revised - truth).abs() <= (before.heat(spyhole.shelf) - truth).abs()
+}

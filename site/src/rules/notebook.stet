@@ -1,0 +1,74 @@
+// All that the console knows: its notes, and what it has worked out from them.
+import ./cones { Cone, Glimpse }
+import ./estimate { Estimate, Note }
+import ./heatwork { Heat }
+import ./shelves { Spyhole }
+
+pub type Notebook {
+  pub readonly notes: List<Note>,
+  pub readonly estimate: Estimate,
+  // What each spyhole's shelf was thought to have had, just after its last look.
+  heat_when_seen: [Heat; 2],
+}
+  // The estimate comes from the notes, and from nothing else.
+  claim @estimate == estimate_from(@notes)
+
+pub spec fn estimate_from(notes: [Note]) -> Estimate {
+  last = notes.last() else return Estimate {}
+  estimate_from(notes[..notes.size - 1]).after(last)
+}
+
+pub fn Notebook.new() -> Notebook {
+  claim result.notes.is_empty()
+
+  Notebook { notes: [], estimate: Estimate {}, heat_when_seen: [0, 0] }
+}
+
+pub fn Notebook.record(edit self, note: Note) {
+  claim @notes == old @notes + [note]
+
+  @estimate = @estimate.after(note)
+  @notes.push(note)
+  if note is :look(spyhole, _) {
+    @heat_when_seen[Int(spyhole)] = @estimate.heat(spyhole.shelf)
+  }
+}
+
+// The thermometer at each minute, starting with the cold kiln.
+pub fn Notebook.readings(self) -> List<Int> {
+  var readings: List<Int> = [Estimate {}.reading]
+  for note in @notes {
+    if note is :reading(celsius) { readings.push(celsius) }
+  }
+
+  readings
+}
+
+pub data Look { minute: Int, spyhole: Spyhole, glimpse: Glimpse, reading: Int }
+
+pub fn Notebook.looks(self) -> List<Look> {
+  var looks = List<Look>(), minute = 0, reading = Estimate {}.reading
+  for note in @notes {
+    match note {
+      :reading(celsius) => (minute, reading) = (minute + 1, celsius)
+      :look(spyhole, glimpse) => looks.push(Look { minute, spyhole, glimpse, reading })
+    }
+  }
+
+  looks
+}
+
+// The climb in °C an hour, over at most this many minutes.
+pub fn Notebook.climb(self, minutes: Int = 10) -> Int {
+  readings = @readings()
+  span = min(minutes, readings.size - 1)
+  if span <= 0 { return 0 }
+  (readings[readings.size - 1] - readings[readings.size - 1 - span]) * 60 / span
+}
+
+// A first look is due when cone 4 should be down, and another whenever three quarters of the
+// shelf's heatwork has come since the last. On a steady climb, that's every 33 °C.
+pub fn Notebook.is_look_due(self, spyhole: Spyhole) -> Bool {
+  heat = @estimate.heat(spyhole.shelf)
+  heat >= Cone.four.heat() and heat / 4 >= @heat_when_seen[Int(spyhole)]
+}
