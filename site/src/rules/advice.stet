@@ -1,0 +1,89 @@
+// What the console tells the potter. It's given the notebook and the load, and never the kiln or
+// its settings.
+import ./estimate { Estimate }
+import ./glazes { Fate, Glaze, Load }
+import ./heatwork
+import ./notebook { Notebook }
+import ./shelves { Shelf, Spyhole }
+import ./shutoff { Outlook, Plan }
+
+// A closed kiln cools so slowly that it does about this many more minutes' work at its peak.
+const cooling_minutes = 10
+
+// Beyond this, holding would waste gas, and it's better to go hotter.
+const longest_hold = 60
+
+pub type Action = climb | hold | shut_off
+
+// Something to see to on the way up.
+pub type Reminder = too_fast | look(List<Spyhole>) | stalled
+
+pub data Advice { action: Action, plan: Plan, reminder: Reminder? }
+
+pub fn outlook(estimate: Estimate, shelf: Shelf, glaze: Glaze) -> Outlook {
+  // A kiln that's too cool to gain anything counts as gaining a trace, so that its wait is merely
+  // very long.
+  gain = heatwork.minute_at(estimate.degrees(shelf))
+  Outlook {
+    heat: estimate.heat(shelf) + cooling_minutes * gain,
+    gain: max(gain, 1),
+    wanted: glaze.wanted(),
+  }
+}
+
+// What the console expects of a shelf if the kiln is held for this long and then shut off.
+pub spec fn expected(notebook: Notebook, load: Load, shelf: Shelf, wait: Int) -> Fate {
+  shutoff.fate_after(outlook(notebook.estimate, shelf, load[Int(shelf)]), wait)
+}
+
+pub fn advise(notebook: Notebook, load: Load) -> Advice {
+  // The fate that it gives each shelf is the one that the shelf's own estimate and glaze lead to.
+  claim every shelf: Shelf {
+    result.plan.fate(shelf) == expected(notebook, load, shelf, result.plan.wait)
+  }
+
+  // It never gives a shelf up while some time would suit them all.
+  claim every wait: Int {
+    if wait >= 0 and every shelf: Shelf { expected(notebook, load, shelf, wait) == :mature } {
+      result.plan.suits_all()
+    }
+  }
+
+  claim (result.action == :shut_off) == (result.plan.wait == 0)
+
+  // It never keeps the gas on when every shelf is already thought to be overfired.
+  claim if every shelf: Shelf { expected(notebook, load, shelf, 0) == :overfired } {
+    result.action == :shut_off
+  }
+
+  estimate = notebook.estimate
+  plan = shutoff.plan([
+    outlook(estimate, :top, load[0]), outlook(estimate, :upper, load[1]),
+    outlook(estimate, :lower, load[2]), outlook(estimate, :bottom, load[3]),
+  ])
+  action = action_for(plan.wait)
+  Advice { action, plan, reminder: reminder(notebook, action) }
+}
+
+fn action_for(wait: Int) -> Action {
+  if wait == 0 { return :shut_off }
+  if wait <= longest_hold { :hold } else { :climb }
+}
+
+// These are in °C and °C an hour. The first two leave a margin for the shelves that are hotter or
+// cooler than the thermometer.
+const brisk_climb = 290
+const fragile_below = 620
+const stalled_climb = 30
+
+fn reminder(notebook: Notebook, action: Action) -> Reminder? {
+  if notebook.estimate.reading < fragile_below and notebook.climb(5) > brisk_climb {
+    return :too_fast
+  }
+
+  due = Spyhole.all.filter(spyhole => notebook.is_look_due(spyhole))
+  if not due.is_empty() { return :look(due) }
+  has_settled = notebook.notes.size >= 20
+  if action == :climb and has_settled and notebook.climb(20) < stalled_climb { return :stalled }
+  none
+}

@@ -1,0 +1,66 @@
+import ./cones
+import ./shutoff { Window }
+
+const celadons: Load = [:celadon; 4]
+
+// A notebook in which the thermometer has read the same for this long.
+fn held(celsius: Int, minutes: Int) -> Notebook {
+  var notebook = Notebook()
+  for _ in 0..=minutes { notebook.record(:reading(celsius)) }
+  notebook
+}
+
+fn see(edit notebook: Notebook, spyhole: Spyhole, rating: Int) {
+  notebook.record(:look(spyhole, cones.glimpse(heatwork.of_rating(rating))))
+}
+
+test "a cold kiln should climb" {
+  advice = advise(Notebook(), celadons)
+  expect advice.action == :climb and advice.plan.suits_all() and advice.reminder is none
+}
+
+// Cone 9 is 24 minutes at 1260 °C, and cone 11 is 24 × e^(34/24), or 98.97. Cooling gives 10.
+test "the window leaves room for the work that's done while cooling" {
+  advice = advise(held(1260, 4), celadons)
+  expect advice.plan.windows[0] == Window { opens: 10, closes: 84 }
+  expect advice.action == :hold and advice.plan.wait == 34
+}
+
+test "the advice counts down to a shutoff as the kiln is held" {
+  expect advise(held(1260, 37), celadons).plan.wait == 1
+  expect advise(held(1260, 38), celadons).action == :shut_off
+}
+
+test "a hold of over an hour is advised against" {
+  expect advise(held(1240, 0), celadons).action == :climb
+}
+
+test "glazes that can't share a firing are named before it starts" {
+  plan = advise(Notebook(), [:celadon, :celadon, :satin_white, :celadon]).plan
+  expect plan.shelves(:overfired) == [Shelf.lower]
+}
+
+test "a look can show that no time suits every shelf" {
+  var notebook = held(1260, 10)
+  expect advise(notebook, celadons).plan.suits_all()
+  see(edit notebook, :top, 1262)
+  see(edit notebook, :bottom, 1221)
+  expect advise(notebook, celadons).plan.shelves(:underfired) == [Shelf.bottom]
+}
+
+test "it warns of a fast climb only while the clay is fragile" {
+  (start, step, is_warned) = each((100, 5, true), (100, 4, false), (700, 5, false))
+  var notebook = held(start, 0)
+  for minute in 1..=5 { notebook.record(:reading(start + step * minute)) }
+  expect (advise(notebook, celadons).reminder == :too_fast) == is_warned
+}
+
+test "it calls a level thermometer a stall only if the kiln should be climbing" {
+  expect advise(held(900, 20), celadons).reminder == :stalled
+  var notebook = held(1260, 24)
+  expect advise(notebook, celadons).reminder == :look([:top, :bottom])
+  see(edit notebook, :top, 1260)
+  expect advise(notebook, celadons).reminder == :look([:bottom])
+  see(edit notebook, :bottom, 1260)
+  expect advise(notebook, celadons).reminder is none
+}

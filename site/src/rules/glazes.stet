@@ -1,0 +1,37 @@
+// The glazes that a shelf can hold, and how much heatwork each one wants.
+import ./cones { Bounds, Cone }
+import ./heatwork { Heat }
+
+// A glaze matures from the moment that one cone is down until the moment that another is.
+pub table Glaze | label: Str    | from: Cone | to: Cone {
+  shino         | "Shino"       | :eight     | :twelve
+  tenmoku       | "Tenmoku"     | :nine      | :twelve
+  celadon       | "Celadon"     | :nine      | :eleven
+  wood_ash      | "Wood ash"    | :eight     | :ten
+  copper_red    | "Copper red"  | :nine      | :ten
+  rutile_blue   | "Rutile blue" | :ten       | :twelve
+  satin_white   | "Satin white" | :six       | :eight
+}
+
+// The glaze on each shelf, from the top down.
+pub type Load = [Glaze; 4]
+
+pub type Fate = underfired | mature | overfired
+
+pub fn Glaze.wanted(self) -> Bounds { Bounds { least: @from.heat(), most: @to.heat() } }
+
+pub fn Glaze.range(self) -> Text { "cone {@from.number}–{@to.number}" }
+
+pub fn Glaze.fate(self, heat: Heat) -> Fate {
+  claim (result == :mature) == @wanted().has(heat)
+  claim (result == :underfired) == (heat < @wanted().least)
+
+  if heat < @wanted().least { return :underfired }
+  if heat > @wanted().most { :overfired } else { :mature }
+}
+
+expect Glaze.celadon.fate(Cone.nine.heat() - 1) == :underfired
+expect Glaze.celadon.fate(Cone.nine.heat()) == :mature
+expect Glaze.celadon.fate(Cone.eleven.heat()) == :mature
+expect Glaze.celadon.fate(Cone.eleven.heat() + 1) == :overfired
+expect Glaze.all.all(glaze => glaze.from.number < glaze.to.number)

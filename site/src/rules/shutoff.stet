@@ -1,0 +1,128 @@
+// Chooses when to shut off. Every time here is in minutes from now, and supposes that the kiln is
+// held at its present temperature until then.
+import ./cones { Bounds }
+import ./glazes { Fate }
+import ./heatwork { Heat }
+import ./shelves { Shelf }
+
+pub type Gain = Int where it >= 1
+
+// A shelf ends with `heat` if the kiln is shut off now, and with `gain` more for each minute that
+// it's held first.
+pub data Outlook { heat: Heat, gain: Gain, wanted: Bounds }
+
+// What the claims mean by a shelf's fate. The code works with windows instead.
+pub spec fn fate_after(outlook: Outlook, wait: Int) -> Fate {
+  heat = outlook.heat + wait * outlook.gain
+  if heat < outlook.wanted.least { return :underfired }
+  if heat > outlook.wanted.most { :overfired } else { :mature }
+}
+
+spec fn spoiled_after(outlooks: [Outlook; 4], wait: Int) -> Int {
+  outlooks.count(outlook => fate_after(outlook, wait) != :mature)
+}
+
+// The first and last shutoff times that suit. Either may be in the past.
+pub data Window { opens: Int, closes: Int }
+
+pub fn Window.fate(self, wait: Int) -> Fate {
+  if wait < @opens { return :underfired }
+  if wait > @closes { :overfired } else { :mature }
+}
+
+pub fn Outlook.window(self) -> Window {
+  claim every wait: Int { result.fate(wait) == fate_after(self, wait) }
+
+  Window {
+    opens: (@wanted.least - @heat).ceil_div(@gain),
+    closes: (@wanted.most - @heat).floor_div(@gain),
+  }
+}
+
+// `windows` has each shelf's own, from the top down.
+pub data Plan { wait: Int, windows: [Window; 4] }
+
+pub fn Plan.fate(self, shelf: Shelf) -> Fate { @windows[Int(shelf)].fate(@wait) }
+
+pub fn Plan.shelves(self, fate: Fate) -> List<Shelf> {
+  claim every shelf: Shelf { result.has(shelf) == (@fate(shelf) == fate) }
+
+  Shelf.all.filter(shelf => @fate(shelf) == fate)
+}
+
+pub fn Plan.suits_all(self) -> Bool {
+  claim result == every shelf: Shelf { @fate(shelf) == :mature }
+
+  spoiled(@windows, @wait) == 0
+}
+
+pub fn plan(outlooks: [Outlook; 4]) -> Plan {
+  claim result.wait >= 0
+
+  // The shelves that it names are just those that would suffer, and in the way that it says.
+  claim every shelf: Shelf {
+    result.fate(shelf) == fate_after(outlooks[Int(shelf)], result.wait)
+  }
+
+  // No other time would spoil fewer shelves. So it gives none up if any time suits them all.
+  claim every other: Int {
+    if other >= 0 {
+      spoiled_after(outlooks, result.wait) <= spoiled_after(outlooks, other)
+    }
+  }
+
+  // It waits only for the sake of a shelf that will then be mature.
+  claim result.wait == 0 or spoiled_after(outlooks, result.wait) < 4
+
+  windows = [outlooks[0].window(), outlooks[1].window(), outlooks[2].window(), outlooks[3].window()]
+  Plan { wait: with_margin(windows, earliest_best(windows)), windows }
+}
+
+fn spoiled(windows: [Window; 4], wait: Int) -> Int {
+  windows.count(window => window.fate(wait) != :mature)
+}
+
+// Waiting can only help at a moment when some window opens. Of equally good times this takes the
+// earliest, since an underfired pot can be fired again and an overfired one can't.
+fn earliest_best(windows: [Window; 4]) -> Int {
+  claim result >= 0
+  claim every other: Int {
+    if other >= 0 { spoiled(windows, result) <= spoiled(windows, other) }
+  }
+
+  claim every other in 0..result { spoiled(windows, result) < spoiled(windows, other) }
+
+  var best = 0
+  for window in windows {
+    wait = max(window.opens, 0)
+    if (spoiled(windows, wait), wait) < (spoiled(windows, best), best) { best = wait }
+  }
+
+  best
+}
+
+// The estimates may be off either way, so this aims a third of the way through the times that suit
+// the same shelves. In cones, that's close to their middle.
+fn with_margin(windows: [Window; 4], wait: Int) -> Int {
+  proved require wait >= 0
+  claim result >= wait
+  claim spoiled(windows, result) <= spoiled(windows, wait)
+
+  shared = shared_window(windows, wait) else return wait
+  max(wait, shared.opens + (shared.closes - shared.opens) / 3)
+}
+
+// The times that suit every shelf which `wait` suits, or none if it suits no shelf.
+pub fn shared_window(windows: [Window; 4], wait: Int) -> Window? {
+  var shared: Window? = none
+  for window in windows {
+    if window.fate(wait) != :mature { continue }
+    so_far = shared else window
+    shared = Window {
+      opens: max(so_far.opens, window.opens),
+      closes: min(so_far.closes, window.closes),
+    }
+  }
+
+  shared
+}
