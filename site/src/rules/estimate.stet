@@ -33,17 +33,14 @@ fn Estimate.after_reading(self, reading: Int) -> Estimate {
 }
 
 // The shelf that was seen moves just far enough to agree with its cones. The two shelves that have
-// no spyhole are placed evenly between the top and the bottom.
+// no spyhole are placed between the top and the bottom.
 fn Estimate.after_look(self, spyhole: Spyhole, glimpse: Glimpse) -> Estimate {
   bounds = glimpse.bounds()
   if bounds.has(@heat(spyhole.shelf)) { return self }
   agreed = max(bounds.least, min(@heat(spyhole.shelf), bounds.most))
   top = if spyhole == :top { corrected(@beliefs[0], agreed) } else { @beliefs[0] }
   bottom = if spyhole == :bottom { corrected(@beliefs[3], agreed) } else { @beliefs[3] }
-  Estimate {
-    ..self,
-    beliefs: [top, a_third_toward(top, bottom), a_third_toward(bottom, top), bottom],
-  }
+  Estimate { ..self, beliefs: [top, middle_shelf(top, bottom), middle_shelf(bottom, top), bottom] }
 }
 
 // If the cones are 10 °C ahead of the estimate, the shelf must be running 10 °C hotter than it was
@@ -53,11 +50,13 @@ fn corrected(belief: Belief, heat: Heat) -> Belief {
   Belief { heat, offset: belief.offset + error.round().to_int_clamped(-1000, 1000) }
 }
 
-// Heatwork grows exponentially with temperature, so its fair average is a geometric one.
-fn a_third_toward(near: Belief, far: Belief) -> Belief {
+// A middle shelf lies three tenths of the way from the nearer end to the farther. That's less than
+// a third because the end shelves have only one neighbor to share heat with. Heatwork grows
+// exponentially with temperature, so its fair average is a geometric one.
+fn middle_shelf(near: Belief, far: Belief) -> Belief {
   Belief {
-    heat: (F64(near.heat).powi(2) * F64(far.heat)).cbrt().to_int_clamped(0),
-    offset: (F64(2 * near.offset + far.offset) / 3.0).round().to_int_clamped(),
+    heat: (F64(near.heat).pow(0.7) * F64(far.heat).pow(0.3)).to_int_clamped(0),
+    offset: (F64(7 * near.offset + 3 * far.offset) / 10.0).round().to_int_clamped(),
   }
 }
 

@@ -20,14 +20,14 @@ test "with no cones seen, every shelf follows the thermometer" {
 
 test "a look at the top corrects it, and the middle shelves by less" {
   estimate = even_at(1231).after(look(:top, 1249))
-  expect ratings(estimate) == ["1249", "1243", "1237", "1231"]
-  expect Shelf.all.map(shelf => estimate.degrees(shelf)) == [1249, 1243, 1237, 1231]
+  expect ratings(estimate) == ["1249", "1244", "1236", "1231"]
+  expect Shelf.all.map(shelf => estimate.degrees(shelf)) == [1249, 1244, 1236, 1231]
 }
 
 test "a look at the bottom can lower its estimate" {
   // These cones are the same from 1229 until 1233.
   estimate = even_at(1251).after(look(:bottom, 1230))
-  expect ratings(estimate) == ["1251", "1245", "1239", "1233"]
+  expect ratings(estimate) == ["1251", "1246", "1238", "1233"]
 }
 
 test "cones that agree with the estimate change nothing" {

@@ -48,6 +48,9 @@ fn Kiln.middle_celsius(self) -> F64 { (@ware(:upper).celsius + @ware(:lower).cel
 
 pub fn Kiln.thermometer(self) -> Int { whole_degrees(@middle_celsius() + @thermometer_error) }
 
+// How many degrees too high the thermometer reads.
+pub fn Kiln.drift(self) -> Int { @thermometer_error.round().to_int_clamped() }
+
 fn whole_degrees(celsius: F64) -> Int { celsius.round().to_int_clamped(0, 2000) }
 
 // Opening a spyhole lets in a breath of cold air.

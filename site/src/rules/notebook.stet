@@ -66,9 +66,11 @@ pub fn Notebook.climb(self, minutes: Int = 10) -> Int {
   (readings[readings.size - 1] - readings[readings.size - 1 - span]) * 60 / span
 }
 
-// A first look is due when cone 4 should be down, and another whenever three quarters of the
-// shelf's heatwork has come since the last. On a steady climb, that's every 33 °C.
+// A first look is due when cone 4 should be down, and another each time the shelf's heatwork has
+// grown fourfold, which is every 33 °C of a steady climb. From cone 6 on, an error would be costly,
+// so looks come twice as often.
 pub fn Notebook.is_look_due(self, spyhole: Spyhole) -> Bool {
   heat = @estimate.heat(spyhole.shelf)
-  heat >= Cone.four.heat() and heat / 4 >= @heat_when_seen[Int(spyhole)]
+  growth = if heat >= Cone.six.heat() { 2 } else { 4 }
+  heat >= Cone.four.heat() and heat / growth >= @heat_when_seen[Int(spyhole)]
 }

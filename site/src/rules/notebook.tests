@@ -43,3 +43,13 @@ test "a look is due at cone 4, and again once the heatwork has grown fourfold" {
   hold(edit notebook, 1162, 1)
   expect notebook.is_look_due(:top)
 }
+
+test "from cone 6 on, a look is due once the heatwork has doubled" {
+  var notebook = Notebook()
+  hold(edit notebook, 1222, 25)
+  notebook.record(:look(:top, cones.glimpse(Cone.six.heat())))
+  hold(edit notebook, 1222, 23)
+  expect not notebook.is_look_due(:top)
+  hold(edit notebook, 1222, 1)
+  expect notebook.is_look_due(:top)
+}

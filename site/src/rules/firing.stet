@@ -1,0 +1,154 @@
+// One firing, from lighting to unloading. The kiln is private to this file, so the rest of the page
+// learns what's inside only from the notebook, until the kiln is cold.
+import ./advice { Advice }
+import ./burners { Atmosphere, Burners }
+import ./cones
+import ./heatwork { Heat }
+import ./kiln { Kiln, Ware }
+import ./notebook { Notebook }
+import ./setup { Setup }
+import ./shelves { Shelf, Spyhole }
+import ./unloading { Outcome, Unloading }
+
+// The gas runs out after 16 hours.
+pub const longest_burn = 16 * 60
+
+const cool_enough_to_open = 150
+
+// The kiln as it was when the gas went off.
+type Shutoff { pub minute: Int, kiln: Kiln }
+
+pub type Firing {
+  pub readonly setup: Setup,
+  pub readonly burners: Burners,
+  pub readonly notebook: Notebook,
+  pub readonly minute: Int,
+  // There's one of these for each minute that has passed.
+  pub readonly atmospheres: List<Atmosphere>,
+  kiln: Kiln,
+  history: List<[Ware; 4]>,
+  shutoff: Shutoff?,
+}
+  // Once the kiln has been shut off, nothing relights it.
+  claim @shutoff is none or @burners == burners.closed
+
+pub fn Firing.new(setup: Setup) -> Firing {
+  claim result.notebook.notes.is_empty()
+
+  kiln = Kiln(setup.quirks())
+  Firing {
+    setup,
+    burners: burners.gentle,
+    notebook: Notebook(),
+    minute: 0,
+    atmospheres: [],
+    history: [kiln.wares],
+    kiln,
+    shutoff: none,
+  }
+}
+
+pub spec fn Firing.true_heat(self, shelf: Shelf) -> Heat { @kiln.ware(shelf).heat }
+
+pub fn Firing.shut_off_at(self) -> Int? { @shutoff?.minute }
+
+pub fn Firing.is_lit(self) -> Bool { @shutoff is none }
+
+pub fn Firing.is_cold(self) -> Bool {
+  not @is_lit() and @kiln.wares.all(ware => ware.degrees() < cool_enough_to_open)
+}
+
+// There's nothing left to advise once the gas is off.
+pub fn Firing.advice(self) -> Advice? {
+  claim result == if @is_lit() { some(advice.advise(@notebook, @setup.load)) } else { none }
+
+  if not @is_lit() { return none }
+  advice.advise(@notebook, @setup.load)
+}
+
+pub fn Firing.adjust(edit self, burners: Burners) {
+  claim identical(self, Firing { ..old self, burners: @burners })
+
+  if @is_lit() { @burners = burners }
+}
+
+pub fn Firing.shut_off(edit self) {
+  claim not @is_lit()
+  claim identical(@kiln, old @kiln) and identical(@notebook, old @notebook)
+
+  if not @is_lit() { return }
+  @burners = burners.closed
+  @shutoff = Shutoff { minute: @minute, kiln: @kiln }
+}
+
+pub fn Firing.pass_minute(edit self) {
+  // Heat never decreases. It builds on any shelf that's hot enough, even after the shutoff.
+  claim every shelf: Shelf { @true_heat(shelf) >= old @true_heat(shelf) }
+  claim every shelf: Shelf {
+    if old @kiln.ware(shelf).degrees() >= heatwork.threshold {
+      @true_heat(shelf) > old @true_heat(shelf)
+    }
+  }
+
+  // The console is told the thermometer's reading, and nothing more.
+  claim @notebook.notes == old @notebook.notes + [:reading(@kiln.thermometer())]
+
+  @atmospheres.push(@burners.atmosphere())
+  @kiln.pass_minute(@burners)
+  @history.push(@kiln.wares)
+  @notebook.record(:reading(@kiln.thermometer()))
+  @minute += 1
+  if @minute >= longest_burn { @shut_off() }
+}
+
+// A look takes a minute.
+pub fn Firing.look(edit self, spyhole: Spyhole) {
+  claim every shelf: Shelf { @true_heat(shelf) >= old @true_heat(shelf) }
+
+  // The console is told how that shelf's cones stand, and then the next reading.
+  claim @notebook.notes
+    == old @notebook.notes + [
+      :look(spyhole, cones.glimpse(old @true_heat(spyhole.shelf))),
+      :reading(@kiln.thermometer()),
+    ]
+
+  @notebook.record(:look(spyhole, @kiln.open(spyhole)))
+  @pass_minute()
+}
+
+pub fn Firing.unload(self) -> Unloading? {
+  claim (result is not none) == @is_cold()
+
+  // Each shelf is judged by its own glaze and all of its true heatwork, with none left to come.
+  claim if result is some(found) {
+    every shelf: Shelf {
+      found.outcomes[Int(shelf)].finish.fate == @setup.load[Int(shelf)].fate(@true_heat(shelf))
+        and heatwork.minute_at(@kiln.ware(shelf).degrees()) == 0
+    }
+  }
+
+  if not @is_cold() { return none }
+  then = (try @shutoff).kiln
+  Unloading {
+    outcomes: [
+      @outcome(:top, then),
+      @outcome(:upper, then),
+      @outcome(:lower, then),
+      @outcome(:bottom, then),
+    ],
+    history: @history,
+    drift: then.drift(),
+  }
+}
+
+fn Firing.outcome(self, shelf: Shelf, at_shutoff: Kiln) -> Outcome {
+  (glaze, ware) = (@setup.load[Int(shelf)], @kiln.ware(shelf))
+  Outcome {
+    shelf,
+    glaze,
+    finish: unloading.finish(glaze, ware),
+    heat: ware.heat,
+    heat_at_shutoff: at_shutoff.ware(shelf).heat,
+    estimated: @notebook.estimate.heat(shelf),
+  }
+}

@@ -1,0 +1,131 @@
+import ./glazes { Fate }
+import ./setup { Model }
+
+fn run(
+  edit firing: Firing,
+  minutes: Int,
+  gas: burners.Percent,
+  air: burners.Percent,
+  damper: burners.Percent = 50,
+) {
+  firing.adjust(Burners { gas, air, damper })
+  for _ in 0..minutes { firing.pass_minute() }
+}
+
+// Six hours of a sensible climb, to about 1050 °C.
+fn warmed(setup: Setup) -> Firing {
+  var firing = Firing(setup)
+  run(edit firing, 120, 30, 20)
+  run(edit firing, 120, 45, 32)
+  run(edit firing, 120, 60, 50)
+  firing
+}
+
+fn cooled(take firing: Firing) -> Unloading {
+  firing.shut_off()
+  while not firing.is_cold() { firing.pass_minute() }
+  firing.unload() else panic("a cold kiln can be unloaded")
+}
+
+// Goes on until the console says to shut off, and returns the advice that it gave then.
+fn follow_advice(edit firing: Firing, looks_at_cones: Bool) -> Advice {
+  loop {
+    given = firing.advice() else panic("the gas ran out")
+    if looks_at_cones and given.reminder is some(:look(due)) {
+      for spyhole in due { firing.look(spyhole) }
+      continue
+    }
+
+    if given.action == :shut_off { return given }
+    firing.pass_minute()
+  }
+}
+
+fn fates(found: Unloading) -> List<Fate> { found.outcomes.map(outcome => outcome.finish.fate) }
+
+test "following the advice in the faithful kiln matures every shelf" {
+  var firing = warmed(Setup {})
+  firing.adjust(Burners { gas: 66, air: 58, damper: 50 })
+  expect follow_advice(edit firing, true).plan.suits_all()
+  expect cooled(firing).saleable() == 4
+}
+
+test "trusting the hothead's thermometer overfires the top, with no warning" {
+  var firing = warmed(Setup { model: :hothead })
+  firing.adjust(Burners { gas: 66, air: 58, damper: 50 })
+  expect follow_advice(edit firing, false).plan.suits_all()
+  expect fates(cooled(firing)) == [:overfired, :overfired, :mature, :mature]
+}
+
+test "cones and an open damper save the hothead's whole load" {
+  var firing = warmed(Setup { model: :hothead })
+  firing.adjust(Burners { gas: 66, air: 43, damper: 80 })
+  expect follow_advice(edit firing, true).plan.suits_all()
+  expect cooled(firing).saleable() == 4
+}
+
+test "with the cones watched, the final estimates are within 8 °C in any borrowed kiln" {
+  var firing = warmed(Setup { model: :borrowed, seed: each(0..40) })
+  firing.adjust(Burners { gas: 66, air: 58, damper: 50 })
+  _ = follow_advice(edit firing, true)
+  for outcome in cooled(firing).outcomes {
+    expect heatwork.rating(outcome.estimated).is_near(heatwork.rating(outcome.heat), 8.0)
+  }
+}
+
+test "early cooling does a good share of the work, and about as much as the console allows" {
+  var firing = warmed(Setup {})
+  firing.adjust(Burners { gas: 66, air: 58, damper: 50 })
+  _ = follow_advice(edit firing, true)
+  forecast = advice.outlook(firing.notebook.estimate, :upper, :celadon).heat
+  outcome = cooled(firing).outcomes[1]
+  expect 15 <= outcome.cooling_share() <= 30
+  expect heatwork.rating(outcome.estimated).is_near(heatwork.rating(forecast), 1.0)
+}
+
+test "kilns that differ only in their lean get the same advice until a cone is seen" {
+  var even = Firing(Setup {}), uneven = Firing(Setup {})
+  (even.kiln, uneven.kiln) =
+    (Kiln(kiln.Quirks { lean: 0.0, drift: 0.0 }), Kiln(kiln.Quirks { lean: 0.1, drift: 0.0 }))
+  run(edit even, 420, 60, 50)
+  run(edit uneven, 420, 60, 50)
+  expect even.advice() == uneven.advice()
+  even.look(:top)
+  uneven.look(:top)
+  expect even.advice() != uneven.advice()
+}
+
+test "a kiln can't be unloaded until it's off and cold, or relit" {
+  var firing = Firing(Setup {})
+  expect firing.unload() is none
+  run(edit firing, 120, 30, 20)
+  firing.shut_off()
+  run(edit firing, 10, 100, 100)
+  firing.shut_off()
+  expect firing.unload() is none and firing.advice() is none
+  expect firing.burners == burners.closed and firing.shut_off_at() == 120
+}
+
+test "a kiln left on full cracks and melts its load, and runs out of gas" {
+  var firing = Firing(Setup { model: each(Model.faithful, Model.hothead) })
+  run(edit firing, 1000, 100, 100)
+  expect firing.shut_off_at() == 960
+  expect cooled(firing).outcomes.all(it => it.finish.is_cracked and it.finish.fate == :overfired)
+}
+
+type Whim = set(Burners) | peek(Spyhole) | wait(u8)
+
+test "any firing gives advice throughout, cools and unloads" (seed: Int, whims: List<Whim>) {
+  var firing = Firing(Setup { model: :borrowed, seed })
+  for whim in whims {
+    match whim {
+      :set(setting) => firing.adjust(setting)
+      :peek(spyhole) => firing.look(spyhole)
+      :wait(minutes) => for _ in 0..minutes { firing.pass_minute() }
+    }
+
+    expect (firing.advice() is not none) == firing.is_lit()
+  }
+
+  expect cooled(firing).outcomes.all(outcome => outcome.heat >= outcome.heat_at_shutoff)
+}

@@ -1,0 +1,49 @@
+// What's found when the door comes down.
+import ./glazes { Fate, Glaze }
+import ./heatwork { Heat }
+import ./kiln { Ware }
+import ./shelves { Shelf }
+
+// These are how many minutes of reduction color a glaze, and how many of strain crack a pot.
+pub const minutes_to_color = 45
+const minutes_to_crack = 20
+
+// How a shelf's pots look.
+pub data Finish { fate: Fate, is_reduced: Bool, is_cracked: Bool }
+
+pub fn Finish.is_saleable(self) -> Bool { @fate == :mature and not @is_cracked }
+
+pub fn finish(glaze: Glaze, ware: Ware) -> Finish {
+  Finish {
+    fate: glaze.fate(ware.heat),
+    is_reduced: ware.reduced_minutes >= minutes_to_color,
+    is_cracked: ware.strained_minutes >= minutes_to_crack,
+  }
+}
+
+pub data Outcome {
+  key shelf: Shelf,
+  glaze: Glaze,
+  finish: Finish,
+  heat: Heat,
+  heat_at_shutoff: Heat,
+  estimated: Heat,
+}
+
+// The percentage of the shelf's heatwork that was done after the gas went off.
+pub fn Outcome.cooling_share(self) -> Int {
+  if @heat == 0 { return 0 }
+  (100.0 * F64(@heat - @heat_at_shutoff) / F64(@heat)).round().to_int_clamped(0, 100)
+}
+
+// `history` has the four shelves as they truly were at each minute. `drift` is how far the
+// thermometer was reading above the middle of the kiln at the shutoff.
+pub data Unloading { outcomes: [Outcome; 4], history: List<[Ware; 4]>, drift: Int }
+
+pub fn Unloading.saleable(self) -> Int { @outcomes.count(outcome => outcome.finish.is_saleable()) }
+
+expect not finish(:shino, Ware { reduced_minutes: 44 }).is_reduced
+expect finish(:shino, Ware { reduced_minutes: 45 }).is_reduced
+expect not finish(:shino, Ware { strained_minutes: 19 }).is_cracked
+expect finish(:shino, Ware { strained_minutes: 20 }).is_cracked
+expect not Finish { fate: :mature, is_reduced: true, is_cracked: true }.is_saleable()
