@@ -1,0 +1,33 @@
+// The firing that's on the screen, and the clock that moves it along.
+import ./rules/burners { Burners }
+import ./rules/firing { Firing }
+import ./rules/setup { Setup }
+
+pub table Speed | minutes_a_second: Int {
+  slow          | 2
+  steady        | 10
+  fast          | 30
+}
+
+pub var current = Firing(Setup {})
+pub var is_running = false
+pub var speed = Speed.steady
+
+pub fn adjust(burners: Burners) { @current.adjust(burners) }
+
+pub fn toggle_clock() { @is_running = not @is_running }
+
+pub fn set_speed(speed: Speed) { @speed = speed }
+
+pub fn pass(minutes: Int) {
+  for _ in 0..minutes { @current.pass_minute() }
+}
+
+task run_clock {
+  run while @is_running
+
+  loop {
+    await sleep(1s / @speed.minutes_a_second)
+    pass(1)
+  }
+}

@@ -1,0 +1,74 @@
+// The thermometer, the three valves and the clock.
+import icons { Icon }
+
+import ../rules/burners { Burners, Percent }
+import ../session { Speed }
+import ./words
+
+pub view Thermometer() {
+  live notebook = session.current.notebook
+
+  <div class="thermometer">
+    <span class="eyebrow">"Thermometer"</span>
+    <span class="reading">"{@notebook.estimate.reading} °C"</span>
+    <span class="climb">{words.climb(@notebook.climb())}</span>
+  </div>
+}
+
+pub view Valves() {
+  live now = session.current.burners
+  live atmosphere = @now.atmosphere()
+
+  <fieldset class="valves" aria-label="Burners and damper" disabled={not session.current.is_lit()}>
+    <Valve name="Gas" open={@now.gas} on.turn={session.adjust(Burners { ..@now, gas: value })}/>
+    <Valve name="Air" open={@now.air} on.turn={session.adjust(Burners { ..@now, air: value })}/>
+    <Valve
+      name="Damper"
+      open={@now.damper}
+      on.turn={session.adjust(Burners { ..@now, damper: value })}
+    />
+    <div class="atmosphere {@atmosphere.name}">
+      <strong>{@atmosphere.label}</strong>
+      <div class="mixture" aria-hidden="true">
+        if @now.mixture() is some(mixture) {
+          <span class="needle" style.left="{mixture.clamp(50, 150) - 50}%"></span>
+        }
+      </div>
+      <p>{@atmosphere.effect}</p>
+    </div>
+  </fieldset>
+}
+
+view Valve(name: Str, open: Percent, on.turn: Percent) {
+  <div class="valve">
+    <span>{name}</span>
+    <input type="range" aria-label={name} min="0" max="100" value={open} on.input={on.turn(value)}/>
+    <span class="opening">"{open}%"</span>
+  </div>
+}
+
+pub view Timekeeper() {
+  <div class="timekeeper">
+    <span class="elapsed" role="timer" aria-label="Time since lighting">
+      {words.clock(session.current.minute)}
+    </span>
+    <button class="run" class.primary={not session.is_running} on.click={session.toggle_clock()}>
+      if session.is_running {
+        <Icon name={icons.pause}/>
+        "Pause"
+      } else {
+        <Icon name={icons.play}/>
+        "Run"
+      }
+    </button>
+    <button on.click={session.pass(1)}>"+1 min"</button>
+    <button on.click={session.pass(10)}>"+10 min"</button>
+    <div class="segmented" role="group" aria-label="Speed">
+      for speed in Speed.all {
+        <button aria-pressed={speed == session.speed} on.click={session.set_speed(speed)}>
+          {speed.name}
+        </button>
+      }
+    </div>
+  </div>
+}

@@ -1,0 +1,23 @@
+// The console while the kiln is firing or cooling.
+import ../rules/shelves { Shelf }
+import ../session
+import ./controls
+import ./cutaway { Cutaway }
+
+pub view FiringScreen() {
+  live estimate = session.current.notebook.estimate
+
+  <main class="screen">
+    <section class="kiln" aria-label="Kiln">
+      <div class="picture">
+        <Cutaway
+          load={session.current.setup.load}
+          burners={session.current.burners}
+          degrees={Shelf.all.map(shelf => @estimate.degrees(shelf))}
+        />
+        <div class="dial"><controls.Thermometer/></div>
+      </div>
+      <div class="panel"><controls.Valves/></div>
+    </section>
+  </main>
+}
