@@ -27,6 +27,10 @@ body { background: #15100d }
 
 .panel { padding: 0.8rem 1rem; border: 1px solid var(--rule); border-radius: 0.75rem; background: var(--panel) }
 
+.underfired { color: var(--underfired) }
+.mature { color: var(--mature) }
+.overfired { color: var(--overfired) }
+
 .eyebrow { margin: 0; color: var(--muted-foreground); font: 600 0.72rem var(--font-sans); letter-spacing: 0.08em; text-transform: uppercase }
 
 @media (max-width: 60rem) {

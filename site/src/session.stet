@@ -2,6 +2,7 @@
 import ./rules/burners { Burners }
 import ./rules/firing { Firing }
 import ./rules/setup { Setup }
+import ./rules/shelves { Spyhole }
 
 pub table Speed | minutes_a_second: Int {
   slow          | 2
@@ -12,6 +13,12 @@ pub table Speed | minutes_a_second: Int {
 pub var current = Firing(Setup {})
 pub var is_running = false
 pub var speed = Speed.steady
+
+pub live advice = @current.advice()
+
+pub fn look(spyholes: [Spyhole]) {
+  for spyhole in spyholes { @current.look(spyhole) }
+}
 
 pub fn adjust(burners: Burners) { @current.adjust(burners) }
 

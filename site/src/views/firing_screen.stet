@@ -3,6 +3,8 @@ import ../rules/shelves { Shelf }
 import ../session
 import ./controls
 import ./cutaway { Cutaway }
+import ./gauges
+import ./spyholes { Spyholes }
 
 pub view FiringScreen() {
   live estimate = session.current.notebook.estimate
@@ -19,5 +21,11 @@ pub view FiringScreen() {
       </div>
       <div class="panel"><controls.Valves/></div>
     </section>
+    <div class="desk">
+      <div class="evidence">
+        <gauges.Estimates/>
+        <Spyholes/>
+      </div>
+    </div>
   </main>
 }

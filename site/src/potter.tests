@@ -1,0 +1,29 @@
+// Steps that the page tests share.
+import test_tabs { BrowserTab, css, open_tab, role }
+
+pub fn lit_kiln() -> BrowserTab { open_tab("/") }
+
+pub fn set(tab: BrowserTab, gas: Int, air: Int, damper: Int = 50) {
+  tab.type("Gas", "{gas}")
+  tab.type("Air", "{air}")
+  tab.type("Damper", "{damper}")
+}
+
+pub fn pass(tab: BrowserTab, minutes: Int) {
+  for _ in 0..minutes / 10 { tab.click("+10 min") }
+  for _ in 0..minutes % 10 { tab.click("+1 min") }
+}
+
+// Six hours of a sensible climb, which leave the gas turned up for the last stretch.
+pub fn warm_up(tab: BrowserTab) {
+  pass(tab, 120)
+  set(tab, 45, 32)
+  pass(tab, 120)
+  set(tab, 60, 50)
+  pass(tab, 120)
+  set(tab, 66, 58)
+}
+
+pub fn text(tab: BrowserTab, selector: Str) -> Text { tab.texts(css(selector)).join(" | ") }
+
+pub fn time(tab: BrowserTab) -> Text { tab.texts(role(:timer)).join("") }

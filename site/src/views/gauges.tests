@@ -1,0 +1,36 @@
+import test_tabs { css }
+
+import ../potter { lit_kiln, pass, text, warm_up }
+
+// The figures in these tests were worked out with a separate model of the kiln.
+
+test "a cold kiln has made no progress" with test_tabs {
+  tab = lit_kiln()
+  expect tab.texts(css(".shelf .name"))
+    == ["Top Tenmoku", "Upper Copper red", "Lower Celadon", "Bottom Shino"]
+  expect text(tab, ".top .progress") == "20 °C · below cone 4"
+  expect text(tab, ".top .timing") == "hours away"
+}
+
+test "each shelf is timed by its own glaze" with test_tabs {
+  tab = lit_kiln()
+  warm_up(tab)
+  pass(tab, 130)
+  expect text(tab, ".lower .progress") == "1236 °C · cone 6.8"
+  expect text(tab, ".timing")
+    == "ready in 32 min | ready in 32 min | ready in 32 min | ready in 8 min"
+  pass(tab, 50)
+  expect text(tab, ".timing")
+    == "ready, 53 min left | too late | ready, 16 min left | ready, 53 min left"
+}
+
+test "a gauge shows the estimate, what cooling would add, and the glaze's range" with test_tabs {
+  tab = lit_kiln()
+  warm_up(tab)
+  pass(tab, 130)
+
+  // Those are ratings of 1236.1 °C, 1244.5 °C, and 1260 to 1294 °C.
+  expect tab.attribute(css(".lower .done"), "style") == "width: 39.9%;"
+  expect tab.attribute(css(".lower .cooling"), "style") == "width: 45.7%;"
+  expect tab.attribute(css(".lower .wanted"), "style") == "left: 56.6%; width: 23.8%;"
+}
