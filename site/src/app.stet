@@ -1,5 +1,6 @@
 // Firing the Gas Kiln: a console on which a potter can rehearse a firing.
 import icons { Icon }
+import widgets/dialog
 
 import ./views/controls
 import ./views/firing_screen { FiringScreen }
@@ -12,6 +13,7 @@ view Page() {
       <controls.Timekeeper/>
     </header>
     <FiringScreen/>
+    <dialog.ConfirmDialog/>
     <pots.Definitions/>
   </div>
 }

@@ -19,7 +19,7 @@ test "the clock runs at the chosen speed, and stops when it's paused" {
 test "the thermometer shows the reading and the climb" {
   tab = open_tab("/")
   tab.click("+10 min")
-  expect tab.texts(css(".reading")) == ["60 °C"] and tab.texts(css(".climb")) == ["rising 240 °C/h"]
+  expect tab.texts(css(".reading")) == ["60 °C"] and tab.texts(css(".rate")) == ["rising 240 °C/h"]
 }
 
 test "each valve changes the flame, and leaves the others alone" {

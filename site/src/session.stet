@@ -22,6 +22,10 @@ pub fn look(spyholes: [Spyhole]) {
 
 pub fn adjust(burners: Burners) { @current.adjust(burners) }
 
+pub fn shut_off() { @current.shut_off() }
+
+pub fn pause() { @is_running = false }
+
 pub fn toggle_clock() { @is_running = not @is_running }
 
 pub fn set_speed(speed: Speed) { @speed = speed }

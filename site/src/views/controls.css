@@ -1,6 +1,6 @@
 .thermometer { display: grid; line-height: 1.2 }
 .reading { font: 600 2.1rem/1.1 var(--font-figures); word-spacing: -0.4em; color: var(--ember); white-space: nowrap }
-.climb { color: var(--muted-foreground); font-size: 0.85rem }
+.rate { color: var(--muted-foreground); font-size: 0.85rem }
 
 .valves { display: grid; gap: 0.1rem; margin: 0; padding: 0; border: 0 }
 .valve, .atmosphere { display: grid; grid-template-columns: 4.8rem 1fr 2.6rem; align-items: center; gap: 0.2rem 0.5rem }

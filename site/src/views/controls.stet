@@ -11,7 +11,7 @@ pub view Thermometer() {
   <div class="thermometer">
     <span class="eyebrow">"Thermometer"</span>
     <span class="reading">"{@notebook.estimate.reading} °C"</span>
-    <span class="climb">{words.climb(@notebook.climb())}</span>
+    <span class="rate">{words.climb(@notebook.climb())}</span>
   </div>
 }
 

@@ -1,6 +1,7 @@
 // The console while the kiln is firing or cooling.
 import ../rules/shelves { Shelf }
 import ../session
+import ./advice_card { AdviceCard }
 import ./controls
 import ./cutaway { Cutaway }
 import ./gauges
@@ -22,6 +23,7 @@ pub view FiringScreen() {
       <div class="panel"><controls.Valves/></div>
     </section>
     <div class="desk">
+      <AdviceCard/>
       <div class="evidence">
         <gauges.Estimates/>
         <Spyholes/>

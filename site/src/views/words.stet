@@ -1,6 +1,10 @@
 // How times and amounts are written.
 import ../rules/cones { Cone }
+import ../rules/firing
+import ../rules/glazes { Fate }
 import ../rules/heatwork { Heat }
+import ../rules/shelves
+import ../rules/shutoff { Plan }
 
 // Time since lighting, such as "7:05".
 pub fn clock(minute: Int) -> Text { "{minute / 60}:{(minute % 60).zero_pad(2)}" }
@@ -17,6 +21,22 @@ pub fn cone(heat: Heat) -> Text {
   "cone {((number * 10.0 + 1e-6).floor() / 10.0).to_fixed(1)}"
 }
 
+pub fn gas_off(minute: Int) -> Text {
+  "{if minute >= firing.longest_burn { "The gas ran out" } else { "Shut off" }} at {clock(minute)}"
+}
+
+// Names the shelves that a plan gives up.
+pub fn conflict(plan: Plan) -> Text {
+  var harms = List<Text>()
+  for fate in [Fate.overfired, Fate.underfired] {
+    named = plan.shelves(fate)
+    if not named.is_empty() { harms.push("{shelves.in_words(named)} would be {fate.name}") }
+  }
+
+  "No shutoff time suits every shelf. At the best one, {harms.join(", and ")}."
+}
+
+expect gas_off(959) == "Shut off at 15:59" and gas_off(960) == "The gas ran out at 16:00"
 expect cone(Cone.nine.heat()) == "cone 9.0" and cone(heatwork.of_rating(1284)) == "cone 9.9"
 expect cone(0) == "below cone 4" and cone(Cone.thirteen.heat()) == "past cone 13"
 expect clock(425) == "7:05"

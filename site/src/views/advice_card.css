@@ -1,0 +1,15 @@
+.advice { display: grid; gap: 0.5rem; align-content: start; min-height: 9.6rem }
+header { display: flex; align-items: start; justify-content: space-between; gap: 1rem }
+header button { flex: none }
+h2 { margin: 0.1rem 0; font-size: 1.75rem; line-height: 1.2 }
+p { margin: 0 }
+.reason { color: var(--muted-foreground) }
+.hold h2 { color: var(--ember) }
+.shut_off h2 { color: var(--mature) }
+
+.notices { display: grid; gap: 0.4rem }
+.notice { display: flex; align-items: center; gap: 0.6rem; min-height: 2.3rem; padding: 0.25rem 0.4rem 0.25rem 0.7rem; border-radius: 0.5rem; line-height: 1.3 }
+.notice span { flex: 1 }
+.notice :global(svg), .notice button { flex: none }
+.reminder { background: #ffb4541c; color: #ffd9a3 }
+.conflict { background: #ff8a7520; color: #ffc2b6 }

@@ -1,0 +1,150 @@
+// The console's advice, in words.
+import icons { Icon }
+import widgets/dialog
+
+import ../rules/advice { Advice, Reminder }
+import ../rules/heatwork
+import ../rules/kiln
+import ../rules/notebook { Notebook }
+import ../rules/shelves
+import ../rules/shutoff
+import ../session
+import ./words
+
+pub view AdviceCard() {
+  <section class="advice panel" aria-label="Advice">
+    if session.advice is some(given) { <Lit given={given}/> } else { <Cooling/> }
+  </section>
+}
+
+view Lit(given: Advice) {
+  live notebook = session.current.notebook
+
+  <header class={given.action.name}>
+    <div>
+      <p class="eyebrow basis">{basis(@notebook)}</p>
+      <h2>{headline(given)}</h2>
+      <p class="reason">{reason(given, @notebook.climb())}</p>
+    </div>
+    <button class.primary={given.action == :shut_off} on.click={await shut_off(given)}>
+      <Icon name={icons.power}/>
+      "Shut off"
+    </button>
+  </header>
+  <div class="notices" aria-live="polite">
+    if not given.plan.suits_all() {
+      <p class="notice conflict">
+        <Icon name={icons.triangle_alert}/>
+        <span>"{words.conflict(given.plan)}{remedy(given)}"</span>
+      </p>
+    }
+    if given.reminder is some(reminder) { <Remind reminder={reminder}/> }
+  </div>
+}
+
+// A kiln can't be relit, so going against the advice takes a second click.
+fn shut_off(given: Advice) {
+  if given.action != :shut_off {
+    session.pause()
+    is_sure = await dialog.confirm(
+      "Shut off early?",
+      detail: "The console advises going on, and the kiln can’t be relit.",
+      accept: "Shut off anyway",
+      decline: "Keep firing",
+      is_destructive: true,
+    )
+    if not is_sure { return }
+  }
+
+  session.shut_off()
+}
+
+view Remind(reminder: Reminder) {
+  <p class="notice reminder">
+    match reminder {
+      :too_fast => {
+        <Icon name={icons.triangle_alert}/>
+        <span>
+          "Ease off the gas. Below {kiln.fragile_below_celsius} °C, "
+          "a climb of over {kiln.safe_degrees_an_hour} °C an hour cracks pots."
+        </span>
+      }
+      :stalled => {
+        <Icon name={icons.trending_up}/>
+        <span>"The climb has stalled. Give it more gas, and enough air to burn it."</span>
+      }
+      :look(due) => {
+        <Icon name={icons.eye}/>
+        <span>
+          "Check the {due.map(it => it.name).join(" and ")} cones. The thermometer drifts."
+        </span>
+        <button class="small" on.click={session.look(due)}>"Look now"</button>
+      }
+    }
+  </p>
+}
+
+view Cooling() {
+  live reading = session.current.notebook.estimate.reading
+
+  <header>
+    <div>
+      <p class="eyebrow basis">{words.gas_off(session.current.shut_off_at() else 0)}</p>
+      <h2>"Cooling"</h2>
+      <p class="reason">
+        if @reading >= heatwork.threshold {
+          "The pots go on gathering heat while the kiln is hot, most of it in the first half hour."
+        } else {
+          "The pots have had all the heat that they’re going to get."
+        }
+      </p>
+    </div>
+  </header>
+}
+
+fn basis(notebook: Notebook) -> Text {
+  last = notebook.looks().last() else return "Advice from the thermometer alone"
+  "Advice from the thermometer, and cones last seen at {words.clock(last.minute)}"
+}
+
+fn headline(given: Advice) -> Text {
+  match given.action {
+    :climb => "Keep climbing"
+    :hold => "Hold for {given.plan.wait.with_noun("minute", "minutes")}"
+    :shut_off => "Shut off now"
+  }
+}
+
+fn reason(given: Advice, climb: Int) -> Text {
+  if given.action == :climb {
+    return "At this temperature, the shutoff is over an hour away."
+  }
+
+  shared = shutoff.shared_window(given.plan.windows, given.plan.wait)
+    else return "No shelf can gain by waiting."
+  suited = if given.plan.suits_all() {
+    "every shelf"
+  } else {
+    shelves.in_words(given.plan.shelves(:mature))
+  }
+
+  if given.action == :shut_off {
+    return "That suits {suited}, counting the cooling, with {shared.closes} min to spare."
+  }
+
+  "At this temperature, a shutoff {max(shared.opens, 0)} to {shared.closes} min from now suits {suited}."
+    + (if climb >= 20 { " The kiln is still rising, so it will be sooner." } else { "" })
+}
+
+// The damper can help only while there's time, and if the trouble is toward one end of the kiln.
+fn remedy(given: Advice) -> Str {
+  surplus = height_of(given.plan.shelves(:overfired)) - height_of(given.plan.shelves(:underfired))
+  if given.action == :shut_off or surplus.abs() < 0.1 { return "" }
+  if surplus > 0.0 {
+    " Opening the damper pulls heat down."
+  } else {
+    " Closing the damper holds heat up."
+  }
+}
+
+fn height_of(some_shelves: [shelves.Shelf]) -> F64 { some_shelves.sum(shelf => shelf.height) }

@@ -1,0 +1,102 @@
+import test_tabs { css, wait }
+
+import ../potter { lit_kiln, pass, set, text, time, warm_up }
+import ../rules/shutoff { Plan, Window }
+
+test "the advice goes from climbing to holding to shutting off" with test_tabs {
+  tab = lit_kiln()
+  warm_up(tab)
+  expect text(tab, ".advice h2") == "Keep climbing"
+  expect text(tab, ".basis") == "Advice from the thermometer alone"
+
+  // Copper red has the narrowest window, from 3 minutes ago to 57 ahead.
+  pass(tab, 150)
+  expect text(tab, ".advice h2") == "Hold for 17 minutes"
+  expect text(tab, ".reason")
+    == "At this temperature, a shutoff 0 to 57 min from now suits every shelf."
+      + " The kiln is still rising, so it will be sooner."
+  pass(tab, 20)
+  expect text(tab, ".advice h2") == "Shut off now"
+  expect text(tab, ".reason")
+    == "That suits every shelf, counting the cooling, with 12 min to spare."
+  expect tab.count(css(".conflict")) == 0
+
+  tab.click("Shut off")
+  expect text(tab, ".advice h2") == "Cooling" and text(tab, ".basis") == "Shut off at 8:50"
+  expect tab.is_disabled("Gas") and text(tab, ".opening") == "0% | 0% | 0%"
+}
+
+test "a missed shutoff names the shelves that it has cost" with test_tabs {
+  tab = lit_kiln()
+  warm_up(tab)
+  pass(tab, 180)
+  expect text(tab, ".conflict")
+    == "No shutoff time suits every shelf. At the best one, the upper shelf would be overfired."
+  expect text(tab, ".reason")
+    == "That suits the top, lower and bottom shelves, counting the cooling, with 16 min to spare."
+  pass(tab, 40)
+  expect text(tab, ".conflict")
+    .contains("the top, upper, lower and bottom shelves would be overfired")
+  expect text(tab, ".reason") == "No shelf can gain by waiting."
+}
+
+test "an uneven kiln goes unnoticed until the cones are seen" with test_tabs {
+  tab = lit_kiln()
+  warm_up(tab)
+  set(tab, 66, 78, damper: 10)
+  pass(tab, 150)
+  expect tab.count(css(".conflict")) == 0
+  expect text(tab, ".reminder span") == "Check the top and bottom cones. The thermometer drifts."
+  tab.click("Look now")
+  expect text(tab, ".basis") == "Advice from the thermometer, and cones last seen at 8:31"
+  expect text(tab, ".conflict").contains("the lower and bottom shelves would be underfired")
+  expect tab.count(css(".reminder")) == 0
+}
+
+test "the estimates go on rising after the shutoff" with test_tabs {
+  tab = lit_kiln()
+  warm_up(tab)
+  pass(tab, 170)
+  tab.click("Shut off")
+  expect text(tab, ".top .progress") == "1266 °C · cone 9.4"
+  pass(tab, 60)
+  expect text(tab, ".top .progress").ends_with("cone 9.7")
+}
+
+test "shutting off early asks first, and stops the clock while it does" with test_tabs {
+  tab = lit_kiln()
+  tab.click("Run")
+  tab.click("Shut off")
+  wait(3s)
+  tab.click("Keep firing")
+  expect time(tab) == "0:00" and text(tab, ".advice h2") == "Keep climbing"
+  tab.click("Shut off")
+  tab.click("Shut off anyway")
+  expect text(tab, ".advice h2") == "Cooling"
+}
+
+test "a hard start and a stall each get a reminder" with test_tabs {
+  tab = lit_kiln()
+  set(tab, 60, 50)
+  pass(tab, 5)
+  expect text(tab, ".reminder").starts_with("Ease off the gas.")
+  set(tab, 5, 50)
+  pass(tab, 30)
+  expect text(tab, ".reminder").starts_with("The climb has stalled.")
+}
+
+test "the damper is suggested in the direction that would help" {
+  (early, right, late) = (
+    Window { opens: 0, closes: 5 },
+    Window { opens: 9, closes: 20 },
+    Window { opens: 30, closes: 40 },
+  )
+  (windows, expected) = each(
+    ([early, right, right, right], " Opening the damper pulls heat down."),
+    ([right, right, right, late], " Opening the damper pulls heat down."),
+    ([late, right, right, early], " Closing the damper holds heat up."),
+    ([early, right, right, early], ""),
+  )
+  expect remedy(Advice { action: :hold, plan: Plan { wait: 10, windows }, reminder: none })
+    == expected
+}
