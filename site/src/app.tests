@@ -1,35 +1,67 @@
-import test_tabs { css, open_tab, role, wait }
+import test_tabs { css, wait }
+
+import ./potter { lit_kiln, pass, set, text, time, warm_up }
 
 with test_tabs
 
 test "the clock runs at the chosen speed, and stops when it's paused" {
-  tab = open_tab("/")
+  tab = lit_kiln()
   tab.click("Run")
   wait(2050ms)
   tab.click("Pause")
   wait(5s)
-  expect tab.texts(role(:timer)) == ["0:20"]
+  expect time(tab) == "0:20"
   tab.click("slow")
   tab.click("Run")
   wait(2050ms)
-  expect tab.texts(role(:timer)) == ["0:24"]
+  expect time(tab) == "0:24"
 }
 
 // The kiln heads for 20 + 570 / 0.637 °C, and covers 0.455% of the way each minute.
 test "the thermometer shows the reading and the climb" {
-  tab = open_tab("/")
-  tab.click("+10 min")
-  expect tab.texts(css(".reading")) == ["60 °C"] and tab.texts(css(".rate")) == ["rising 240 °C/h"]
+  tab = lit_kiln()
+  pass(tab, 10)
+  expect text(tab, ".reading") == "60 °C" and text(tab, ".rate") == "rising 240 °C/h"
 }
 
 test "each valve changes the flame, and leaves the others alone" {
-  tab = open_tab("/")
+  tab = lit_kiln()
   tab.type("Gas", "60")
-  expect tab.texts(css(".atmosphere strong")) == ["Smoky"]
+  expect text(tab, ".atmosphere strong") == "Smoky"
   tab.type("Air", "50")
-  expect tab.texts(css(".atmosphere strong")) == ["Neutral"]
+  expect text(tab, ".atmosphere strong") == "Neutral"
   tab.type("Damper", "30")
-  expect tab.texts(css(".atmosphere strong")) == ["Reducing"]
-  expect tab.texts(css(".opening")) == ["60%", "50%", "30%"]
+  expect text(tab, ".atmosphere strong") == "Reducing"
+  expect text(tab, ".opening") == "60% | 50% | 30%"
   expect tab.attribute(css(".damper"), "transform") == "translate(6 0)"
+}
+
+test "the clock stops itself for new advice, but only once" {
+  tab = lit_kiln()
+  set(tab, 60, 50)
+  tab.click("Run")
+  wait(5s)
+  expect time(tab) == "0:01" and text(tab, ".reminder").starts_with("Ease off")
+  tab.click("Run")
+  wait(2050ms)
+  expect time(tab) == "0:21"
+}
+
+test "a fast clock doesn't run past the shutoff" {
+  tab = lit_kiln()
+  warm_up(tab)
+  pass(tab, 150)
+  tab.click("fast")
+  tab.click("Run")
+  wait(10s)
+  expect text(tab, ".advice h2") == "Shut off now" and time(tab) == "8:41"
+}
+
+test "the clock can be left to run through the advice" {
+  tab = lit_kiln()
+  set(tab, 60, 50)
+  tab.click("Pause for new advice")
+  tab.click("Run")
+  wait(2050ms)
+  expect time(tab) == "0:20"
 }

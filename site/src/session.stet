@@ -1,4 +1,5 @@
 // The firing that's on the screen, and the clock that moves it along.
+import ./rules/alarm { Alarm }
 import ./rules/burners { Burners }
 import ./rules/firing { Firing }
 import ./rules/setup { Setup }
@@ -13,11 +14,17 @@ pub table Speed | minutes_a_second: Int {
 pub var current = Firing(Setup {})
 pub var is_running = false
 pub var speed = Speed.steady
+pub var pauses_for_news = true
+
+var alarm = Alarm()
 
 pub live advice = @current.advice()
 
 pub fn look(spyholes: [Spyhole]) {
-  for spyhole in spyholes { @current.look(spyhole) }
+  for spyhole in spyholes {
+    @current.look(spyhole)
+    listen()
+  }
 }
 
 pub fn adjust(burners: Burners) { @current.adjust(burners) }
@@ -30,8 +37,19 @@ pub fn toggle_clock() { @is_running = not @is_running }
 
 pub fn set_speed(speed: Speed) { @speed = speed }
 
+pub fn set_pauses_for_news(is_on: Bool) { @pauses_for_news = is_on }
+
 pub fn pass(minutes: Int) {
-  for _ in 0..minutes { @current.pass_minute() }
+  for _ in 0..minutes {
+    @current.pass_minute()
+    listen()
+  }
+}
+
+// The alarm hears every minute, even while the clock is stopped, so that old news can't ring it.
+fn listen() {
+  given = @advice else return
+  if @alarm.rings(given, @current.minute) and @pauses_for_news { pause() }
 }
 
 task run_clock {

@@ -29,3 +29,4 @@
 .elapsed { min-width: 5ch; margin-inline-end: 0.3rem; text-align: end; font: 600 1.4rem var(--font-figures) }
 .run { min-width: 6rem }
 .segmented button { text-transform: capitalize }
+.auto-pause { margin-inline-start: 0.3rem; font-size: 0.85rem; font-weight: 400 }

@@ -70,5 +70,14 @@ pub view Timekeeper() {
         </button>
       }
     </div>
+    <label class="auto-pause">
+      <input
+        type="checkbox"
+        role="switch"
+        checked={session.pauses_for_news}
+        on.change={session.set_pauses_for_news(checked)}
+      />
+      "Pause for new advice"
+    </label>
   </div>
 }

@@ -1,0 +1,44 @@
+// Decides when the advice has changed enough to stop the clock for.
+import ./advice { Advice }
+
+// A cue is news again only once it has been gone for `quiet_minutes`. Otherwise a reading that
+// wavers by a degree would stop the clock over and over.
+table Cue  | quiet_minutes: Int {
+  hold     | 30
+  shut_off | 2
+  conflict | 30
+  too_fast | 15
+  stalled  | 30
+  look     | 2
+}
+
+fn cues(advice: Advice) -> List<Cue> {
+  Cue.all.filter(cue => match cue {
+    :hold => advice.action == :hold
+    :shut_off => advice.action == :shut_off
+    :conflict => not advice.plan.suits_all()
+    :too_fast => advice.reminder == :too_fast
+    :stalled => advice.reminder == :stalled
+    :look => advice.reminder is some(:look(_))
+  })
+}
+
+pub type Alarm { last_heard: Map<Cue, Int> }
+
+pub fn Alarm.new() -> Alarm { Alarm { last_heard: Map() } }
+
+// Takes each minute's advice in turn, and says whether there's news in it.
+pub fn Alarm.rings(edit self, advice: Advice, minute: Int) -> Bool {
+  var is_news = false
+  for cue in cues(advice) {
+    if @last_heard.get(cue) is some(last) {
+      is_news = is_news or minute - last >= cue.quiet_minutes
+    } else {
+      is_news = true
+    }
+
+    @last_heard[cue] = minute
+  }
+
+  is_news
+}
