@@ -31,6 +31,10 @@ body { background: #15100d }
 .mature { color: var(--mature) }
 .overfired { color: var(--overfired) }
 
+/* A chart's key. */
+.key { font-size: 0.74rem; white-space: nowrap }
+.key::before { content: ""; display: inline-block; width: 0.55rem; height: 0.55rem; margin-inline-end: 0.35rem; border-radius: 50%; background: currentColor }
+
 .eyebrow { margin: 0; color: var(--muted-foreground); font: 600 0.72rem var(--font-sans); letter-spacing: 0.08em; text-transform: uppercase }
 
 @media (max-width: 60rem) {

@@ -5,6 +5,7 @@ import ./advice_card { AdviceCard }
 import ./controls
 import ./cutaway { Cutaway }
 import ./gauges
+import ./log_chart { LogChart }
 import ./spyholes { Spyholes }
 
 pub view FiringScreen() {
@@ -28,6 +29,7 @@ pub view FiringScreen() {
         <gauges.Estimates/>
         <Spyholes/>
       </div>
+      <LogChart/>
     </div>
   </main>
 }
