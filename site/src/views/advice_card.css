@@ -1,7 +1,7 @@
 .advice { display: grid; gap: 0.5rem; align-content: start; min-height: 9.6rem }
 header { display: flex; align-items: start; justify-content: space-between; gap: 1rem }
 header button { flex: none }
-h2 { margin: 0.1rem 0; font-size: 1.75rem; line-height: 1.2 }
+h2 { margin: 0.1rem 0; font: 600 1.8rem/1.2 var(--font-heading) }
 p { margin: 0 }
 .reason { color: var(--muted-foreground) }
 .hold h2 { color: var(--ember) }
@@ -11,5 +11,6 @@ p { margin: 0 }
 .notice { display: flex; align-items: center; gap: 0.6rem; min-height: 2.3rem; padding: 0.25rem 0.4rem 0.25rem 0.7rem; border-radius: 0.5rem; line-height: 1.3 }
 .notice span { flex: 1 }
 .notice :global(svg), .notice button { flex: none }
+.tip { background: #ffffff0a; color: var(--muted-foreground) }
 .reminder { background: #ffb4541c; color: #ffd9a3 }
 .conflict { background: #ff8a7520; color: #ffc2b6 }

@@ -2,12 +2,13 @@
 import icons { Icon }
 import widgets/dialog
 
-import ../rules/advice { Advice, Reminder }
+import ../rules/advice { Action, Advice, Reminder }
 import ../rules/heatwork
 import ../rules/kiln
 import ../rules/notebook { Notebook }
 import ../rules/shelves
 import ../rules/shutoff
+import ../rules/unloading
 import ../session
 import ./words
 
@@ -38,7 +39,14 @@ view Lit(given: Advice) {
         <span>"{words.conflict(given.plan)}{remedy(given)}"</span>
       </p>
     }
-    if given.reminder is some(reminder) { <Remind reminder={reminder}/> }
+    if given.reminder is some(reminder) {
+      <Remind reminder={reminder}/>
+    } else if given.plan.suits_all() {
+      <p class="notice tip">
+        <Icon name={icons.lightbulb}/>
+        <span>{tip(given.action, @notebook.estimate.reading)}</span>
+      </p>
+    }
   </div>
 }
 
@@ -100,6 +108,21 @@ view Cooling() {
       </p>
     </div>
   </header>
+}
+
+// What an old hand would say at this stage of a firing.
+fn tip(action: Action, reading: Int) -> Text {
+  if action == :shut_off { return "The pots will gain a little more as the kiln cools." }
+  if action == :hold {
+    return "To hold, trim the gas and the air until the thermometer is level."
+  }
+
+  if reading < kiln.fragile_below_celsius {
+    return "Go gently while the clay is raw. Add a little gas and air as the climb slows."
+  }
+
+  if reading < kiln.coloring_celsius { return "The pots are safe now, so you can turn up the gas." }
+  "For reds and greens, give the glazes {unloading.minutes_to_color} minutes of a reducing flame."
 }
 
 fn basis(notebook: Notebook) -> Text {

@@ -100,3 +100,10 @@ test "the damper is suggested in the direction that would help" {
   expect remedy(Advice { action: :hold, plan: Plan { wait: 10, windows }, reminder: none })
     == expected
 }
+
+test "the tip follows the thermometer" with test_tabs {
+  tab = lit_kiln()
+  expect text(tab, ".tip").starts_with("Go gently")
+  warm_up(tab)
+  expect text(tab, ".tip") == "For reds and greens, give the glazes 45 minutes of a reducing flame."
+}

@@ -57,8 +57,8 @@ view Pack(look: Look) {
     />
     <rect class="pat" x="8" y="46" width="224" height="5" rx="2.5"/>
     for i, cone in cones.pack key i {
-      <g transform="translate({205 - 36 * i} 47)">
-        <path class="cone" d={silhouette(look.glimpse.bends[i])}/>
+      <g transform="translate({35 + 36 * i} 47)">
+        <path class="cone" transform="scale(-1 1)" d={silhouette(look.glimpse.bends[i])}/>
         <text y="15">{cone.number}</text>
       </g>
     }
