@@ -25,6 +25,7 @@ body { background: #15100d }
 /* Every screen has the kiln on the left, and its own panels beside it. */
 .screen { display: grid; grid-template-columns: minmax(19rem, 28.5rem) minmax(36rem, 1fr); gap: 1.25rem; align-items: start }
 
+.desk { display: grid; gap: 0.75rem }
 .panel { padding: 0.8rem 1rem; border: 1px solid var(--rule); border-radius: 0.75rem; background: var(--panel) }
 
 .underfired { color: var(--underfired) }

@@ -2,17 +2,22 @@
 import icons { Icon }
 import widgets/dialog
 
+import ./session
 import ./views/controls
 import ./views/firing_screen { FiringScreen }
 import ./views/pots
+import ./views/results { ResultsScreen }
 
 view Page() {
   <div class="page dark">
     <header class="masthead">
       <h1><Icon name={icons.flame}/>"Firing the Gas Kiln"</h1>
-      <controls.Timekeeper/>
+      if session.stage is :firing { <controls.Timekeeper/> }
     </header>
-    <FiringScreen/>
+    match session.stage {
+      :firing => <FiringScreen/>
+      :unloaded(found) => <ResultsScreen found={found}/>
+    }
     <dialog.ConfirmDialog/>
     <pots.Definitions/>
   </div>

@@ -27,3 +27,9 @@ pub fn warm_up(tab: BrowserTab) {
 pub fn text(tab: BrowserTab, selector: Str) -> Text { tab.texts(css(selector)).join(" | ") }
 
 pub fn time(tab: BrowserTab) -> Text { tab.texts(role(:timer)).join("") }
+
+pub fn unload(tab: BrowserTab) {
+  tab.click("Shut off")
+  if tab.is_visible("Shut off anyway") { tab.click("Shut off anyway") }
+  tab.click("Let it cool, and unload")
+}

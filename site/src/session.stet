@@ -4,6 +4,7 @@ import ./rules/burners { Burners }
 import ./rules/firing { Firing }
 import ./rules/setup { Setup }
 import ./rules/shelves { Spyhole }
+import ./rules/unloading { Unloading }
 
 pub table Speed | minutes_a_second: Int {
   slow          | 2
@@ -11,6 +12,9 @@ pub table Speed | minutes_a_second: Int {
   fast          | 30
 }
 
+pub type Stage = firing | unloaded(Unloading)
+
+pub var stage = Stage.firing
 pub var current = Firing(Setup {})
 pub var is_running = false
 pub var speed = Speed.steady
@@ -30,6 +34,12 @@ pub fn look(spyholes: [Spyhole]) {
 pub fn adjust(burners: Burners) { @current.adjust(burners) }
 
 pub fn shut_off() { @current.shut_off() }
+
+pub fn unload() {
+  pause()
+  @current.cool()
+  @stage = :unloaded(@current.unload() else return)
+}
 
 pub fn pause() { @is_running = false }
 
@@ -58,5 +68,6 @@ task run_clock {
   loop {
     await sleep(1s / @speed.minutes_a_second)
     pass(1)
+    if @current.is_cold() { pause() }
   }
 }

@@ -116,6 +116,16 @@ pub fn Firing.look(edit self, spyhole: Spyhole) {
   @pass_minute()
 }
 
+pub fn Firing.cool(edit self) {
+  claim every shelf: Shelf { @true_heat(shelf) >= old @true_heat(shelf) }
+
+  while not @is_lit() and not @is_cold() {
+    invariant every shelf: Shelf { @true_heat(shelf) >= old @true_heat(shelf) }
+
+    @pass_minute()
+  }
+}
+
 pub fn Firing.unload(self) -> Unloading? {
   claim (result is not none) == @is_cold()
 
@@ -128,7 +138,8 @@ pub fn Firing.unload(self) -> Unloading? {
   }
 
   if not @is_cold() { return none }
-  then = (try @shutoff).kiln
+  shutoff = try @shutoff
+  then = shutoff.kiln
   Unloading {
     outcomes: [
       @outcome(:top, then),
@@ -137,6 +148,7 @@ pub fn Firing.unload(self) -> Unloading? {
       @outcome(:bottom, then),
     ],
     history: @history,
+    shut_off_at: shutoff.minute,
     drift: then.drift(),
   }
 }

@@ -23,7 +23,7 @@ fn warmed(setup: Setup) -> Firing {
 
 fn cooled(take firing: Firing) -> Unloading {
   firing.shut_off()
-  while not firing.is_cold() { firing.pass_minute() }
+  firing.cool()
   firing.unload() else panic("a cold kiln can be unloaded")
 }
 

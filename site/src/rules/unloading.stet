@@ -38,7 +38,12 @@ pub fn Outcome.cooling_share(self) -> Int {
 
 // `history` has the four shelves as they truly were at each minute. `drift` is how far the
 // thermometer was reading above the middle of the kiln at the shutoff.
-pub data Unloading { outcomes: [Outcome; 4], history: List<[Ware; 4]>, drift: Int }
+pub data Unloading {
+  outcomes: [Outcome; 4],
+  history: List<[Ware; 4]>,
+  shut_off_at: Int,
+  drift: Int,
+}
 
 pub fn Unloading.saleable(self) -> Int { @outcomes.count(outcome => outcome.finish.is_saleable()) }
 

@@ -107,6 +107,10 @@ view Cooling() {
         }
       </p>
     </div>
+    <button class="primary" on.click={session.unload()}>
+      <Icon name={icons.door_open}/>
+      "Let it cool, and unload"
+    </button>
   </header>
 }
 

@@ -2,7 +2,6 @@
 .picture { position: relative }
 .dial { position: absolute; inset: 0 auto auto 0 }
 
-.desk { display: grid; gap: 0.75rem }
 .evidence { display: grid; grid-template-columns: minmax(0, 1fr) 15.5rem; gap: 0.75rem }
 
 @media (max-width: 74rem) {

@@ -5,6 +5,7 @@ import ../rules/glazes { Fate }
 import ../rules/heatwork { Heat }
 import ../rules/shelves
 import ../rules/shutoff { Plan }
+import ../rules/unloading { Finish }
 
 // Time since lighting, such as "7:05".
 pub fn clock(minute: Int) -> Text { "{minute / 60}:{(minute % 60).zero_pad(2)}" }
@@ -23,6 +24,15 @@ pub fn cone(heat: Heat) -> Text {
 
 pub fn gas_off(minute: Int) -> Text {
   "{if minute >= firing.longest_burn { "The gas ran out" } else { "Shut off" }} at {clock(minute)}"
+}
+
+pub fn verdict(finish: Finish) -> Str {
+  if finish.is_cracked { return "Cracked" }
+  match finish.fate {
+    :underfired => "Underfired"
+    :mature => "Mature"
+    :overfired => "Overfired"
+  }
 }
 
 // Names the shelves that a plan gives up.

@@ -1,0 +1,98 @@
+// The unloaded kiln, shelf by shelf.
+import ../rules/burners
+import ../rules/glazes { Glaze }
+import ../rules/unloading { Finish, Outcome, Unloading }
+import ../session
+import ./cutaway { Cutaway }
+import ./gauges
+import ./hindsight { Hindsight }
+import ./pots
+import ./words
+
+pub view ResultsScreen(found: Unloading) {
+  <main class="screen">
+    <section class="stack" aria-label="Kiln">
+      <Cutaway
+        load={session.current.setup.load}
+        burners={burners.closed}
+        finishes={found.outcomes.map(outcome => outcome.finish)}
+      />
+    </section>
+    <div class="desk">
+      <section class="panel" aria-label="Results">
+        <header>
+          <p class="eyebrow">
+            "{session.current.setup.model.label} · {words.gas_off(found.shut_off_at)}"
+          </p>
+          <h2 tabindex="-1" autofocus>{headline(found.saleable())}</h2>
+        </header>
+        <ul>
+          for outcome in found.outcomes { <ShelfResult outcome={outcome}/> }
+        </ul>
+        <div class="under-gauges"><gauges.Scale/></div>
+      </section>
+      <Hindsight found={found} readings={session.current.notebook.readings()}/>
+    </div>
+  </main>
+}
+
+table headline(saleable: Int) -> Str {
+  0    => "Nothing to sell. It’s as well this was a rehearsal."
+  1    => "One shelf of four came out well"
+  2    => "Two shelves of four came out well"
+  3    => "Three shelves of four came out well"
+  else => "All four shelves came out well"
+}
+
+view ShelfResult(outcome: Outcome) {
+  <li class="outcome {outcome.shelf.name}">
+    <svg viewBox="-100 -59 200 66" aria-hidden="true">
+      <pots.Row shelf={outcome.shelf} glaze={outcome.glaze} finish={outcome.finish}/>
+      <rect x="-98" width="196" height="4" rx="1"/>
+    </svg>
+    <div class="findings">
+      <h3>
+        <strong>{outcome.shelf.label}</strong>" {outcome.glaze.label}, {outcome.glaze.range()}"
+      </h3>
+      <strong class="verdict {outcome.finish.fate.name}" class.cracked={outcome.finish.is_cracked}>
+        "{words.verdict(outcome.finish)} · {words.cone(outcome.heat)}"
+      </strong>
+      <p>
+        {appearance(outcome.glaze, outcome.finish)}" "
+        <span class="account">{account(outcome)}</span>
+      </p>
+      <gauges.Gauge glaze={outcome.glaze} heat={outcome.heat_at_shutoff} cooled={outcome.heat}/>
+    </div>
+  </li>
+}
+
+fn appearance(glaze: Glaze, finish: Finish) -> Text {
+  surface = match finish.fate {
+    :underfired => "Dry and chalky"
+    :mature => color(glaze, finish.is_reduced)
+    :overfired => "Blistered, and run onto the shelf"
+  }
+
+  if finish.is_cracked { "{surface}, and split by a fast start." } else { "{surface}." }
+}
+
+table color(glaze: Glaze, is_reduced: Bool) -> Str {
+  :shino       | true  => "Toasted orange"
+  :shino       | false => "Plain white, for want of reduction"
+  :tenmoku     | true  => "Black, breaking to rust"
+  :tenmoku     | false => "Flat brown, for want of reduction"
+  :celadon     | true  => "Sea green"
+  :celadon     | false => "Straw yellow, for want of reduction"
+  :wood_ash    | true  => "Mossy olive"
+  :wood_ash    | false => "Tan, for want of reduction"
+  :copper_red  | true  => "Oxblood red"
+  :copper_red  | false => "Pale green, for want of reduction"
+  :rutile_blue | true  => "Streaked blue"
+  :rutile_blue | false => "Beige, for want of reduction"
+  :satin_white | true  => "Cool, soft white"
+  :satin_white | false => "Warm, soft white"
+}
+
+fn account(outcome: Outcome) -> Text {
+  "Estimated: {words.cone(outcome.estimated)}. Cooling did {outcome.cooling_share()}% of the work."
+}
