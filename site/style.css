@@ -14,7 +14,7 @@
   --rule: #3a2f28;
 }
 
-body { background: #15100d }
+html, body { background: #15100d }
 
 .page { max-width: 86rem; margin-inline: auto; padding: 0 1.25rem 1.25rem; background: none }
 

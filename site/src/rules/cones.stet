@@ -18,7 +18,7 @@ pub table Cone | number: Int | celsius: Int {
 pub fn Cone.heat(self) -> Heat { heatwork.of_rating(@celsius) }
 
 // The cones behind each spyhole. The first two fall early, while there's time to even the kiln out.
-pub const pack: [Cone; 6] = [:four, :six, :eight, :nine, :ten, :eleven]
+pub const pack: [Cone; 7] = [:four, :six, :eight, :nine, :ten, :eleven, :twelve]
 
 // Potters read a cone's tip like the hand of a clock. It stands at 0, and is down at 6 o'clock.
 pub type Bend = Int where 0 <= it <= 6
@@ -39,7 +39,7 @@ pub data Bounds { least: Heat = 0, most: Heat = Int.max_value() }
 pub fn Bounds.has(self, heat: Heat) -> Bool { @least <= heat <= @most }
 
 // How far each cone of the pack has bent.
-pub data Glimpse { bends: [Bend; 6] }
+pub data Glimpse { bends: [Bend; 7] }
 
 pub fn glimpse(heat: Heat) -> Glimpse {
   // Cones are coarse, but they never lie.
@@ -48,7 +48,7 @@ pub fn glimpse(heat: Heat) -> Glimpse {
   Glimpse {
     bends: [
       bend(pack[0], heat), bend(pack[1], heat), bend(pack[2], heat),
-      bend(pack[3], heat), bend(pack[4], heat), bend(pack[5], heat),
+      bend(pack[3], heat), bend(pack[4], heat), bend(pack[5], heat), bend(pack[6], heat),
     ],
   }
 }

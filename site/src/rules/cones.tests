@@ -1,10 +1,10 @@
-fn bends_at(rating: Int) -> [Bend; 6] { glimpse(heatwork.of_rating(rating)).bends }
+fn bends_at(rating: Int) -> [Bend; 7] { glimpse(heatwork.of_rating(rating)).bends }
 
-expect glimpse(0).bends == [0, 0, 0, 0, 0, 0]
-expect bends_at(1150) == [3, 0, 0, 0, 0, 0]
-expect bends_at(1249) == [6, 6, 6, 3, 0, 0]
-expect bends_at(1284) == [6, 6, 6, 6, 5, 3]
-expect bends_at(1400) == [6, 6, 6, 6, 6, 6]
+expect glimpse(0).bends == [0, 0, 0, 0, 0, 0, 0]
+expect bends_at(1150) == [3, 0, 0, 0, 0, 0, 0]
+expect bends_at(1249) == [6, 6, 6, 3, 0, 0, 0]
+expect bends_at(1284) == [6, 6, 6, 6, 5, 3, 0]
+expect bends_at(1400) == [6, 6, 6, 6, 6, 6, 6]
 
 test "a cone is down at exactly its own heatwork" {
   cone = each(Cone.four, Cone.nine, Cone.eleven)

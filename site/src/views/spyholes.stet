@@ -55,10 +55,10 @@ view Pack(look: Look) {
       height="66"
       fill="rgb({@color.red} {@color.green} {@color.blue})"
     />
-    <rect class="pat" x="8" y="46" width="224" height="5" rx="2.5"/>
+    <rect class="pat" x="5" y="46" width="230" height="5" rx="2.5"/>
     for i, cone in cones.pack key i {
-      <g transform="translate({35 + 36 * i} 47)">
-        <path class="cone" transform="scale(-1 1)" d={silhouette(look.glimpse.bends[i])}/>
+      <g transform="translate({14 + 32 * i} 47)">
+        <path class="cone" d={silhouette(look.glimpse.bends[i])}/>
         <text y="15">{cone.number}</text>
       </g>
     }
@@ -72,12 +72,12 @@ fn silhouette(bend: Bend) -> Text {
   for i in 0..=segments {
     along = F64(i) / F64(segments)
     angle = 0.1 + F64(bend) * 0.48 * along
-    half_width = 4.8 * (1.0 - along) + 0.4
+    half_width = 4.2 * (1.0 - along) + 0.4
     (dx, dy) = (half_width * angle.cos(), half_width * angle.sin())
     left.push("{(x - dx).round_to(1)} {(y - dy).round_to(1)}")
     right.push("{(x + dx).round_to(1)} {(y + dy).round_to(1)}")
     turned = angle + F64(bend) * 0.024
-    (x, y) = (x + 4.0 * turned.sin(), y - 4.0 * turned.cos())
+    (x, y) = (x + 3.8 * turned.sin(), y - 3.8 * turned.cos())
   }
 
   "M{(left + right.reversed()).join(" L")}Z"
@@ -98,8 +98,11 @@ fn describe(glimpse: Glimpse) -> Text {
   (last_down + bending).join(", ")
 }
 
-expect describe(Glimpse { bends: [0; 6] }) == "all standing"
-expect describe(Glimpse { bends: [3, 0, 0, 0, 0, 0] }) == "4 at 3 o’clock"
-expect describe(Glimpse { bends: [6, 6, 6, 6, 5, 3] }) == "9 down, 10 at 5 o’clock, 11 at 3 o’clock"
-expect describe(Glimpse { bends: [6; 6] }) == "11 down"
+expect describe(Glimpse { bends: [0; 7] }) == "all standing"
+expect describe(Glimpse { bends: [3, 0, 0, 0, 0, 0, 0] }) == "4 at 3 o’clock"
+
+expect describe(Glimpse { bends: [6, 6, 6, 6, 5, 3, 0] })
+  == "9 down, 10 at 5 o’clock, 11 at 3 o’clock"
+
+expect describe(Glimpse { bends: [6; 7] }) == "12 down"
 expect silhouette(0) != silhouette(1)

@@ -8,7 +8,7 @@ test "cones are hidden until they're looked at, and a look takes a minute" {
   tab = lit_kiln()
   expect tab.count(css(".cone")) == 0
   tab.click("Look at the bottom cones")
-  expect tab.count(css(".bottom .cone")) == 6 and tab.count(css(".top .cone")) == 0
+  expect tab.count(css(".bottom .cone")) == 7 and tab.count(css(".top .cone")) == 0
   expect text(tab, ".peephole.bottom p") == "0:00 · all standing" and time(tab) == "0:01"
 }
 
