@@ -5,6 +5,7 @@ import widgets/dialog
 import ./session
 import ./views/controls
 import ./views/firing_screen { FiringScreen }
+import ./views/loading { LoadingScreen }
 import ./views/pots
 import ./views/results { ResultsScreen }
 
@@ -15,6 +16,7 @@ view Page() {
       if session.stage is :firing { <controls.Timekeeper/> }
     </header>
     match session.stage {
+      :loading => <LoadingScreen/>
       :firing => <FiringScreen/>
       :unloaded(found) => <ResultsScreen found={found}/>
     }

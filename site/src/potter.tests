@@ -1,7 +1,17 @@
 // Steps that the page tests share.
 import test_tabs { BrowserTab, css, open_tab, role }
 
-pub fn lit_kiln() -> BrowserTab { open_tab("/") }
+// The usual load in the usual kiln, with the clock stopped at 0:00.
+pub fn lit_kiln() -> BrowserTab {
+  tab = open_tab("/")
+  light(tab)
+  tab
+}
+
+pub fn light(tab: BrowserTab) {
+  tab.click("Light the kiln")
+  tab.click("Pause")
+}
 
 pub fn set(tab: BrowserTab, gas: Int, air: Int, damper: Int = 50) {
   tab.type("Gas", "{gas}")

@@ -2,8 +2,9 @@
 import ./rules/alarm { Alarm }
 import ./rules/burners { Burners }
 import ./rules/firing { Firing }
-import ./rules/setup { Setup }
-import ./rules/shelves { Spyhole }
+import ./rules/glazes { Glaze }
+import ./rules/setup { Model, Setup }
+import ./rules/shelves { Shelf, Spyhole }
 import ./rules/unloading { Unloading }
 
 pub table Speed | minutes_a_second: Int {
@@ -12,9 +13,10 @@ pub table Speed | minutes_a_second: Int {
   fast          | 30
 }
 
-pub type Stage = firing | unloaded(Unloading)
+pub type Stage = loading | firing | unloaded(Unloading)
 
-pub var stage = Stage.firing
+pub var stage = Stage.loading
+pub var setup = Setup {}
 pub var current = Firing(Setup {})
 pub var is_running = false
 pub var speed = Speed.steady
@@ -23,6 +25,22 @@ pub var pauses_for_news = true
 var alarm = Alarm()
 
 pub live advice = @current.advice()
+
+pub fn choose_kiln(model: Model) { @setup.model = model }
+
+pub fn choose_glaze(shelf: Shelf, glaze: Glaze) { @setup.load[Int(shelf)] = glaze }
+
+pub fn light() {
+  @current = Firing(Setup { ..@setup, seed: Random.below(1_000_000) })
+  @alarm = Alarm()
+  @stage = :firing
+  @is_running = true
+}
+
+pub fn start_over() {
+  pause()
+  @stage = :loading
+}
 
 pub fn look(spyholes: [Spyhole]) {
   for spyhole in spyholes {

@@ -7,7 +7,7 @@ import ./kiln { Quirks }
 pub table Model | label: Str      | reputation: Str {
   faithful      | "Old Faithful"  | "Fires almost evenly, and its thermometer is almost honest."
   hothead       | "Hothead"       | "The top races ahead, and the thermometer reads low."
-  borrowed      | "Borrowed kiln" | "Nobody knows its habits. It's a different one each time."
+  borrowed      | "Borrowed kiln" | "Nobody knows its habits. It’s a different one each time."
 }
 
 // The seed picks out which kiln was borrowed.

@@ -3,8 +3,8 @@
 pub data Color { red: Int, green: Int, blue: Int }
 
 const scale: [(Int, Color)] = [
-  (20, Color { red: 30, green: 24, blue: 21 }),
-  (480, Color { red: 48, green: 22, blue: 17 }),
+  (20, Color { red: 68, green: 58, blue: 52 }),
+  (480, Color { red: 62, green: 34, blue: 27 }),
   (650, Color { red: 112, green: 22, blue: 9 }),
   (800, Color { red: 178, green: 42, blue: 8 }),
   (950, Color { red: 226, green: 84, blue: 12 }),

@@ -17,6 +17,7 @@ pub view ResultsScreen(found: Unloading) {
         burners={burners.closed}
         finishes={found.outcomes.map(outcome => outcome.finish)}
       />
+      <button on.click={session.start_over()}>"Load another kiln"</button>
     </section>
     <div class="desk">
       <section class="panel" aria-label="Results">

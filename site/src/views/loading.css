@@ -1,0 +1,26 @@
+figure { margin: 0 }
+figcaption { margin-top: 0.5rem; color: var(--muted-foreground); font: italic 1rem var(--font-heading); text-align: center }
+
+.desk { gap: 1rem; padding-top: 1.2rem }
+h2 { margin: 0 0 0.5rem; font: 600 2.1rem/1.15 var(--font-heading) }
+header p { max-width: 44rem; margin: 0; color: var(--muted-foreground); font-size: 1.05rem }
+
+.kilns { display: grid; grid-template-columns: repeat(auto-fit, minmax(12rem, 1fr)); gap: 0.75rem }
+.kilns label { display: flex; align-items: start; gap: 0.6rem; cursor: pointer }
+.kilns label:has(:checked) { border-color: var(--primary); background: #2e2015 }
+.kilns input { flex: none; margin-top: 0.15rem }
+.kilns small { display: block; margin-top: 0.15rem; color: var(--muted-foreground); font-weight: 400 }
+
+.stacking { display: grid; grid-template-columns: 4rem 14rem 1fr; align-items: center; gap: 0.3rem 0.8rem; margin-top: 0.45rem }
+.range { grid-column: -2 }
+.overlap { margin: 0.2rem 0 0; color: var(--muted-foreground) }
+
+@media (max-width: 60rem) {
+  .desk { padding-top: 0 }
+  figure { width: min(100%, 17rem); margin-inline: auto }
+}
+
+@media (max-width: 36rem) {
+  h2 { font-size: 1.6rem }
+  .stacking { grid-template-columns: 4rem 1fr }
+}

@@ -1,0 +1,91 @@
+// The first screen, on which the potter picks a kiln and stacks it.
+import icons { Icon }
+
+import ../rules/burners
+import ../rules/glazes { Glaze }
+import ../rules/setup { Model }
+import ../rules/shelves { Shelf }
+import ../rules/unloading { Finish }
+import ../session
+import ./cutaway { Cutaway }
+import ./gauges
+
+const hoped_for = Finish { fate: :mature, is_reduced: true, is_cracked: false }
+
+pub view LoadingScreen() {
+  <main class="screen loading">
+    <figure>
+      <Cutaway load={session.setup.load} burners={burners.closed} finishes={[hoped_for; 4]}/>
+      <figcaption>"A month’s work, as you hope to see it again."</figcaption>
+    </figure>
+    <div class="desk">
+      <header>
+        <h2>"Rehearse the firing before you risk the pots."</h2>
+        <p>
+          "Pots mature by time and temperature together. The top and bottom of a kiln heat unevenly, "
+          "and its one thermometer drifts. Work the gas, air and damper, check the cones through the "
+          "spyholes, and shut off at a moment that suits every shelf."
+        </p>
+      </header>
+      <Kilns/>
+      <Stacking/>
+      <div class="row">
+        <button class="primary" on.click={session.light()}>
+          <Icon name={icons.flame}/>
+          "Light the kiln"
+        </button>
+      </div>
+    </div>
+  </main>
+}
+
+view Kilns() {
+  <div class="kilns" role="radiogroup" aria-label="Kiln">
+    for model in Model.all {
+      <label class="panel">
+        <input
+          type="radio"
+          name="kiln"
+          aria-label={model.label}
+          checked={model == session.setup.model}
+          on.change={session.choose_kiln(model)}
+        />
+        <span><strong>{model.label}</strong><small>{model.reputation}</small></span>
+      </label>
+    }
+  </div>
+}
+
+view Stacking() {
+  <section class="panel" aria-label="Glazes">
+    <h3 class="eyebrow">"Glazes, and the heatwork that each one wants"</h3>
+    for shelf in Shelf.all {
+      glaze = session.setup.load[Int(shelf)]
+      <div class="stacking">
+        <strong>{shelf.label}</strong>
+        <select
+          aria-label="{shelf.label} glaze"
+          value={glaze}
+          on.change={session.choose_glaze(shelf, value)}
+        >
+          for choice in Glaze.all {
+            <option value={choice.name}>"{choice.label}, {choice.range()}"</option>
+          }
+        </select>
+        <div class="range"><gauges.Gauge glaze={glaze} heat={0} cooled={0}/></div>
+      </div>
+    }
+    <div class="stacking"><div class="range"><gauges.Scale/></div></div>
+    <p class="overlap" role="status">{overlap(session.setup.load)}</p>
+  </section>
+}
+
+fn overlap(load: [Glaze]) -> Text {
+  from = load.map(glaze => glaze.from.number).max() else 0
+  to = load.map(glaze => glaze.to.number).min() else 0
+  if from < to {
+    return "An even kiln would suit them all from cone {from} to cone {to}."
+  }
+
+  "These glazes share no range, so you’ll need to fire the kiln unevenly on purpose."
+}

@@ -1,0 +1,42 @@
+import test_tabs { css, open_tab, wait }
+
+import ../potter { light, pass, text, time, unload, warm_up }
+
+with test_tabs
+
+test "lighting the kiln starts the clock" {
+  tab = open_tab("/")
+  tab.click("Light the kiln")
+  wait(1050ms)
+  expect time(tab) == "0:10"
+}
+
+test "a glaze goes on the shelf that it was chosen for, and a clash is pointed out" {
+  tab = open_tab("/")
+  expect text(tab, ".overlap") == "An even kiln would suit them all from cone 9 to cone 10."
+  tab.type("Bottom glaze", "satin_white")
+  expect text(tab, ".overlap").starts_with("These glazes share no range")
+  expect tab.count(css(".pot.satin_white")) == 4 and tab.count(css(".pot.shino")) == 0
+  light(tab)
+  expect text(tab, ".shelf.bottom .name") == "Bottom Satin white"
+  expect text(tab, ".conflict")
+    == "No shutoff time suits every shelf. At the best one, the bottom shelf would be overfired."
+      + " Closing the damper holds heat up."
+}
+
+test "the chosen kiln is the one that's fired, and the next firing starts cold" {
+  tab = open_tab("/")
+  tab.click("Hothead")
+  light(tab)
+  warm_up(tab)
+  pass(tab, 160)
+  unload(tab)
+  expect tab.is_visible("Hothead · Shut off at 8:40")
+  expect text(tab, ".temperatures p").ends_with("the thermometer read 18 °C low.")
+
+  tab.click("Load another kiln")
+  expect tab.is_checked("Hothead")
+  light(tab)
+  expect time(tab) == "0:00" and text(tab, ".reading") == "20 °C"
+  expect text(tab, ".opening") == "30% | 20% | 50%"
+}
