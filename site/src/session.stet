@@ -3,6 +3,7 @@ import ./rules/alarm { Alarm }
 import ./rules/burners { Burners }
 import ./rules/firing { Firing }
 import ./rules/glazes { Glaze }
+import ./rules/script { Minutes, Script, Step }
 import ./rules/setup { Model, Setup }
 import ./rules/shelves { Shelf, Spyhole }
 import ./rules/unloading { Unloading }
@@ -16,47 +17,68 @@ pub table Speed | minutes_a_second: Int {
 pub type Stage = loading | firing | unloaded(Unloading)
 
 pub var stage = Stage.loading
-pub var setup = Setup {}
 pub var current = Firing(Setup {})
 pub var is_running = false
 pub var speed = Speed.steady
 pub var pauses_for_news = true
 
+// This is the script of `current`. While the kiln is being loaded, only its setup matters.
+var recording = Script { setup: Setup {} }
 var alarm = Alarm()
 
+pub live setup = @recording.setup
 pub live advice = @current.advice()
 
-pub fn choose_kiln(model: Model) { @setup.model = model }
+pub fn choose_kiln(model: Model) { @recording.setup.model = model }
 
-pub fn choose_glaze(shelf: Shelf, glaze: Glaze) { @setup.load[Int(shelf)] = glaze }
+pub fn choose_glaze(shelf: Shelf, glaze: Glaze) { @recording.setup.load[Int(shelf)] = glaze }
 
-pub fn light() {
-  @current = Firing(Setup { ..@setup, seed: Random.below(1_000_000) })
-  @alarm = Alarm()
-  @stage = :firing
+pub fn light(head_start: List<Step> = []) {
+  open(Script { setup: Setup { ..@setup, seed: Random.below(1_000_000) }, steps: head_start })
   @is_running = true
 }
 
-pub fn start_over() {
+pub fn go_back_to(minute: Minutes) { open(@recording.until(minute)) }
+
+fn open(opened: Script) {
+  (@recording, @current, @alarm, @stage) = (opened, opened.replay(), Alarm(), :firing)
+  listen()
   pause()
-  @stage = :loading
 }
+
+pub fn adjust(burners: Burners) { perform(:adjust(burners)) }
 
 pub fn look(spyholes: [Spyhole]) {
-  for spyhole in spyholes {
-    @current.look(spyhole)
-    listen()
-  }
+  for spyhole in spyholes { perform(:look(spyhole)) }
 }
 
-pub fn adjust(burners: Burners) { @current.adjust(burners) }
+pub fn pass(minutes: Int) {
+  for _ in 0..minutes { perform(:wait(1)) }
+}
 
-pub fn shut_off() { @current.shut_off() }
+pub fn shut_off() { perform(:shut_off) }
+
+fn perform(step: Step) {
+  script.perform(edit @current, step)
+  @recording.add(step)
+  listen()
+}
+
+// The alarm hears every minute, even while the clock is stopped, so that old news can't ring it.
+fn listen() {
+  given = @advice else return
+  if @alarm.rings(given, @current.minute) and @pauses_for_news { pause() }
+}
 
 pub fn unload() {
   pause()
   @current.cool()
   @stage = :unloaded(@current.unload() else return)
+}
+
+pub fn start_over() {
+  pause()
+  @stage = :loading
 }
 
 pub fn pause() { @is_running = false }
@@ -66,19 +88,6 @@ pub fn toggle_clock() { @is_running = not @is_running }
 pub fn set_speed(speed: Speed) { @speed = speed }
 
 pub fn set_pauses_for_news(is_on: Bool) { @pauses_for_news = is_on }
-
-pub fn pass(minutes: Int) {
-  for _ in 0..minutes {
-    @current.pass_minute()
-    listen()
-  }
-}
-
-// The alarm hears every minute, even while the clock is stopped, so that old news can't ring it.
-fn listen() {
-  given = @advice else return
-  if @alarm.rings(given, @current.minute) and @pauses_for_news { pause() }
-}
 
 task run_clock {
   run while @is_running

@@ -3,6 +3,7 @@ import icons { Icon }
 
 import ../rules/burners
 import ../rules/glazes { Glaze }
+import ../rules/script
 import ../rules/setup { Model }
 import ../rules/shelves { Shelf }
 import ../rules/unloading { Finish }
@@ -34,6 +35,7 @@ pub view LoadingScreen() {
           <Icon name={icons.flame}/>
           "Light the kiln"
         </button>
+        <button on.click={session.light(head_start: script.to_red_heat)}>"Skip to red heat"</button>
       </div>
     </div>
   </main>

@@ -1,5 +1,8 @@
 // The unloaded kiln, shelf by shelf.
+import icons { Icon }
+
 import ../rules/burners
+import ../rules/firing
 import ../rules/glazes { Glaze }
 import ../rules/unloading { Finish, Outcome, Unloading }
 import ../session
@@ -17,7 +20,7 @@ pub view ResultsScreen(found: Unloading) {
         burners={burners.closed}
         finishes={found.outcomes.map(outcome => outcome.finish)}
       />
-      <button on.click={session.start_over()}>"Load another kiln"</button>
+      <TryAgain shut_off_at={found.shut_off_at}/>
     </section>
     <div class="desk">
       <section class="panel" aria-label="Results">
@@ -35,6 +38,30 @@ pub view ResultsScreen(found: Unloading) {
       <Hindsight found={found} readings={session.current.notebook.readings()}/>
     </div>
   </main>
+}
+
+// Most firings are won or lost in the last two hours, so that's where the slider starts.
+view TryAgain(shut_off_at: Int) {
+  var minute = max(shut_off_at - 120, 0)
+
+  <div class="again panel">
+    <h2 class="eyebrow">"What if you’d done it differently?"</h2>
+    <input
+      type="range"
+      aria-label="Time to go back to"
+      aria-valuetext={words.clock(@minute)}
+      min="0"
+      max={min(shut_off_at, firing.longest_burn - 1)}
+      value={edit @minute}
+    />
+    <div class="row">
+      <button class="primary" on.click={session.go_back_to(@minute)}>
+        <Icon name={icons.history}/>
+        "Go back to {words.clock(@minute)}"
+      </button>
+      <button on.click={session.start_over()}>"Load another kiln"</button>
+    </div>
+  </div>
 }
 
 table headline(saleable: Int) -> Str {

@@ -1,0 +1,72 @@
+// Everything that the potter did in a firing. The kiln has no chance in it, so a script is enough
+// to bring a firing back, or to go back to any minute of it.
+import json { Json }
+
+import ./burners { Burners }
+import ./firing { Firing }
+import ./setup { Setup }
+import ./shelves { Spyhole }
+
+pub type Minutes = Int where it >= 0
+
+pub type Step = wait(Minutes) | adjust(Burners) | look(Spyhole) | shut_off
+
+pub data Script { setup: Setup, steps: List<Step> = [] }
+pub Script is Json
+
+// Five careful hours, which bring any of the kilns to about 950 °C.
+pub const to_red_heat: List<Step> = [
+  :wait(120),
+  :adjust(Burners { gas: 45, air: 32, damper: 50 }),
+  :wait(120),
+  :adjust(Burners { gas: 60, air: 50, damper: 50 }),
+  :wait(60),
+]
+
+pub fn perform(edit firing: Firing, step: Step) {
+  match step {
+    :wait(minutes) => for _ in 0..minutes {
+      if firing.is_cold() { return }
+      firing.pass_minute()
+    }
+    :adjust(setting) => firing.adjust(setting)
+    :look(spyhole) => firing.look(spyhole)
+    :shut_off => firing.shut_off()
+  }
+}
+
+pub fn Script.replay(self) -> Firing {
+  var firing = Firing(@setup)
+  for step in @steps { perform(edit firing, step) }
+  firing
+}
+
+// A running clock or a dragged slider sends a stream of steps, which are kept as one.
+pub fn Script.add(edit self, step: Step) {
+  match (@steps.last(), step) {
+    (some(:wait(before)), :wait(more)) => @steps[@steps.size - 1] = :wait(before + more)
+    (some(:adjust(_)), :adjust(_)) => @steps[@steps.size - 1] = step
+    else => @steps.push(step)
+  }
+}
+
+// The script as it stood when the clock reached this minute.
+pub fn Script.until(self, minute: Minutes) -> Script {
+  var steps = List<Step>(), left = minute
+  for step in @steps {
+    if left == 0 { break }
+    match step {
+      :wait(minutes) => {
+        steps.push(:wait(min(minutes, left)))
+        left -= min(minutes, left)
+      }
+      :look(_) => {
+        steps.push(step)
+        left -= 1
+      }
+      else => steps.push(step)
+    }
+  }
+
+  Script { setup: @setup, steps }
+}

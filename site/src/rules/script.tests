@@ -1,0 +1,55 @@
+import ./setup { Model }
+
+type Move = pass(u8) | set(Burners) | peek(Spyhole) | stop
+
+test "a script replays the firing that it recorded, and every minute on the way" (
+  seed: Int,
+  moves: List<Move>,
+) {
+  setup = Setup { model: :borrowed, seed }
+  var script = Script { setup }, firing = Firing(setup), earlier = List<Firing>()
+  for move in moves {
+    step: Step = match move {
+      :pass(minutes) => :wait(minutes)
+      :set(setting) => :adjust(setting)
+      :peek(spyhole) => :look(spyhole)
+      :stop => :shut_off
+    }
+
+    started = firing.minute
+    perform(edit firing, step)
+    script.add(step)
+    if firing.is_lit() and firing.minute > started { earlier.push(firing) }
+  }
+
+  expect json.decode<Script>(json.encode(script)).replay() == firing
+  for then in earlier { expect script.until(then.minute).replay() == then }
+}
+
+test "runs of waits and of adjustments are merged" {
+  var script = Script { setup: Setup {} }
+  steps: List<Step> = [
+    :wait(1),
+    :wait(2),
+    :adjust(burners.closed),
+    :adjust(burners.gentle),
+    :wait(4),
+  ]
+  for step in steps { script.add(step) }
+  expect script.steps == [:wait(3), :adjust(burners.gentle), :wait(4)]
+  expect script.until(5).steps == [:wait(3), :adjust(burners.gentle), :wait(2)]
+  expect script.until(0).steps.is_empty()
+}
+
+test "an endless wait ends when the kiln is cold" {
+  expect Script { setup: Setup {}, steps: [:wait(Int.max_value())] }.replay().is_cold()
+}
+
+test "the head start reaches red heat and cracks nothing" {
+  setup = Setup { model: each(Model.faithful, Model.hothead, Model.borrowed), seed: each(0..10) }
+  var firing = Script { setup, steps: to_red_heat }.replay()
+  expect 920 <= firing.notebook.estimate.reading <= 970
+  firing.shut_off()
+  firing.cool()
+  expect firing.unload()?.outcomes.all(outcome => not outcome.finish.is_cracked) == true
+}

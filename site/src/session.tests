@@ -1,0 +1,55 @@
+import test_tabs { open_tab, wait }
+
+import ./potter { lit_kiln, set, text, time, warm_up }
+
+with test_tabs
+
+test "skipping to red heat starts five hours in" {
+  tab = open_tab("/")
+  tab.click("Skip to red heat")
+  expect time(tab) == "5:00" and text(tab, ".opening") == "60% | 50% | 50%"
+}
+
+test "going back restores that minute, and a better shutoff saves the load" {
+  tab = lit_kiln()
+  warm_up(tab)
+  potter.pass(tab, 170)
+  set(tab, 90, 80)
+  tab.click("Look at the top cones")
+  potter.pass(tab, 30)
+  potter.unload(tab)
+  expect tab.is_visible("Go back to 7:21") and not tab.is_visible("All four shelves came out well")
+
+  tab.type("Time to go back to", "521")
+  tab.click("Go back to 8:41")
+  wait(2s)
+  expect time(tab) == "8:41" and text(tab, ".reading") == "1260 °C"
+  expect text(tab, ".opening") == "66% | 58% | 50%"
+
+  // What was learned later, from the cones or the unloading, is no longer known.
+  expect text(tab, ".basis") == "Advice from the thermometer alone"
+  potter.unload(tab)
+  expect tab.is_visible("All four shelves came out well")
+}
+
+test "going back to the shutoff itself finds the gas still on" {
+  tab = lit_kiln()
+  potter.pass(tab, 30)
+  potter.unload(tab)
+  tab.type("Time to go back to", "30")
+  tab.click("Go back to 0:30")
+  expect text(tab, ".advice h2") == "Keep climbing" and not tab.is_disabled("Gas")
+}
+
+test "a kiln that's left alone runs out of gas, cools, and stops the clock" {
+  tab = lit_kiln()
+  tab.click("Pause for new advice")
+  tab.click("fast")
+  tab.click("Run")
+  wait(80s)
+  expect text(tab, ".basis") == "The gas ran out at 16:00" and tab.is_visible("Run")
+  tab.click("Let it cool, and unload")
+  tab.type("Time to go back to", "959")
+  tab.click("Go back to 15:59")
+  expect not tab.is_disabled("Gas")
+}
