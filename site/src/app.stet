@@ -2,6 +2,7 @@
 import icons { Icon }
 import widgets/dialog
 
+import ./resume { Resumed }
 import ./session
 import ./views/controls
 import ./views/firing_screen { FiringScreen }
@@ -15,11 +16,13 @@ view Page() {
       <h1><Icon name={icons.flame}/>"Firing the Gas Kiln"</h1>
       if session.stage is :firing { <controls.Timekeeper/> }
     </header>
-    match session.stage {
-      :loading => <LoadingScreen/>
-      :firing => <FiringScreen/>
-      :unloaded(found) => <ResultsScreen found={found}/>
-    }
+    <Resumed>
+      match session.stage {
+        :loading => <LoadingScreen/>
+        :firing => <FiringScreen/>
+        :unloaded(found) => <ResultsScreen found={found}/>
+      }
+    </Resumed>
     <dialog.ConfirmDialog/>
     <pots.Definitions/>
   </div>

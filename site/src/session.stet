@@ -23,7 +23,7 @@ pub var speed = Speed.steady
 pub var pauses_for_news = true
 
 // This is the script of `current`. While the kiln is being loaded, only its setup matters.
-var recording = Script { setup: Setup {} }
+pub var recording = Script { setup: Setup {} }
 var alarm = Alarm()
 
 pub live setup = @recording.setup
@@ -40,7 +40,8 @@ pub fn light(head_start: List<Step> = []) {
 
 pub fn go_back_to(minute: Minutes) { open(@recording.until(minute)) }
 
-fn open(opened: Script) {
+// Brings back a firing where its script leaves off, with the clock stopped.
+pub fn open(opened: Script) {
   (@recording, @current, @alarm, @stage) = (opened, opened.replay(), Alarm(), :firing)
   listen()
   pause()
@@ -70,7 +71,7 @@ fn listen() {
   if @alarm.rings(given, @current.minute) and @pauses_for_news { pause() }
 }
 
-pub fn unload() {
+pub fn show_results() {
   pause()
   @current.cool()
   @stage = :unloaded(@current.unload() else return)

@@ -1,6 +1,6 @@
 import test_tabs { open_tab, wait }
 
-import ./potter { lit_kiln, set, text, time, warm_up }
+import ./potter { lit_kiln, set, text, time, unload, warm_up }
 
 with test_tabs
 
@@ -17,7 +17,7 @@ test "going back restores that minute, and a better shutoff saves the load" {
   set(tab, 90, 80)
   tab.click("Look at the top cones")
   potter.pass(tab, 30)
-  potter.unload(tab)
+  unload(tab)
   expect tab.is_visible("Go back to 7:21") and not tab.is_visible("All four shelves came out well")
 
   tab.type("Time to go back to", "521")
@@ -28,14 +28,14 @@ test "going back restores that minute, and a better shutoff saves the load" {
 
   // What was learned later, from the cones or the unloading, is no longer known.
   expect text(tab, ".basis") == "Advice from the thermometer alone"
-  potter.unload(tab)
+  unload(tab)
   expect tab.is_visible("All four shelves came out well")
 }
 
 test "going back to the shutoff itself finds the gas still on" {
   tab = lit_kiln()
   potter.pass(tab, 30)
-  potter.unload(tab)
+  unload(tab)
   tab.type("Time to go back to", "30")
   tab.click("Go back to 0:30")
   expect text(tab, ".advice h2") == "Keep climbing" and not tab.is_disabled("Gas")

@@ -107,7 +107,7 @@ view Cooling() {
         }
       </p>
     </div>
-    <button class="primary" on.click={session.unload()}>
+    <button class="primary" on.click={session.show_results()}>
       <Icon name={icons.door_open}/>
       "Let it cool, and unload"
     </button>

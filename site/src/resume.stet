@@ -1,0 +1,49 @@
+// Brings the session back after a reload. Each tab keeps its own, so two can rehearse at once.
+import json { Json }
+import storage
+
+import ./rules/script { Script }
+import ./rules/setup { Setup }
+import ./session
+
+type Screen = loading | firing | results
+
+data Bookmark { script: Script = Script { setup: Setup {} }, screen: Screen = :loading }
+Bookmark is Json
+
+live saved = storage.slot("bookmark", Bookmark {}, area: :session)
+
+live here = Bookmark {
+  script: session.recording,
+  screen: match session.stage {
+    :loading => :loading
+    :firing => :firing
+    :unloaded(_) => :results
+  },
+}
+
+// Draw this once. It shows its children only when the session has been restored.
+pub view Resumed(children: view()) {
+  var is_restored = false
+
+  task restore {
+    bookmark = @saved.value
+    session.open(bookmark.script)
+    match bookmark.screen {
+      :loading => session.start_over()
+      :firing => {}
+      :results => session.show_results()
+    }
+
+    @is_restored = true
+  }
+
+  task save {
+    run while @is_restored
+    restart on @here
+
+    @saved.set(@here)
+  }
+
+  if @is_restored { children() }
+}
