@@ -2,6 +2,7 @@
 import icons { Icon }
 import widgets/dialog
 
+import ../logbook
 import ../rules/advice { Action, Advice, Reminder }
 import ../rules/heatwork
 import ../rules/kiln
@@ -107,7 +108,7 @@ view Cooling() {
         }
       </p>
     </div>
-    <button class="primary" on.click={session.show_results()}>
+    <button class="primary" on.click={logbook.unload()}>
       <Icon name={icons.door_open}/>
       "Let it cool, and unload"
     </button>

@@ -1,6 +1,7 @@
 // The first screen, on which the potter picks a kiln and stacks it.
 import icons { Icon }
 
+import ../logbook
 import ../rules/burners
 import ../rules/glazes { Glaze }
 import ../rules/script
@@ -10,6 +11,7 @@ import ../rules/unloading { Finish }
 import ../session
 import ./cutaway { Cutaway }
 import ./gauges
+import ./past_firings { PastFirings }
 
 const hoped_for = Finish { fate: :mature, is_reduced: true, is_cracked: false }
 
@@ -37,6 +39,7 @@ pub view LoadingScreen() {
         </button>
         <button on.click={session.light(head_start: script.to_red_heat)}>"Skip to red heat"</button>
       </div>
+      if not logbook.entries.is_empty() { <PastFirings/> }
     </div>
   </main>
 }
