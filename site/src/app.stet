@@ -2,19 +2,22 @@
 import icons { Icon }
 import widgets/dialog
 
+import ./keys
 import ./resume { Resumed }
 import ./session
 import ./views/controls
 import ./views/firing_screen { FiringScreen }
+import ./views/help { HelpButton }
 import ./views/loading { LoadingScreen }
 import ./views/pots
 import ./views/results { ResultsScreen }
 
 view Page() {
-  <div class="page dark">
+  <div class="page dark" on.keydown={keys.press(event)}>
     <header class="masthead">
       <h1><Icon name={icons.flame}/>"Firing the Gas Kiln"</h1>
       if session.stage is :firing { <controls.Timekeeper/> }
+      <HelpButton/>
     </header>
     <Resumed>
       match session.stage {

@@ -1,4 +1,4 @@
-import test_tabs { css, wait }
+import test_tabs { css, open_tab, wait }
 
 import ./potter { lit_kiln, pass, set, text, time, warm_up }
 
@@ -64,4 +64,31 @@ test "the clock can be left to run through the advice" {
   tab.click("Run")
   wait(2050ms)
   expect time(tab) == "0:20"
+}
+
+test "every screen fits a phone" {
+  set_time_limit(120s)
+
+  tab = open_tab("/")
+  tab.resize(360, 740)
+  for button in [
+    "Skip to red heat",
+    "Look at the top cones",
+    "Shut off",
+    "Shut off anyway",
+    "Let it cool, and unload",
+    "Load another kiln",
+    "Guide",
+  ] {
+    expect not tab.overflows_horizontally(css("html"))
+    tab.click(button)
+  }
+}
+
+test "random clicking never breaks the page" {
+  set_time_limit(120s)
+
+  tab = open_tab("/")
+  tab.click(each("Light the kiln", "Skip to red heat"))
+  tab.run_random_steps(80)
 }
