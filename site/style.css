@@ -38,7 +38,13 @@ html, body { background: #15100d }
 
 .eyebrow { margin: 0; color: var(--muted-foreground); font: 600 0.72rem var(--font-sans); letter-spacing: 0.08em; text-transform: uppercase }
 
+/* This leaves room for the clock, which moves to the foot of a small window. */
+@media (max-width: 70rem) {
+  .page { padding: 0 0.75rem 7rem }
+  html { scroll-padding-bottom: 7rem }
+}
+
 @media (max-width: 60rem) {
-  .page { padding-inline: 0.75rem }
-  .screen { grid-template-columns: minmax(0, 1fr) }
+  .masthead h1 { font-size: 1.25rem }
+  .screen { grid-template-columns: minmax(0, 1fr); gap: 0.75rem }
 }

@@ -13,8 +13,16 @@ import ./views/pots
 import ./views/results { ResultsScreen }
 
 view Page() {
+  // Each screen opens at its top, though the button that led to it may have been far down.
+  task scroll_to_top {
+    restart on session.stage
+
+    await next_draw()
+    Window.scroll_into_view("masthead")
+  }
+
   <div class="page dark" on.keydown={keys.press(event)}>
-    <header class="masthead">
+    <header id="masthead" class="masthead">
       <h1><Icon name={icons.flame}/>"Firing the Gas Kiln"</h1>
       if session.stage is :firing { <controls.Timekeeper/> }
       <HelpButton/>

@@ -85,6 +85,16 @@ test "every screen fits a phone" {
   }
 }
 
+test "on a phone, a firing opens at the top of the page, with the clock in reach" {
+  tab = open_tab("/")
+  tab.resize(360, 740)
+  tab.click("Light the kiln")
+  tab.click("Pause")
+  expect tab.bounding_box(css(".masthead")).y == 0.0
+  clock = tab.bounding_box(css(".timekeeper"))
+  expect (clock.y + clock.height).is_near(740.0, 1.0) and clock.width <= 360.0
+}
+
 test "random clicking never breaks the page" {
   set_time_limit(120s)
 

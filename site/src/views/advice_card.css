@@ -14,3 +14,8 @@ p { margin: 0 }
 .tip { background: #ffffff0a; color: var(--muted-foreground) }
 .reminder { background: #ffb4541c; color: #ffd9a3 }
 .conflict { background: #ff8a7520; color: #ffc2b6 }
+
+@media (max-width: 36rem) {
+  header { flex-direction: column; gap: 0.5rem }
+  .basis { font-size: 0.66rem; letter-spacing: 0.04em }
+}

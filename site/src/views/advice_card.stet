@@ -157,7 +157,8 @@ fn reason(given: Advice, climb: Int) -> Text {
   }
 
   if given.action == :shut_off {
-    return "That suits {suited}, counting the cooling, with {shared.closes} min to spare."
+    spare = if shared.closes == 0 { "no time" } else { "{shared.closes} min" }
+    return "That suits {suited}, counting the cooling, with {spare} to spare."
   }
 
   "At this temperature, a shutoff {max(shared.opens, 0)} to {shared.closes} min from now suits {suited}."

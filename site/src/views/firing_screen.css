@@ -7,3 +7,8 @@
 @media (max-width: 74rem) {
   .evidence { grid-template-columns: minmax(0, 1fr) }
 }
+
+@media (max-width: 60rem) {
+  .picture { padding-inline-start: max(8.5rem, 100% - 20rem) }
+  .dial { top: 35% }
+}

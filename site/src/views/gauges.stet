@@ -51,7 +51,9 @@ pub view Estimates() {
   <section class="estimates panel" aria-label="Shelves">
     <header>
       <h2 class="eyebrow">"Estimated heatwork"</h2>
-      <span class="legend">"Frame: the glaze’s range. Stripes: what cooling would add."</span>
+      <span class="legend">
+        "Frame: the glaze’s range. Stripes: gain from cooling. Times: at this temperature."
+      </span>
     </header>
     <ul>
       for shelf in Shelf.all { <Row shelf={shelf}/> }
@@ -80,7 +82,7 @@ view Row(shelf: Shelf) {
 
 fn timing(window: Window) -> Text {
   if window.closes < 0 { return "too late" }
-  if window.opens > 120 { return "hours away" }
+  if window.opens > 120 { return "needs more heat" }
   if window.opens > 0 { return "ready in {window.opens} min" }
   if window.closes > 120 { "ready" } else { "ready, {window.closes} min left" }
 }

@@ -9,7 +9,7 @@ test "a cold kiln has made no progress" with test_tabs {
   expect tab.texts(css(".shelf .name"))
     == ["Top Tenmoku", "Upper Copper red", "Lower Celadon", "Bottom Shino"]
   expect text(tab, ".top .progress") == "20 °C · below cone 4"
-  expect text(tab, ".top .timing") == "hours away"
+  expect text(tab, ".top .timing") == "needs more heat"
 }
 
 test "each shelf is timed by its own glaze" with test_tabs {

@@ -54,7 +54,8 @@ view Guide() {
       <strong>"Trust the cones. "</strong>
       "They’re little clay spikes that slump with heatwork, which is time and temperature together. "
       "Their tips are read like a clock’s hand, and at 6 o’clock a cone is down. "
-      "The console knows nothing but the thermometer and the cones that you’ve looked at."
+      "The console knows nothing but the thermometer and the cones that you’ve looked at, "
+      "so a look can move its estimate either way."
     </li>
     <li>
       <strong>"Even it out. "</strong>

@@ -17,7 +17,7 @@ header p { max-width: 44rem; margin: 0; color: var(--muted-foreground); font-siz
 
 @media (max-width: 60rem) {
   .desk { padding-top: 0 }
-  figure { width: min(100%, 17rem); margin-inline: auto }
+  figure { width: min(100%, 19rem); margin-inline: auto }
 }
 
 @media (max-width: 36rem) {

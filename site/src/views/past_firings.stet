@@ -21,11 +21,11 @@ fn line_for(entry: Entry) -> Line {
 
 pub view PastFirings() {
   live columns = [
-    data_table.column("number", "Firing"),
-    data_table.column("kiln", "Kiln"),
-    data_table.column("shut_off_at", "Gas off"),
-    data_table.column("saleable", "Good shelves"),
-    data_table.column("pots", "Top to bottom", sortable: false, has_data: false),
+    data_table.column("number", "Firing", width: 110),
+    data_table.column("kiln", "Kiln", width: 140),
+    data_table.column("shut_off_at", "Gas off", width: 110),
+    data_table.column("saleable", "Good shelves", width: 150),
+    data_table.column("pots", "Top to bottom", sortable: false, width: 170, has_data: false),
   ]
   live table = data_table.table(
     logbook.entries.map(line_for),

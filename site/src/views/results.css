@@ -15,6 +15,11 @@ h3 { margin: 0; font: 0.92rem var(--font-sans) }
 .account { color: var(--muted-foreground) }
 .cracked { color: var(--overfired) }
 
+@media (max-width: 60rem) {
+  .desk { order: -1 }
+  .kiln { width: min(100%, 26rem); margin-inline: auto }
+}
+
 @media (max-width: 36rem) {
   ul { gap: 1rem }
   .outcome, .under-gauges, .findings { grid-template-columns: 1fr }

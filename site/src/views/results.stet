@@ -14,7 +14,7 @@ import ./words
 
 pub view ResultsScreen(found: Unloading) {
   <main class="screen">
-    <section class="stack" aria-label="Kiln">
+    <section class="kiln stack" aria-label="Kiln">
       <Cutaway
         load={session.current.setup.load}
         burners={burners.closed}

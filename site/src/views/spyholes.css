@@ -1,4 +1,4 @@
-.spyholes { display: grid; grid-template-columns: repeat(auto-fit, minmax(10rem, 1fr)); gap: 0.75rem }
+.spyholes { display: grid; grid-template-columns: repeat(auto-fit, minmax(13rem, 1fr)); gap: 0.75rem }
 .peephole { display: grid; gap: 0.35rem; align-content: space-between; padding: 0.55rem 0.7rem }
 header { display: flex; align-items: center; justify-content: space-between }
 p { min-height: 1.2em; margin: 0; color: var(--muted-foreground); font-size: 0.76rem; line-height: 1.2 }
