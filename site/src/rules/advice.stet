@@ -72,7 +72,7 @@ fn action_for(wait: Int) -> Action {
 
 // These are in °C and °C an hour. The first two leave a margin for the shelves that are hotter or
 // cooler than the thermometer.
-const brisk_climb = 290
+const brisk_climb = 270
 const fragile_below = 620
 const stalled_climb = 30
 

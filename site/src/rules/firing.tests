@@ -129,3 +129,15 @@ test "any firing gives advice throughout, cools and unloads" (seed: Int, whims: 
 
   expect cooled(firing).outcomes.all(outcome => outcome.heat >= outcome.heat_at_shutoff)
 }
+
+test "no steady start with the damper half open cracks a pot without a warning" {
+  gas: burners.Percent = each(30..=45)
+  var firing = Firing(Setup { model: :hothead }), was_warned = false
+  firing.adjust(Burners { gas, air: gas - 10, damper: 50 })
+  for _ in 0..240 {
+    firing.pass_minute()
+    if firing.advice()?.reminder == :too_fast { was_warned = true }
+  }
+
+  expect was_warned or cooled(firing).outcomes.all(outcome => not outcome.finish.is_cracked)
+}

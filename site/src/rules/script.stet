@@ -5,7 +5,7 @@ import json { Json }
 import ./burners { Burners }
 import ./firing { Firing }
 import ./setup { Setup }
-import ./shelves { Spyhole }
+import ./shelves { Shelf, Spyhole }
 
 pub type Minutes = Int where it >= 0
 
@@ -24,8 +24,13 @@ pub const to_red_heat: List<Step> = [
 ]
 
 pub fn perform(edit firing: Firing, step: Step) {
+  // Nothing that the potter can do takes heatwork away.
+  claim every shelf: Shelf { firing.true_heat(shelf) >= old firing.true_heat(shelf) }
+
   match step {
     :wait(minutes) => for _ in 0..minutes {
+      invariant every shelf: Shelf { firing.true_heat(shelf) >= old firing.true_heat(shelf) }
+
       if firing.is_cold() { return }
       firing.pass_minute()
     }
