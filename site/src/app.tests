@@ -33,6 +33,7 @@ test "each valve changes the flame, and leaves the others alone" {
   tab.type("Damper", "30")
   expect text(tab, ".atmosphere strong") == "Reducing"
   expect text(tab, ".opening") == "60% | 50% | 30%"
+  expect tab.attribute(css(".needle"), "style") == "left: 36%;"
   expect tab.attribute(css(".damper"), "transform") == "translate(6 0)"
 }
 

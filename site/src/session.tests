@@ -32,6 +32,18 @@ test "going back restores that minute, and a better shutoff saves the load" {
   expect tab.is_visible("All four shelves came out well")
 }
 
+test "after going back, the clock stops for the same advice again" {
+  tab = lit_kiln()
+  warm_up(tab)
+  potter.pass(tab, 180)
+  unload(tab)
+  tab.type("Time to go back to", "510")
+  tab.click("Go back to 8:30")
+  tab.click("Run")
+  wait(10s)
+  expect time(tab) == "8:41"
+}
+
 test "going back to the shutoff itself finds the gas still on" {
   tab = lit_kiln()
   potter.pass(tab, 30)

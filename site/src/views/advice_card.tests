@@ -61,6 +61,7 @@ test "the estimates go on rising after the shutoff" with test_tabs {
   expect text(tab, ".top .progress") == "1266 °C · cone 9.4"
   pass(tab, 60)
   expect text(tab, ".top .progress").ends_with("cone 9.7")
+  expect text(tab, ".timing") == "mature | mature | mature | mature"
 }
 
 test "shutting off early asks first, and stops the clock while it does" with test_tabs {

@@ -35,6 +35,8 @@ test "the charts show what the thermometer hid" {
   expect height_at(tab, ".temperatures polyline.bottom", 120).is_near(16.4, 0.4)
   expect height_at(tab, "polyline.measured", 120).is_near(7.6, 0.4)
 
+  expect tab.attribute(css(".temperatures .gas-off"), "d") == "M66.67 0V100"
+
   // This one runs from 10 °C below the bottom's first 1109 to 10 °C above the top's last 1274.5.
   expect height_at(tab, ".heatwork polyline.lower", 120).is_near(16.0, 0.1)
   expect height_at(tab, ".heatwork polyline.lower", 180).is_near(12.0, 0.1)
@@ -54,6 +56,7 @@ test "a late shutoff overfires the least forgiving glaze" {
   expect tab.is_visible("Three shelves of four came out well")
   expect text(tab, ".outcome.upper .verdict") == "Overfired · cone 10.1"
   expect tab.count(css(".outcome.upper .puddle")) == 4 and tab.count(css(".outcome .puddle")) == 4
+  expect tab.count(css(".kiln .copper_red.overfired")) == 4
 }
 
 test "an hour of reduction brings out the colors" {

@@ -23,6 +23,17 @@ test "each spyhole shows its own shelf, corrects its estimate, and then stays as
   expect text(tab, ".peephole p") == seen
   expect text(tab, ".top .progress") == "1239 °C · cone 6.9"
   expect text(tab, ".bottom .progress") == "1230 °C · cone 6.4"
+  for i, bend in [6, 6, 3, 0, 0, 0, 0] {
+    drawn = tab.attribute(css(".peephole.top g:nth-of-type({i + 1}) .cone"), "d")
+    expect drawn == silhouette(bend)
+  }
+
+  // The kiln's glow follows the two estimates.
+  expect tab.attribute(css("#inside stop:first-of-type"), "stop-color") == "rgb(255 192 83)"
+  expect tab.attribute(css("#inside stop:last-of-type"), "stop-color") == "rgb(255 188 75)"
+
   pass(tab, 60)
   expect text(tab, ".peephole p") == seen
+  tab.click("Look at the top cones")
+  expect text(tab, ".peephole.top p").starts_with("9:12 · 10 down")
 }
