@@ -29,7 +29,7 @@ pub type Firing {
   history: List<[Ware; 4]>,
   shutoff: Shutoff?,
 }
-  // Once the kiln has been shut off, nothing relights it.
+  // The valves of a kiln that's shut off stay closed.
   claim @shutoff is none or @burners == burners.closed
 
 pub fn Firing.new(setup: Setup) -> Firing {
@@ -90,6 +90,11 @@ pub fn Firing.pass_minute(edit self) {
     }
   }
 
+  // How much it builds depends on the shelf's temperature alone.
+  claim every shelf: Shelf {
+    @true_heat(shelf) == old @true_heat(shelf) + heatwork.minute_at(old @kiln.ware(shelf).degrees())
+  }
+
   // The console is told the thermometer's reading, and nothing more.
   claim @notebook.notes == old @notebook.notes + [:reading(@kiln.thermometer())]
 
@@ -116,10 +121,13 @@ pub fn Firing.look(edit self, spyhole: Spyhole) {
   @pass_minute()
 }
 
+// Waits until a kiln that has been shut off can be opened.
 pub fn Firing.cool(edit self) {
   claim every shelf: Shelf { @true_heat(shelf) >= old @true_heat(shelf) }
+  claim if old @is_lit() { identical(self, old self) } else { @is_cold() }
 
-  while not @is_lit() and not @is_cold() {
+  if @is_lit() { return }
+  while not @is_cold() {
     invariant every shelf: Shelf { @true_heat(shelf) >= old @true_heat(shelf) }
 
     @pass_minute()
