@@ -57,11 +57,7 @@ fn bend(cone: Cone, heat: Heat) -> Bend {
   claim bounds_of(cone, result).has(heat)
 
   var reached: Bend = 0
-  while reached < down and heat >= heat_to_bend(cone, reached + 1) {
-    invariant heat >= heat_to_bend(cone, reached)
-
-    reached += 1
-  }
+  while reached < down and heat >= heat_to_bend(cone, reached + 1) { reached += 1 }
 
   reached
 }

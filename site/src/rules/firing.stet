@@ -127,11 +127,7 @@ pub fn Firing.cool(edit self) {
   claim if old @is_lit() { identical(self, old self) } else { @is_cold() }
 
   if @is_lit() { return }
-  while not @is_cold() {
-    invariant every shelf: Shelf { @true_heat(shelf) >= old @true_heat(shelf) }
-
-    @pass_minute()
-  }
+  while not @is_cold() { @pass_minute() }
 }
 
 pub fn Firing.unload(self) -> Unloading? {

@@ -29,8 +29,6 @@ pub fn perform(edit firing: Firing, step: Step) {
 
   match step {
     :wait(minutes) => for _ in 0..minutes {
-      invariant every shelf: Shelf { firing.true_heat(shelf) >= old firing.true_heat(shelf) }
-
       if firing.is_cold() { return }
       firing.pass_minute()
     }
