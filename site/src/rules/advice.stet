@@ -21,6 +21,12 @@ pub type Reminder = too_fast | look(List<Spyhole>) | stalled
 pub data Advice { action: Action, plan: Plan, reminder: Reminder? }
 
 pub fn outlook(estimate: Estimate, shelf: Shelf, glaze: Glaze) -> Outlook {
+  // The claims on `advise` rest on this forecast, so it has its own. It starts from the shelf's own
+  // estimate and glaze, and allows ten minutes' work for cooling.
+  claim result.wanted == glaze.wanted()
+  claim result.heat == estimate.heat(shelf) + 10 * heatwork.minute_at(estimate.degrees(shelf))
+  claim result.gain == max(heatwork.minute_at(estimate.degrees(shelf)), 1)
+
   // A kiln that's too cool to gain anything counts as gaining a trace, so that its wait is merely
   // very long.
   gain = heatwork.minute_at(estimate.degrees(shelf))
@@ -36,10 +42,30 @@ pub spec fn expected(notebook: Notebook, load: Load, shelf: Shelf, wait: Int) ->
   shutoff.fate_after(outlook(notebook.estimate, shelf, load[Int(shelf)]), wait)
 }
 
+// How many shelves it expects to suffer by that.
+pub spec fn expected_losses(notebook: Notebook, load: Load, wait: Int) -> Int {
+  Shelf.all.count(shelf => expected(notebook, load, shelf, wait) != :mature)
+}
+
 pub fn advise(notebook: Notebook, load: Load) -> Advice {
   // The fate that it gives each shelf is the one that the shelf's own estimate and glaze lead to.
   claim every shelf: Shelf {
     result.plan.fate(shelf) == expected(notebook, load, shelf, result.plan.wait)
+  }
+
+  // So are the times that it gives for each shelf, which the gauges show.
+  claim every shelf: Shelf {
+    every wait: Int {
+      result.plan.windows[Int(shelf)].fate(wait) == expected(notebook, load, shelf, wait)
+    }
+  }
+
+  // The time that it advises is still to come, and no other would spoil fewer shelves.
+  claim result.plan.wait >= 0
+  claim every other: Int {
+    if other >= 0 {
+      expected_losses(notebook, load, result.plan.wait) <= expected_losses(notebook, load, other)
+    }
   }
 
   // It never gives a shelf up while some time would suit them all.
@@ -50,6 +76,14 @@ pub fn advise(notebook: Notebook, load: Load) -> Advice {
   }
 
   claim (result.action == :shut_off) == (result.plan.wait == 0)
+  claim (result.action == :climb) == (result.plan.wait > 60)
+
+  // It never writes off the whole load while some time would save a shelf.
+  claim every wait: Int {
+    if wait >= 0 and any shelf: Shelf { expected(notebook, load, shelf, wait) == :mature } {
+      any shelf: Shelf { result.plan.fate(shelf) == :mature }
+    }
+  }
 
   // It never keeps the gas on when every shelf is already thought to be overfired.
   claim if every shelf: Shelf { expected(notebook, load, shelf, 0) == :overfired } {

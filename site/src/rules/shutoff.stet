@@ -64,6 +64,12 @@ pub fn plan(outlooks: [Outlook; 4]) -> Plan {
     result.fate(shelf) == fate_after(outlooks[Int(shelf)], result.wait)
   }
 
+  claim every shelf: Shelf {
+    every wait: Int {
+      result.windows[Int(shelf)].fate(wait) == fate_after(outlooks[Int(shelf)], wait)
+    }
+  }
+
   // No other time would spoil fewer shelves. So it gives none up if any time suits them all.
   claim every other: Int {
     if other >= 0 {
