@@ -85,6 +85,13 @@ pub fn advise(notebook: Notebook, load: Load) -> Advice {
     }
   }
 
+  // It asks for a look at just the spyholes where one is due, unless the pots are about to crack.
+  claim if result.reminder != :too_fast {
+    every spyhole: Spyhole {
+      notebook.is_look_due(spyhole) == (result.reminder is some(:look(due)) and due.has(spyhole))
+    }
+  }
+
   // It never keeps the gas on when every shelf is already thought to be overfired.
   claim if every shelf: Shelf { expected(notebook, load, shelf, 0) == :overfired } {
     result.action == :shut_off
@@ -120,4 +127,13 @@ fn reminder(notebook: Notebook, action: Action) -> Reminder? {
   has_settled = notebook.notes.size >= 20
   if action == :climb and has_settled and notebook.climb(20) < stalled_climb { return :stalled }
   none
+}
+
+// A notebook holds nothing that its notes don't settle, so all of the advice follows from them,
+// including the reminders. A field that's added to Notebook has to be tied to the notes too.
+pub proof fn the_same_notes_give_the_same_advice(one: Notebook, other: Notebook, load: Load) {
+  require one.notes == other.notes
+
+  claim identical(one, other)
+  claim advise(one, load) == advise(other, load)
 }

@@ -10,12 +10,21 @@ pub type Notebook {
   // What each spyhole's shelf was thought to have had, just after its last look.
   heat_when_seen: [Heat; 2],
 }
-  // The estimate comes from the notes, and from nothing else.
+  // What's worked out comes from the notes, and from nothing else.
   claim @estimate == estimate_from(@notes)
+  claim every spyhole: Spyhole {
+    @heat_when_seen[Int(spyhole)] == heat_at_last_look(@notes, spyhole)
+  }
 
 pub spec fn estimate_from(notes: [Note]) -> Estimate {
   last = notes.last() else return Estimate {}
   estimate_from(notes[..notes.size - 1]).after(last)
+}
+
+pub spec fn heat_at_last_look(notes: [Note], spyhole: Spyhole) -> Int {
+  last = notes.last() else return 0
+  if last is :look(seen, _) and seen == spyhole { return estimate_from(notes).heat(spyhole.shelf) }
+  heat_at_last_look(notes[..notes.size - 1], spyhole)
 }
 
 pub fn Notebook.new() -> Notebook {
@@ -70,6 +79,13 @@ pub fn Notebook.climb(self, minutes: Int = 10) -> Int {
 // grown fourfold, which is every 33 °C of a steady climb. From cone 6 on, an error would be costly,
 // so looks come twice as often.
 pub fn Notebook.is_look_due(self, spyhole: Spyhole) -> Bool {
+  // It goes by the notes alone.
+  spec now = estimate_from(@notes).heat(spyhole.shelf)
+  spec then = heat_at_last_look(@notes, spyhole)
+  claim result
+    == (now >= Cone.four.heat()
+      and (now >= 4 * then or (now >= Cone.six.heat() and now >= 2 * then)))
+
   heat = @estimate.heat(spyhole.shelf)
   growth = if heat >= Cone.six.heat() { 2 } else { 4 }
   heat >= Cone.four.heat() and heat / growth >= @heat_when_seen[Int(spyhole)]
