@@ -17,6 +17,15 @@ pub fn Estimate.heat(self, shelf: Shelf) -> Heat { @beliefs[Int(shelf)].heat }
 pub fn Estimate.degrees(self, shelf: Shelf) -> Int { @reading + @beliefs[Int(shelf)].offset }
 
 pub fn Estimate.after(self, note: Note) -> Estimate {
+  // A reading adds the work of the minute that it ends, at the temperature that each shelf was
+  // thought to have.
+  claim if note is :reading(celsius) {
+    result.reading == celsius and every shelf: Shelf {
+      result.heat(shelf) == @heat(shelf) + heatwork.minute_at(@degrees(shelf))
+        and result.beliefs[Int(shelf)].offset == @beliefs[Int(shelf)].offset
+    }
+  }
+
   match note {
     :reading(celsius) => @after_reading(celsius)
     :look(spyhole, glimpse) => @after_look(spyhole, glimpse)

@@ -32,6 +32,16 @@ pub type Firing {
   // The valves of a kiln that's shut off stay closed.
   claim @shutoff is none or @burners == burners.closed
 
+  // Nothing takes heatwork away, or turns the clock back.
+  claim every method {
+    @minute >= old @minute and every shelf: Shelf { @true_heat(shelf) >= old @true_heat(shelf) }
+  }
+
+  // Only a look can lower an estimate.
+  claim every method except [look] {
+    every shelf: Shelf { @estimated_heat(shelf) >= old @estimated_heat(shelf) }
+  }
+
 pub fn Firing.new(setup: Setup) -> Firing {
   claim result.notebook.notes.is_empty()
 
@@ -49,6 +59,19 @@ pub fn Firing.new(setup: Setup) -> Firing {
 }
 
 pub spec fn Firing.true_heat(self, shelf: Shelf) -> Heat { @kiln.ware(shelf).heat }
+
+pub spec fn Firing.estimated_heat(self, shelf: Shelf) -> Heat { @notebook.estimate.heat(shelf) }
+
+// Each shelf that was at 700 °C has gained heatwork since then, and so has the estimate of each
+// that the console thought was.
+pub spec fn Firing.has_built_on(self, then: Firing) -> Bool {
+  every shelf: Shelf {
+    (if then.kiln.ware(shelf).degrees() >= 700 { @true_heat(shelf) > then.true_heat(shelf) })
+      and (if then.notebook.estimate.degrees(shelf) >= 700 {
+        @estimated_heat(shelf) > then.estimated_heat(shelf)
+      })
+  }
+}
 
 pub fn Firing.shut_off_at(self) -> Int? { @shutoff?.minute }
 
@@ -95,6 +118,12 @@ pub fn Firing.pass_minute(edit self) {
     @true_heat(shelf) == old @true_heat(shelf) + heatwork.minute_at(old @kiln.ware(shelf).degrees())
   }
 
+  // The estimate builds in the same way, from the temperature that the console believes.
+  claim every shelf: Shelf {
+    @estimated_heat(shelf)
+      == old @estimated_heat(shelf) + heatwork.minute_at(old @notebook.estimate.degrees(shelf))
+  }
+
   // The console is told the thermometer's reading, and nothing more.
   claim @notebook.notes == old @notebook.notes + [:reading(@kiln.thermometer())]
 
@@ -126,8 +155,15 @@ pub fn Firing.cool(edit self) {
   claim every shelf: Shelf { @true_heat(shelf) >= old @true_heat(shelf) }
   claim if old @is_lit() { identical(self, old self) } else { @is_cold() }
 
+  // The heatwork and its estimate both go on building as it cools.
+  claim if not old @is_lit() and not old @is_cold() { @has_built_on(old self) }
+
   if @is_lit() { return }
-  while not @is_cold() { @pass_minute() }
+  while not @is_cold() {
+    invariant identical(self, old self) or @has_built_on(old self)
+
+    @pass_minute()
+  }
 }
 
 pub fn Firing.unload(self) -> Unloading? {

@@ -27,8 +27,26 @@ pub fn perform(edit firing: Firing, step: Step) {
   // Nothing that the potter can do takes heatwork away.
   claim every shelf: Shelf { firing.true_heat(shelf) >= old firing.true_heat(shelf) }
 
+  // Only a look can lower an estimate.
+  claim if step is not :look(_) {
+    every shelf: Shelf {
+      firing.estimated_heat(shelf) >= old firing.estimated_heat(shelf)
+    }
+  }
+
+  // Both go on building during a wait, even if the gas is off.
+  claim if step is :wait(minutes) and minutes > 0 and not old firing.is_cold() {
+    firing.has_built_on(old firing)
+  }
+
   match step {
-    :wait(minutes) => for _ in 0..minutes {
+    :wait(minutes) => for passed in 0..minutes {
+      invariant if passed == 0 {
+        identical(firing, old firing)
+      } else {
+        firing.has_built_on(old firing)
+      }
+
       if firing.is_cold() { return }
       firing.pass_minute()
     }
