@@ -37,6 +37,9 @@ pub type Firing {
     @minute >= old @minute and every shelf: Shelf { @true_heat(shelf) >= old @true_heat(shelf) }
   }
 
+  // Without a look, the console learns one reading a minute, and nothing else.
+  claim every method except [look] { @has_only_read_since(old self) }
+
   // Only a look can lower an estimate.
   claim every method except [look] {
     every shelf: Shelf { @estimated_heat(shelf) >= old @estimated_heat(shelf) }
@@ -60,6 +63,8 @@ pub fn Firing.new(setup: Setup) -> Firing {
 
 pub spec fn Firing.true_heat(self, shelf: Shelf) -> Heat { @kiln.ware(shelf).heat }
 
+pub spec fn Firing.thermometer(self) -> Int { @kiln.thermometer() }
+
 pub spec fn Firing.estimated_heat(self, shelf: Shelf) -> Heat { @notebook.estimate.heat(shelf) }
 
 // Each shelf that was at 700 °C has gained heatwork since then, and so has the estimate of each
@@ -71,6 +76,14 @@ pub spec fn Firing.has_built_on(self, then: Firing) -> Bool {
         @estimated_heat(shelf) > then.estimated_heat(shelf)
       })
   }
+}
+
+// The notebook is as it was then, followed by one reading for each minute that has passed.
+pub spec fn Firing.has_only_read_since(self, then: Firing) -> Bool {
+  (notes, earlier) = (@notebook.notes, then.notebook.notes)
+  notes.size == earlier.size + @minute - then.minute
+    and notes.starts_with(earlier)
+    and every i in earlier.size..notes.size { notes[i] is :reading(_) }
 }
 
 pub fn Firing.shut_off_at(self) -> Int? { @shutoff?.minute }
@@ -160,6 +173,7 @@ pub fn Firing.cool(edit self) {
 
   if @is_lit() { return }
   while not @is_cold() {
+    invariant @has_only_read_since(old self)
     invariant identical(self, old self) or @has_built_on(old self)
 
     @pass_minute()

@@ -3,6 +3,7 @@
 import json { Json }
 
 import ./burners { Burners }
+import ./cones
 import ./firing { Firing }
 import ./setup { Setup }
 import ./shelves { Shelf, Spyhole }
@@ -27,6 +28,18 @@ pub fn perform(edit firing: Firing, step: Step) {
   // Nothing that the potter can do takes heatwork away.
   claim every shelf: Shelf { firing.true_heat(shelf) >= old firing.true_heat(shelf) }
 
+  // The console learns of cones only at a look, and only those at that spyhole. Otherwise it's told
+  // one reading a minute.
+  claim if step is :look(spyhole) {
+    firing.notebook.notes
+      == old firing.notebook.notes + [
+        :look(spyhole, cones.glimpse(old firing.true_heat(spyhole.shelf))),
+        :reading(firing.thermometer()),
+      ]
+  } else {
+    firing.has_only_read_since(old firing)
+  }
+
   // Only a look can lower an estimate.
   claim if step is not :look(_) {
     every shelf: Shelf {
@@ -41,6 +54,7 @@ pub fn perform(edit firing: Firing, step: Step) {
 
   match step {
     :wait(minutes) => for passed in 0..minutes {
+      invariant firing.has_only_read_since(old firing)
       invariant if passed == 0 {
         identical(firing, old firing)
       } else {
