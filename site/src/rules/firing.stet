@@ -103,7 +103,7 @@ pub fn Firing.advice(self) -> Advice? {
 }
 
 pub fn Firing.adjust(edit self, burners: Burners) {
-  claim identical(self, Firing { ..old self, burners: @burners })
+  claim identical(self, (old self).adjusted(burners))
 
   if @is_lit() { @burners = burners }
 }
@@ -163,16 +163,39 @@ pub fn Firing.look(edit self, spyhole: Spyhole) {
   @pass_minute()
 }
 
+// Lets this many minutes pass, but stops once the kiln is cold.
+pub fn Firing.wait(edit self, minutes: Int) {
+  claim identical(self, (old self).left_for(minutes))
+  claim if minutes > 0 and not old @is_cold() { @has_built_on(old self) }
+
+  for passed in 0..minutes {
+    invariant identical(self, (old self).left_for(passed))
+    invariant @has_only_read_since(old self)
+    invariant if passed == 0 { identical(self, old self) } else { @has_built_on(old self) }
+
+    if @is_cold() {
+      proof waits_add_up(old self, passed, minutes - passed)
+      return
+    }
+
+    @pass_minute()
+  }
+}
+
 // Waits until a kiln that has been shut off can be opened.
 pub fn Firing.cool(edit self) {
   claim every shelf: Shelf { @true_heat(shelf) >= old @true_heat(shelf) }
   claim if old @is_lit() { identical(self, old self) } else { @is_cold() }
+
+  // It only lets the minutes pass, so it can be recorded as a wait.
+  claim identical(self, (old self).left_for(@minute - old @minute))
 
   // The heatwork and its estimate both go on building as it cools.
   claim if not old @is_lit() and not old @is_cold() { @has_built_on(old self) }
 
   if @is_lit() { return }
   while not @is_cold() {
+    invariant identical(self, (old self).left_for(@minute - old @minute))
     invariant @has_only_read_since(old self)
     invariant identical(self, old self) or @has_built_on(old self)
 
@@ -217,4 +240,46 @@ fn Firing.outcome(self, shelf: Shelf, at_shutoff: Kiln) -> Outcome {
     heat_at_shutoff: at_shutoff.ware(shelf).heat,
     estimated: @notebook.estimate.heat(shelf),
   }
+}
+
+// The rest of this file is for claims, which can't call a method that edits. Each of these gives
+// the firing that one of the methods above would leave.
+
+pub spec fn Firing.adjusted(self, burners: Burners) -> Firing {
+  if @shutoff is none { Firing { ..self, burners } } else { self }
+}
+
+pub fn Firing.after_a_look(self, spyhole: Spyhole) -> Firing {
+  var later = copy self
+  later.look(spyhole)
+  later
+}
+
+pub fn Firing.after_shutting_off(self) -> Firing {
+  var later = copy self
+  later.shut_off()
+  later
+}
+
+fn Firing.a_minute_later(self) -> Firing {
+  var later = copy self
+  later.pass_minute()
+  later
+}
+
+// The firing once it has been left alone for this long, or until it's cold.
+pub spec fn Firing.left_for(self, minutes: Int) -> Firing {
+  claim if @is_cold() { identical(result, self) }
+
+  if minutes <= 0 { return self }
+  so_far = @left_for(minutes - 1)
+  if so_far.is_cold() { so_far } else { so_far.a_minute_later() }
+}
+
+pub proof fn waits_add_up(firing: Firing, first: Int, second: Int) {
+  require first >= 0 and second >= 0
+
+  claim identical(firing.left_for(first).left_for(second), firing.left_for(first + second))
+
+  if second > 0 { waits_add_up(firing, first, second - 1) }
 }

@@ -52,25 +52,36 @@ pub fn perform(edit firing: Firing, step: Step) {
     firing.has_built_on(old firing)
   }
 
-  match step {
-    :wait(minutes) => for passed in 0..minutes {
-      invariant firing.has_only_read_since(old firing)
-      invariant if passed == 0 {
-        identical(firing, old firing)
-      } else {
-        firing.has_built_on(old firing)
-      }
+  // A step does the same when it's replayed.
+  claim identical(firing, after(old firing, step))
 
-      if firing.is_cold() { return }
-      firing.pass_minute()
-    }
+  match step {
+    :wait(minutes) => firing.wait(minutes)
     :adjust(setting) => firing.adjust(setting)
     :look(spyhole) => firing.look(spyhole)
     :shut_off => firing.shut_off()
   }
 }
 
+// The firing that one step leads to.
+pub spec fn after(then: Firing, step: Step) -> Firing {
+  match step {
+    :wait(minutes) => then.left_for(minutes)
+    :adjust(setting) => then.adjusted(setting)
+    :look(spyhole) => then.after_a_look(spyhole)
+    :shut_off => then.after_shutting_off()
+  }
+}
+
+// The firing that these steps lead to, from a cold kiln.
+pub spec fn replayed(setup: Setup, steps: [Step]) -> Firing {
+  last = steps.last() else return Firing(setup)
+  after(replayed(setup, steps[..steps.size - 1]), last)
+}
+
 pub fn Script.replay(self) -> Firing {
+  claim identical(result, replayed(@setup, @steps))
+
   var firing = Firing(@setup)
   for step in @steps { perform(edit firing, step) }
   firing
@@ -78,8 +89,15 @@ pub fn Script.replay(self) -> Firing {
 
 // A running clock or a dragged slider sends a stream of steps, which are kept as one.
 pub fn Script.add(edit self, step: Step) {
+  // Keeping them as one makes no difference to the replay.
+  claim @setup == old @setup
+  claim identical(replayed(@setup, @steps), after(replayed(@setup, old @steps), step))
+
   match (@steps.last(), step) {
-    (some(:wait(before)), :wait(more)) => @steps[@steps.size - 1] = :wait(before + more)
+    (some(:wait(before)), :wait(more)) => {
+      proof firing.waits_add_up(replayed(@setup, @steps[..@steps.size - 1]), before, more)
+      @steps[@steps.size - 1] = :wait(before + more)
+    }
     (some(:adjust(_)), :adjust(_)) => @steps[@steps.size - 1] = step
     else => @steps.push(step)
   }
