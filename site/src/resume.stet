@@ -14,7 +14,11 @@ Bookmark is Json
 live saved = storage.slot("bookmark", Bookmark {}, area: :session)
 
 live here = Bookmark {
-  script: session.recording,
+  script: if session.stage is :loading {
+    Script { setup: session.setup }
+  } else {
+    session.recording
+  },
   screen: match session.stage {
     :loading => :loading
     :firing => :firing

@@ -45,3 +45,24 @@ test "a bookmark that can't be read starts the page afresh" {
   tab.reload()
   expect tab.is_visible("Light the kiln")
 }
+
+// Earlier versions of the page didn't record the cooling.
+test "a bookmark of results whose script ends at the shutoff still opens them" {
+  tab = lit_kiln()
+  script = Script { setup: Setup {}, steps: [:wait(30), :shut_off] }
+  tab.store(:session, "bookmark", json.encode(Bookmark { script, screen: :results }))
+  tab.reload()
+  expect tab.is_visible("Old Faithful · Shut off at 0:30")
+}
+
+test "the next load starts as the last one's, and a reload keeps a change to it" {
+  tab = open_tab("/")
+  tab.type("Top glaze", "wood_ash")
+  light(tab)
+  unload(tab)
+  tab.reload()
+  tab.click("Load another kiln")
+  tab.click("Hothead")
+  tab.reload()
+  expect tab.value("Top glaze") == "wood_ash" and tab.is_checked("Hothead")
+}

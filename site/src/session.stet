@@ -1,7 +1,7 @@
-// The firing that's on the screen, and the clock that moves it along.
+// What the potter can do to the firing that's on the screen, and the clock that moves it along.
+import ./on_screen
 import ./rules/alarm { Alarm }
 import ./rules/burners { Burners }
-import ./rules/firing { Firing }
 import ./rules/glazes { Glaze }
 import ./rules/script { Minutes, Script, Step }
 import ./rules/setup { Model, Setup }
@@ -17,21 +17,22 @@ pub table Speed | minutes_a_second: Int {
 pub type Stage = loading | firing | unloaded(Unloading)
 
 pub var stage = Stage.loading
-pub var current = Firing(Setup {})
 pub var is_running = false
 pub var speed = Speed.steady
 pub var pauses_for_news = true
 
-// This is the script of `current`. While the kiln is being loaded, only its setup matters.
-pub var recording = Script { setup: Setup {} }
+// What's chosen for the next firing. It starts as the last one's.
+pub var setup = Setup {}
+
 var alarm = Alarm()
 
-pub live setup = @recording.setup
+pub live current = on_screen.firing
+pub live recording = on_screen.recording
 pub live advice = @current.advice()
 
-pub fn choose_kiln(model: Model) { @recording.setup.model = model }
+pub fn choose_kiln(model: Model) { @setup.model = model }
 
-pub fn choose_glaze(shelf: Shelf, glaze: Glaze) { @recording.setup.load[Int(shelf)] = glaze }
+pub fn choose_glaze(shelf: Shelf, glaze: Glaze) { @setup.load[Int(shelf)] = glaze }
 
 pub fn light(head_start: List<Step> = []) {
   open(Script { setup: Setup { ..@setup, seed: Random.below(1_000_000) }, steps: head_start })
@@ -42,7 +43,8 @@ pub fn go_back_to(minute: Minutes) { open(@recording.until(minute)) }
 
 // Brings back a firing where its script leaves off, with the clock stopped.
 pub fn open(opened: Script) {
-  (@recording, @current, @alarm, @stage) = (opened, opened.replay(), Alarm(), :firing)
+  on_screen.replace(opened)
+  (@setup, @alarm, @stage) = (opened.setup, Alarm(), :firing)
   listen()
   pause()
 }
@@ -60,8 +62,7 @@ pub fn pass(minutes: Int) {
 pub fn shut_off() { perform(:shut_off) }
 
 fn perform(step: Step) {
-  script.perform(edit @current, step)
-  @recording.add(step)
+  on_screen.perform(step)
   listen()
 }
 
@@ -73,7 +74,7 @@ fn listen() {
 
 pub fn show_results() {
   pause()
-  @current.cool()
+  on_screen.cool()
   @stage = :unloaded(@current.unload() else return)
 }
 

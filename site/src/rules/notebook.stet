@@ -12,9 +12,8 @@ pub type Notebook {
 }
   // What's worked out comes from the notes, and from nothing else.
   claim @estimate == estimate_from(@notes)
-  claim every spyhole: Spyhole {
-    @heat_when_seen[Int(spyhole)] == heat_at_last_look(@notes, spyhole)
-  }
+  claim @heat_when_seen[0] == heat_at_last_look(@notes, :top)
+  claim @heat_when_seen[1] == heat_at_last_look(@notes, :bottom)
 
 pub spec fn estimate_from(notes: [Note]) -> Estimate {
   last = notes.last() else return Estimate {}
