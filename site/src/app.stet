@@ -3,18 +3,23 @@ import icons { Icon }
 import widgets/dialog
 
 import ./keys
+import ./logbook
+import ./on_screen
 import ./resume { Resumed }
 import ./rules/cones
 import ./rules/firing { Firing }
 import ./rules/notebook { Notebook }
 import ./rules/script
 import ./session
+import ./views/advice_card
 import ./views/controls
 import ./views/firing_screen { FiringScreen }
 import ./views/help { HelpButton }
 import ./views/loading { LoadingScreen }
+import ./views/past_firings
 import ./views/pots
 import ./views/results { ResultsScreen }
+import ./views/spyholes
 
 // Whatever handler it starts from, only a minute or a look writes in the notebook, and only a look
 // opens a spyhole.
@@ -23,6 +28,36 @@ claim never uses cones.glimpse except [Firing.look]
 
 // The cones are looked at only for a step that says so, which goes in the recording.
 claim never uses Firing.look except [script.perform]
+
+// The heatwork on the screen can fall only by replacing the firing. That's done only to light
+// another, to go back, or to open one from the logbook or after a reload.
+claim never uses on_screen.replace except [
+  session.light,
+  session.go_back_to,
+  logbook.reopen,
+  resume.reopen,
+]
+
+// Each of those is asked for in one place, so nothing on the console, and no key or timer, can do
+// it.
+claim never uses session.light except [LoadingScreen]
+claim never uses session.go_back_to except [results.TryAgain]
+claim never uses logbook.reopen except [past_firings.PastFirings]
+claim never uses resume.reopen except [Resumed]
+
+// Each of these four claims which steps it takes. So there's no look unless the potter asked for
+// one, by either kind of button or by a key.
+claim never uses on_screen.perform except [
+  session.adjust,
+  session.look,
+  session.pass,
+  session.shut_off,
+]
+
+claim never uses session.look except [spyholes.Peephole, advice_card.Remind, keys.press]
+
+// The truth is let out only for the results.
+claim never uses Firing.unload except [session.show_results]
 
 view Page() {
   // Each screen opens at its top, though the button that led to it may have been far down.

@@ -26,19 +26,21 @@ live here = Bookmark {
   },
 }
 
+fn reopen(bookmark: Bookmark) {
+  session.open(bookmark.script)
+  match bookmark.screen {
+    :loading => session.start_over()
+    :firing => {}
+    :results => session.show_results()
+  }
+}
+
 // Draw this once. It shows its children only when the session has been restored.
 pub view Resumed(children: view()) {
   var is_restored = false
 
   task restore {
-    bookmark = @saved.value
-    session.open(bookmark.script)
-    match bookmark.screen {
-      :loading => session.start_over()
-      :firing => {}
-      :results => session.show_results()
-    }
-
+    reopen(@saved.value)
     @is_restored = true
   }
 

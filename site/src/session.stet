@@ -49,17 +49,29 @@ pub fn open(opened: Script) {
   pause()
 }
 
-pub fn adjust(burners: Burners) { perform(:adjust(burners)) }
+pub fn adjust(burners: Burners) {
+  claim before on_screen.perform(step) { step == :adjust(burners) }
+
+  perform(:adjust(burners))
+}
 
 pub fn look(spyholes: [Spyhole]) {
+  claim before on_screen.perform(step) { step is :look(spyhole) and spyholes.has(spyhole) }
+
   for spyhole in spyholes { perform(:look(spyhole)) }
 }
 
 pub fn pass(minutes: Int) {
+  claim before on_screen.perform(step) { step == :wait(1) }
+
   for _ in 0..minutes { perform(:wait(1)) }
 }
 
-pub fn shut_off() { perform(:shut_off) }
+pub fn shut_off() {
+  claim before on_screen.perform(step) { step == :shut_off }
+
+  perform(:shut_off)
+}
 
 fn perform(step: Step) {
   on_screen.perform(step)
