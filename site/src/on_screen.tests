@@ -1,0 +1,88 @@
+import json { Json }
+import test_tabs { BrowserTab, css, open_tab }
+
+import ./potter { text, time }
+import ./rules/burners { Burners }
+import ./rules/firing { Firing }
+import ./rules/glazes { Load }
+import ./rules/shelves { Spyhole }
+import ./views/words
+
+type Press = one_minute | ten_minutes | look(Spyhole) | valves(Burners) | fast | guide | reload
+type Presses = List<Press> where it.size <= 12
+
+// A bookmark, as resume.stet saves it.
+data Saved { script: Script, screen: Text }
+Saved is Json
+
+// Does the same on the page and to a firing that the page has never touched.
+fn press_on_both(tab: BrowserTab, edit model: Firing, press: Press) {
+  match press {
+    :one_minute => {
+      tab.click("+1 min")
+      model.pass_minute()
+    }
+    :ten_minutes => {
+      tab.click("+10 min")
+      for _ in 0..10 { model.pass_minute() }
+    }
+    :look(spyhole) => {
+      tab.click("Look at the {spyhole.name} cones")
+      model.look(spyhole)
+    }
+    :valves(setting) => {
+      potter.set(tab, setting.gas, setting.air, damper: setting.damper)
+      model.adjust(setting)
+    }
+    :fast => tab.click("fast")
+    :guide => {
+      tab.click("Guide")
+      tab.click("Close")
+    }
+    :reload => tab.reload()
+  }
+}
+
+fn expect_console(tab: BrowserTab, model: Firing) {
+  estimate = model.notebook.estimate
+  plan = model.advice()?.plan else panic("the gas is on")
+  expect time(tab) == words.clock(model.minute)
+  expect text(tab, ".reading") == "{estimate.reading} °C"
+  expect tab.texts(css(".progress"))
+    == Shelf.all.map(it => "{estimate.degrees(it)} °C · {words.cone(estimate.heat(it))}")
+  expect tab.count(css("path.look")) == model.notebook.looks().size
+  if plan.suits_all() {
+    expect tab.count(css(".conflict")) == 0
+  } else {
+    expect text(tab, ".conflict").starts_with(words.conflict(plan))
+  }
+}
+
+// It starts at about cone 8, where every press can change the advice.
+test "whatever is pressed, the page shows the firing that those presses make" (
+  seed: Int,
+  load: Load,
+  presses: Presses,
+) with test_tabs {
+  set_time_limit(120s)
+
+  steps = script.to_red_heat + [:adjust(Burners { gas: 66, air: 58, damper: 50 }), :wait(190)]
+  start = Script { setup: Setup { model: :borrowed, seed, load }, steps }
+  tab = open_tab("/")
+  tab.store(:session, "bookmark", json.encode(Saved { script: start, screen: "firing" }))
+  tab.reload()
+  var model = start.replay()
+  for press in presses {
+    press_on_both(tab, edit model, press)
+    expect_console(tab, model)
+  }
+
+  potter.unload(tab)
+  model.shut_off()
+  model.cool()
+  found = model.unload() else panic("a cold kiln can be unloaded")
+  expect tab.texts(css(".verdict"))
+    == found.outcomes.map(it => "{words.verdict(it.finish)} · {words.cone(it.heat)}")
+  saved = json.decode<Saved>(tab.stored(:session, "bookmark") else "")
+  expect saved.script.replay() == model
+}
