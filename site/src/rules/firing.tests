@@ -64,7 +64,7 @@ test "cones and an open damper save the hothead's whole load" {
   expect cooled(firing).saleable() == 4
 }
 
-test "with the cones watched, the final estimates are within 8 °C in any borrowed kiln" {
+test "on one schedule, with the cones watched, 40 borrowed kilns end within 8 °C of their estimates" {
   var firing = warmed(Setup { model: :borrowed, seed: each(0..40) })
   firing.adjust(Burners { gas: 66, air: 58, damper: 50 })
   _ = follow_advice(edit firing, true)
