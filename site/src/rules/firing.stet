@@ -32,6 +32,16 @@ pub type Firing {
   // The valves of a kiln that's shut off stay closed.
   claim @shutoff is none or @burners == burners.closed
 
+  // The history, which is charted with the results, rises to the true heatwork and never falls.
+  claim @minute >= 0 and @history.size == @minute + 1
+  claim every at in 0..4 { @history[@minute][at].heat == @kiln.wares[at].heat }
+  claim every minute in 0..@minute { never_falls(@history[minute], @history[minute + 1]) }
+
+  // The pots stay as they were stacked, and shutting off is final.
+  claim every method {
+    @setup == old @setup and (old @is_lit() or identical(@shutoff, old @shutoff))
+  }
+
   // Nothing takes heatwork away, or turns the clock back.
   claim every method {
     @minute >= old @minute and every shelf: Shelf { @true_heat(shelf) >= old @true_heat(shelf) }
@@ -45,8 +55,16 @@ pub type Firing {
     every shelf: Shelf { @estimated_heat(shelf) >= old @estimated_heat(shelf) }
   }
 
+spec fn never_falls(earlier: [Ware; 4], later: [Ware; 4]) -> Bool {
+  every at in 0..4 { later[at].heat >= earlier[at].heat }
+}
+
 pub fn Firing.new(setup: Setup) -> Firing {
   claim result.notebook.notes.is_empty()
+  claim result.setup == setup and result.minute == 0 and result.is_lit()
+  claim every shelf: Shelf {
+    result.true_heat(shelf) == 0 and result.estimated_heat(shelf) == 0
+  }
 
   kiln = Kiln(setup.quirks())
   Firing {
@@ -137,6 +155,9 @@ pub fn Firing.pass_minute(edit self) {
       == old @estimated_heat(shelf) + heatwork.minute_at(old @notebook.estimate.degrees(shelf))
   }
 
+  // The gas runs out after 16 hours, and no sooner.
+  claim @is_lit() == (old @is_lit() and @minute < 16 * 60)
+
   // The console is told the thermometer's reading, and nothing more.
   claim @notebook.notes == old @notebook.notes + [:reading(@kiln.thermometer())]
 
@@ -205,6 +226,18 @@ pub fn Firing.cool(edit self) {
 
 pub fn Firing.unload(self) -> Unloading? {
   claim (result is not none) == @is_cold()
+  claim if result is not none { not @is_lit() }
+
+  // Each shelf's result has its own name, glaze, heatwork and estimate.
+  claim if result is some(found) {
+    identical(found.history, @history) and every shelf: Shelf {
+      outcome = found.outcomes[Int(shelf)]
+      outcome.shelf == shelf
+        and outcome.glaze == @setup.load[Int(shelf)]
+        and outcome.heat == @true_heat(shelf)
+        and outcome.estimated == @estimated_heat(shelf)
+    }
+  }
 
   // Each shelf is judged by its own glaze and all of its true heatwork, with none left to come.
   claim if result is some(found) {
