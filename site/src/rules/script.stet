@@ -94,7 +94,7 @@ pub fn Script.add(edit self, step: Step) {
   claim identical(replayed(@setup, @steps), after(replayed(@setup, old @steps), step))
 
   match (@steps.last(), step) {
-    (some(:wait(before)), :wait(more)) => {
+    (some(:wait(before)), :wait(more)) if before <= Int.max_value() - more => {
       proof firing.waits_add_up(replayed(@setup, @steps[..@steps.size - 1]), before, more)
       @steps[@steps.size - 1] = :wait(before + more)
     }

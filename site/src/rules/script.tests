@@ -53,3 +53,9 @@ test "the head start reaches red heat and cracks nothing" {
   firing.cool()
   expect firing.unload()?.outcomes.all(outcome => not outcome.finish.is_cracked) == true
 }
+
+test "a saved script that ends in an endless wait can still be added to" {
+  var script = Script { setup: Setup {}, steps: [:wait(Int.max_value())] }
+  script.add(:wait(1))
+  expect script.replay().is_cold()
+}
