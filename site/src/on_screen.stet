@@ -5,10 +5,7 @@ import ./rules/script { Script, Step }
 import ./rules/setup { Setup }
 import ./rules/shelves { Shelf }
 
-var rehearsal = Rehearsal(Script { setup: Setup {} })
-
-pub live firing = @rehearsal.firing
-pub live recording = @rehearsal.recording
+pub var rehearsal = Rehearsal(Script { setup: Setup {} })
 
 // This is the one way to less heatwork, and app.stet says who may take it.
 pub fn replace(opened: Script) {

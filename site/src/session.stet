@@ -26,9 +26,10 @@ pub var setup = Setup {}
 
 var alarm = Alarm()
 
-pub live current = on_screen.firing
-pub live recording = on_screen.recording
-pub live advice = @current.advice()
+// Code that runs for each minute reads the var and not `current`, which is twice as slow there.
+pub live current = on_screen.rehearsal.firing
+pub live recording = on_screen.rehearsal.recording
+pub live advice = on_screen.rehearsal.firing.advice()
 
 pub fn choose_kiln(model: Model) { @setup.model = model }
 
@@ -81,7 +82,7 @@ fn perform(step: Step) {
 // The alarm hears every minute, even while the clock is stopped, so that old news can't ring it.
 fn listen() {
   given = @advice else return
-  if @alarm.rings(given, @current.minute) and @pauses_for_news { pause() }
+  if @alarm.rings(given, on_screen.rehearsal.firing.minute) and @pauses_for_news { pause() }
 }
 
 pub fn show_results() {
@@ -109,6 +110,6 @@ task run_clock {
   loop {
     await sleep(1s / @speed.minutes_a_second)
     pass(1)
-    if @current.is_cold() { pause() }
+    if on_screen.rehearsal.firing.is_cold() { pause() }
   }
 }
