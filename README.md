@@ -27,35 +27,69 @@ a logbook of the last 30.
 ## The rules that it keeps
 
 **Accumulated heat never decreases.** It's proved that nothing the potter does in a firing, and no
-passing of time, lowers a shelf's true heatwork. Going back starts a new rehearsal from an earlier
-minute. The console's *estimate* is another matter: it's proved never to fall at a reading of the
-thermometer, but a look at the cones can correct it downward.
+passing of time, lowers a shelf's true heatwork. On the page it can fall only when the firing is
+replaced: by lighting another, going back, opening one from the logbook, or a reload. No key, timer
+or control on the console can do that. It's also proved that the firing on the screen is always the
+replay of its recording. Cutting a recording short at the right minute to go back, and saving and
+loading it, are only tested.
+
+The console's *estimate* is another matter. It's proved that only a look can lower it, which a look
+may do for the two middle shelves as well as the one that's seen.
 
 **It keeps building during early cooling.** It's proved that each minute adds to every shelf that's
 at 700 °C or more, by an amount that depends only on its temperature, whether or not the gas is on.
-It's also proved that the kiln can be unloaded only when there's none left to come, and that each
-shelf is judged on its whole heatwork. That cooling is slow enough to matter, at about a quarter of
-the work in a usual firing, is only tested.
+The estimate is proved to do the same, for each shelf that the console *thinks* is that hot. It's
+also proved that the kiln can be unloaded only when the gas is off and every shelf is too cool to
+gain, and that each shelf is judged on its own glaze and all of its true heatwork. That a closed kiln
+does cool, and slowly enough to do about a quarter of the work in a usual firing, is only tested.
 
-**Advice relies only on the thermometer and cones already inspected.** It's proved that the advice is
-a function of the console's notebook and the glazes, that the notebook gains only each minute's
-reading and the cones at each look, and that the estimates are a function of those notes. The console
-isn't even told how the valves are set. It's also proved that a look never takes that shelf's
-estimate further from the truth. How close the estimates come is only tested: with the cones watched,
-they end within 8 °C of the truth in 40 borrowed kilns on one schedule.
+**Advice relies only on the thermometer and cones already inspected.** It's proved that the same
+notes and glazes always give the same estimates and advice, including the reminders. The console
+isn't even told how the valves are set. It's proved that the notes gain only each minute's reading,
+and at a look that spyhole's cones, whether the kiln is firing or cooling. Only the spyholes, the
+reminder and the keyboard can ask for a look. That each button and key asks for the right one is only
+tested. It's also proved that a glimpse never takes the estimate of the shelf that's seen further
+from the truth. How close the estimates come is only tested, as the next section says.
 
 **If no shutoff time suits every shelf's estimate, it names the shelves that would suffer.** It's
-proved that the shelves it lists as underfired or overfired are exactly those that its forecast puts
-outside their glaze's range at the advised time, and that no other time would spoil fewer. So it
-gives none up while some time suits them all. It's also proved to say "shut off" when every shelf is
-already forecast to be overfired. The forecast supposes that the present temperature is held, in
-whole minutes, and allows ten minutes' work for cooling. That forecast, and turning the lists into a
-sentence, are only tested.
+proved, of the advice that a firing gives the page, that the shelves it lists as underfired or
+overfired are exactly those that its forecast puts outside their glaze's range at the advised time,
+and that no other time would spoil fewer. So it gives none up while some time suits them all. It's
+also proved to say "shut off" when every shelf is already forecast to be overfired. The forecast
+supposes that the present temperature is held, in whole minutes, and allows ten minutes' work for
+cooling. Whether it comes true is only tested. So is the sentence that names the shelves, for all 81
+mixes of fates.
 
-The proofs are about calls that return, and don't rule out a panic. Everything else is only tested:
-the kiln's physics, cracking and glaze colors, the reminders, replaying and saving, and all that the
-page shows. Page tests read the figures and drawings back, and `site/src/rules/heatwork.tests` holds
-the heatwork curve to the usual charted temperatures for cone 10.
+### Where the proofs stop
+
+- They're about calls that return, and don't rule out a panic. Overflow, indexes and the ranges in a
+  saved script are checked at run time.
+- Those about the page rest on Stet's experimental model of vars and handlers. They cover handlers
+  that are added later, but a new function in `on_screen.stet` would need claims of its own.
+- No proof says what a view draws. Page tests read the figures and drawings back, and one makes drawn
+  presses on both the page and a firing of its own, and compares them.
+- Everything else is only tested: the kiln's physics and its thermometer, cracking and glaze colors,
+  which of several equally good times is advised, the warnings of a fast or a stalled climb, and
+  stopping the clock. `site/src/rules/heatwork.tests` holds the heatwork curve to the usual charted
+  temperatures for cone 10.
+
+## How close the estimates come
+
+These figures are for the worst shelf at unloading, in °C on the scale of cone ratings. The potter
+skips to red heat, takes every look that's asked for, and shuts off when told. A *moderate* setting
+has the gas at 60 to 80, the damper at 30 to 70, and a reducing or neutral flame. All but the last
+row leave out firings that run out of gas first, which is about a third of those drawn.
+
+| Firing | How far out they end |
+|-|-|
+| The usual glazes and one moderate setting, in any kiln | Within 30 °C in every firing tried. The worst that a search found was 28 °C |
+| Any glazes and up to four moderate settings, drawn at random | Half within 5 °C, and 19 in 20 within 10 °C |
+| The same, picked to mislead it | No useful bound: 59 °C on one setting, and 83 °C with the damper swung between looks |
+| A kiln that stalls before a look is due, and runs out of gas | Over 100 °C is possible |
+
+The cones say nothing below 1142 °C or above 1306 °C, and no cone is bending from 1162 to 1202 °C. The
+console also takes any error that it sees to be a lasting one, so it doesn't notice that the damper has
+moved the heat until the next look. The tests are in `site/src/rules/accuracy.tests`.
 
 ## What was decided where the brief is silent
 
@@ -74,8 +108,9 @@ the heatwork curve to the usual charted temperatures for cone 10.
 |-|-|
 | rules/kiln, burners, heatwork, cones | What really happens |
 | rules/notebook, estimate, shutoff, advice, alarm | What the console knows and advises |
-| rules/firing, script, unloading | One firing, its record and its result |
-| session, resume, logbook, keys | The page's state |
+| rules/firing, script, rehearsal, unloading | One firing, its record and its result |
+| on_screen, session, resume, logbook, keys | The page's state |
+| app | The page, and the claims about which handlers may do what |
 | views/ | The screens and drawings, each with its own styles |
 
 The page uses Stet's look, icons, dialogs, shortcuts and, for the logbook, its data table. The shelves
