@@ -87,9 +87,9 @@ row leave out firings that run out of gas first, which is about a third of those
 | The same, picked to mislead it | No useful bound: 59 °C on one setting, and 83 °C with the damper swung between looks |
 | A kiln that stalls before a look is due, and runs out of gas | Over 100 °C is possible |
 
-The cones say nothing below 1142 °C or above 1306 °C, and no cone is bending from 1162 to 1202 °C. The
-console also takes any error that it sees to be a lasting one, so it doesn't notice that the damper has
-moved the heat until the next look. The tests are in `site/src/rules/accuracy.tests`.
+No cone is bending below 1142 °C, from 1162 to 1202 °C, or above 1306 °C, so a look there says
+little. The console also takes any error that it sees to be a lasting one, and can't know that the
+damper has moved the heat until the next look. The tests are in `site/src/rules/accuracy.tests`.
 
 ## What was decided where the brief is silent
 
