@@ -1,6 +1,6 @@
-import test_tabs { css }
+import test_tabs { css, open_tab }
 
-import ../potter { lit_kiln, pass, text, warm_up }
+import ../potter { light, lit_kiln, pass, text, warm_up }
 
 // The figures in these tests were worked out with a separate model of the kiln.
 
@@ -33,4 +33,19 @@ test "a gauge shows the estimate, what cooling would add, and the glaze's range"
   expect tab.attribute(css(".lower .done"), "style") == "width: 39.9%;"
   expect tab.attribute(css(".lower .cooling"), "style") == "width: 45.7%;"
   expect tab.attribute(css(".lower .wanted"), "style") == "left: 56.6%; width: 23.8%;"
+}
+
+test "a shelf whose last cone is seen to be down is called overfired" with test_tabs {
+  tab = open_tab("/")
+  tab.click("Hothead")
+  light(tab)
+  warm_up(tab)
+  pass(tab, 220)
+  tab.click("Shut off")
+
+  // By now the kiln is too cool for the minute of the look to add anything.
+  pass(tab, 360)
+  tab.click("Look at the top cones")
+  expect text(tab, ".peephole.top p").ends_with("12 down")
+  expect text(tab, ".top .timing") == "overfired"
 }

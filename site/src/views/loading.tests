@@ -40,3 +40,11 @@ test "the chosen kiln is the one that's fired, and the next firing starts cold" 
   expect time(tab) == "0:00" and text(tab, ".reading") == "20 °C"
   expect text(tab, ".opening") == "30% | 20% | 50%"
 }
+
+test "glazes whose ranges only touch are named as soon as the kiln is lit" {
+  tab = open_tab("/")
+  tab.type("Top glaze", "rutile_blue")
+  expect text(tab, ".overlap").starts_with("These glazes share no range")
+  light(tab)
+  expect text(tab, ".conflict").contains("the top shelf would be underfired")
+}
