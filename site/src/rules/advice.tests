@@ -64,3 +64,9 @@ test "it calls a level thermometer a stall only if the kiln should be climbing" 
   see(edit notebook, :bottom, 1260)
   expect advise(notebook, celadons).reminder is none
 }
+
+test "a cold kiln's advice gives a shelf up just when two glazes share no range" {
+  (one, other) = (each(Glaze.all), each(Glaze.all))
+  do_overlap = one.from.number < other.to.number and other.from.number < one.to.number
+  expect advise(Notebook(), [one, one, other, other]).plan.suits_all() == do_overlap
+}

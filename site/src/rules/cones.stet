@@ -87,3 +87,17 @@ pub fn number_for(heat: Heat) -> F64? {
   part = (heatwork.rating(heat) - F64(below.celsius)) / F64(above.celsius - below.celsius)
   F64(below.number) + part
 }
+
+// A cone is down only after it has passed through every other bend.
+proof fn bends_come_in_order() {
+  claim every cone: Cone { every bent in 0..=down { heat_to_bend(cone, bent) <= cone.heat() } }
+}
+
+// A glimpse leaves no doubt whether a cone of the pack is down.
+pub proof fn a_glimpse_shows_what_is_down(truth: Heat, guess: Heat) {
+  require glimpse(truth).bounds().has(guess)
+
+  claim every cone in pack { (guess >= cone.heat()) == (truth >= cone.heat()) }
+
+  bends_come_in_order()
+}

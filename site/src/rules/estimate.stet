@@ -1,6 +1,7 @@
 // The console's belief about each shelf. It's built from notes, and a note can hold only a reading
 // of the thermometer or a glimpse of cones.
 import ./cones { Glimpse }
+import ./glazes { Glaze }
 import ./heatwork { Heat }
 import ./shelves { Shelf, Spyhole }
 
@@ -75,4 +76,18 @@ pub proof fn a_look_never_misleads(before: Estimate, spyhole: Spyhole, truth: He
   spec revised = before.after(:look(spyhole, seen)).heat(spyhole.shelf)
   claim seen.bounds().has(revised)
   claim (revised - truth).abs() <= (before.heat(spyhole.shelf) - truth).abs()
+}
+
+// Every glaze's range begins and ends at a cone of the pack. So the console can't call a shelf
+// mature, or spoiled, when the cones that it has just seen say otherwise.
+pub proof fn a_look_settles_the_fate(
+  before: Estimate,
+  spyhole: Spyhole,
+  truth: Heat,
+  glaze: Glaze,
+) {
+  spec revised = before.after(:look(spyhole, cones.glimpse(truth))).heat(spyhole.shelf)
+  claim glaze.fate(revised) == glaze.fate(truth)
+
+  cones.a_glimpse_shows_what_is_down(truth, revised)
 }
