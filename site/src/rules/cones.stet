@@ -90,7 +90,9 @@ pub fn number_for(heat: Heat) -> F64? {
 
 // A cone is down only after it has passed through every other bend.
 proof fn bends_come_in_order() {
-  claim every cone: Cone { every bent in 0..=down { heat_to_bend(cone, bent) <= cone.heat() } }
+  claim every cone: Cone {
+    every bent in 0..=down { heat_to_bend(cone, bent) <= cone.heat() }
+  }
 }
 
 // A glimpse leaves no doubt whether a cone of the pack is down.

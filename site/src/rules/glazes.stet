@@ -18,7 +18,7 @@ pub type Load = [Glaze; 4]
 
 pub type Fate = underfired | mature | overfired
 
-pub fn Glaze.wanted(self) -> Bounds { Bounds { least: @from.heat(), most: @to.heat() } }
+pub fn Glaze.wanted(self) -> Bounds { Bounds { least: @from.heat(), most: @to.heat() - 1 } }
 
 pub fn Glaze.range(self) -> Text { "cone {@from.number}–{@to.number}" }
 
@@ -32,6 +32,6 @@ pub fn Glaze.fate(self, heat: Heat) -> Fate {
 
 expect Glaze.celadon.fate(Cone.nine.heat() - 1) == :underfired
 expect Glaze.celadon.fate(Cone.nine.heat()) == :mature
-expect Glaze.celadon.fate(Cone.eleven.heat()) == :mature
-expect Glaze.celadon.fate(Cone.eleven.heat() + 1) == :overfired
+expect Glaze.celadon.fate(Cone.eleven.heat() - 1) == :mature
+expect Glaze.celadon.fate(Cone.eleven.heat()) == :overfired
 expect Glaze.all.all(glaze => glaze.from.number < glaze.to.number)
