@@ -1,6 +1,6 @@
-import test_tabs { css, wait }
+import test_tabs { css, open_tab, wait }
 
-import ../potter { lit_kiln, pass, set, text, time, warm_up }
+import ../potter { light, lit_kiln, pass, set, text, time, warm_up }
 import ../rules/shutoff { Plan, Window }
 
 test "the advice goes from climbing to holding to shutting off" with test_tabs {
@@ -107,4 +107,14 @@ test "the tip follows the thermometer" with test_tabs {
   expect text(tab, ".tip").starts_with("Go gently")
   warm_up(tab)
   expect text(tab, ".tip") == "For reds and greens, give the glazes 45 minutes of a reducing flame."
+}
+
+test "a shelf that needs more heat than the one above it calls for an open damper" with test_tabs {
+  tab = open_tab("/")
+  tab.type("Top glaze", "copper_red")
+  tab.type("Upper glaze", "rutile_blue")
+  tab.type("Lower glaze", "tenmoku")
+  light(tab)
+  expect text(tab, ".conflict")
+    .ends_with("the upper shelf would be underfired. Opening the damper pulls heat down.")
 }
