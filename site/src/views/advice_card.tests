@@ -1,6 +1,10 @@
 import test_tabs { css, open_tab, wait }
 
 import ../potter { light, lit_kiln, pass, set, text, time, warm_up }
+import ../rules/burners { Burners, Percent }
+import ../rules/glazes { Glaze, Load }
+import ../rules/script { Script }
+import ../rules/setup { Setup }
 import ../rules/shutoff { Plan, Window }
 
 test "the advice goes from climbing to holding to shutting off" with test_tabs {
@@ -117,4 +121,50 @@ test "a shelf that needs more heat than the one above it calls for an open dampe
   light(tab)
   expect text(tab, ".conflict")
     .ends_with("the upper shelf would be underfired. Opening the damper pulls heat down.")
+}
+
+// Each shelf's true heatwork, in °C on the scale of cone ratings, after a firing with the damper
+// here. The air is trimmed to keep the flame the same.
+fn ratings_with(damper: Percent) -> List<F64> {
+  burners = Burners { gas: 66, air: (660 - 4 * damper) / 8, damper }
+  steps: List<script.Step> = [:adjust(burners), :wait(420), :shut_off]
+  var fired = Script { setup: Setup {}, steps }.replay()
+  fired.cool()
+  found = fired.unload() else panic("a cold kiln can be unloaded")
+  found.outcomes.map(outcome => heatwork.rating(outcome.heat))
+}
+
+// By how many degrees the worst pair of shelves miss each other, in a kiln that's this uneven. It's
+// negative if they can all be suited.
+fn clash(load: Load, ratings: [F64]) -> F64 {
+  var short = -1e6, past = -1e6
+  for i, glaze in load {
+    short = max(short, F64(glaze.from.celsius) - ratings[i])
+    past = max(past, ratings[i] - F64(glaze.to.celsius))
+  }
+
+  short + past
+}
+
+test "for every load, the suggested damper eases the clash in a real firing" {
+  set_time_limit(120s)
+
+  // Old Faithful fires evenly with its damper at 60.
+  (damper, word) = each((55, "Closing"), (65, "Opening"))
+  (even, moved) = ([0.0; 4], ratings_with(damper))
+  for n in 0..Glaze.all.size.pow(4) {
+    var load = Setup {}.load
+    for i in 0..4 {
+      load[i] = Glaze.all[n / Glaze.all.size.pow(i) % Glaze.all.size]
+    }
+
+    given = advice.advise(Notebook(), load)
+    if given.plan.suits_all() { continue }
+    if remedy(given).contains(word) {
+      expect clash(load, moved) < clash(load, even)
+    } else {
+      // It doesn't keep quiet about a move that would save them all.
+      expect clash(load, moved) >= 0.0
+    }
+  }
 }
