@@ -50,6 +50,11 @@ pub fn Plan.shelves(self, fate: Fate) -> List<Shelf> {
   Shelf.all.filter(shelf => @fate(shelf) == fate)
 }
 
+// The first shelf can still be saved, but would be overfired before the second is ready.
+pub fn Plan.outruns(self, ahead: Shelf, behind: Shelf) -> Bool {
+  0 <= @windows[Int(ahead)].closes < @windows[Int(behind)].opens
+}
+
 pub fn Plan.suits_all(self) -> Bool {
   claim result == every shelf: Shelf { @fate(shelf) == :mature }
 

@@ -7,7 +7,7 @@ import ../rules/advice { Action, Advice, Reminder }
 import ../rules/heatwork
 import ../rules/kiln
 import ../rules/notebook { Notebook }
-import ../rules/shelves
+import ../rules/shelves { Shelf }
 import ../rules/shutoff
 import ../rules/unloading
 import ../session
@@ -165,15 +165,20 @@ fn reason(given: Advice, climb: Int) -> Text {
     + (if climb >= 20 { " The kiln is still rising, so it will be sooner." } else { "" })
 }
 
-// The damper can help only while there's time, and if the trouble is toward one end of the kiln.
+// The damper can help only while there's time, and if every clash is the same way up.
 fn remedy(given: Advice) -> Str {
-  surplus = height_of(given.plan.shelves(:overfired)) - height_of(given.plan.shelves(:underfired))
-  if given.action == :shut_off or surplus.abs() < 0.1 { return "" }
-  if surplus > 0.0 {
-    " Opening the damper pulls heat down."
-  } else {
-    " Closing the damper holds heat up."
+  if given.action == :shut_off { return "" }
+  var is_too_high = false, is_too_low = false
+  for ahead in Shelf.all {
+    for behind in Shelf.all {
+      if not given.plan.outruns(ahead, behind) { continue }
+      if ahead.height > behind.height { is_too_high = true } else { is_too_low = true }
+    }
+  }
+
+  match (is_too_high, is_too_low) {
+    (true, false) => " Opening the damper pulls heat down."
+    (false, true) => " Closing the damper holds heat up."
+    else => ""
   }
 }
-
-fn height_of(some_shelves: [shelves.Shelf]) -> F64 { some_shelves.sum(shelf => shelf.height) }

@@ -101,6 +101,7 @@ test "the damper is suggested in the direction that would help" {
     ([right, right, right, late], " Opening the damper pulls heat down."),
     ([late, right, right, early], " Closing the damper holds heat up."),
     ([early, right, right, early], ""),
+    ([Window { opens: -9, closes: -1 }, right, right, right], ""),
   )
   expect remedy(Advice { action: :hold, plan: Plan { wait: 10, windows }, reminder: none })
     == expected
