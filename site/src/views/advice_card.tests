@@ -169,3 +169,24 @@ test "for every load, the suggested damper eases the clash in a real firing" {
     }
   }
 }
+
+// At 15:50 the bottom is ready and the rest need 18 minutes, but there's gas for only 10.
+test "shelves that the gas won't last for are named" with test_tabs {
+  tab = lit_kiln()
+  pass(tab, 750)
+  set(tab, 66, 58)
+  pass(tab, 200)
+  expect text(tab, ".advice h2") == "Keep climbing"
+  expect text(tab, ".reason") == "At this temperature, the gas runs out first, in 10 min."
+  expect text(tab, ".conflict").ends_with("the top, upper and lower shelves would be underfired.")
+}
+
+test "the time to spare is no longer than the gas would last" with test_tabs {
+  tab = lit_kiln()
+  warm_up(tab)
+  pass(tab, 161)
+  set(tab, 0, 0, damper: 0)
+  pass(tab, 400)
+  expect text(tab, ".reason")
+    == "That suits every shelf, counting the cooling, with 39 min to spare."
+}
