@@ -116,6 +116,12 @@ pub fn Firing.is_cold(self) -> Bool {
 pub fn Firing.advice(self) -> Advice? {
   claim result == if @is_lit() { some(advice.advise(@notebook, @setup.load)) } else { none }
 
+  // It counts on gas that isn't there only while there's still over an hour in which to go hotter,
+  // and it says to do so. Otherwise the shelves are named for a time that can be reached.
+  claim if result is some(given) and @minute + given.plan.wait > 16 * 60 {
+    given.action == :climb and @minute < 15 * 60
+  }
+
   if not @is_lit() { return none }
   advice.advise(@notebook, @setup.load)
 }

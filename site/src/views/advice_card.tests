@@ -170,7 +170,7 @@ test "for every load, the suggested damper eases the clash in a real firing" {
   }
 }
 
-// At 15:50 the bottom is ready and the rest need 18 minutes, but there's gas for only 10.
+// At 15:50 the bottom is ready and the rest need 17 minutes, but there's gas for only 10.
 test "shelves that the gas won't last for are named" with test_tabs {
   tab = lit_kiln()
   pass(tab, 750)
