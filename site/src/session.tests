@@ -65,3 +65,14 @@ test "a kiln that's left alone runs out of gas, cools, and stops the clock" {
   tab.click("Go back to 15:59")
   expect not tab.is_disabled("Gas")
 }
+
+test "the clock stops for the last hour of gas, even if a shelf had been given up already" {
+  tab = open_tab("/")
+  tab.type("Bottom glaze", "satin_white")
+  potter.light(tab)
+  potter.pass(tab, 890)
+  tab.click("Run")
+  wait(5s)
+  expect time(tab) == "15:00"
+    and text(tab, ".reason").ends_with("the gas runs out first, in 60 min.")
+}

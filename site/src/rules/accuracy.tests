@@ -57,7 +57,7 @@ fn fire(setup: Setup, schedule: [Spell]) -> Ending {
     obey(edit fired, fired.minute + next.minutes)
   }
 
-  obey(edit fired, firing.longest_burn)
+  obey(edit fired, burners.longest_burn)
   fired.cool()
   found = fired.unload() else panic("a cold kiln can be unloaded")
   var error = 0.0
@@ -65,7 +65,7 @@ fn fire(setup: Setup, schedule: [Spell]) -> Ending {
     error = max(error, (heatwork.rating(outcome.estimated) - heatwork.rating(outcome.heat)).abs())
   }
 
-  Ending { error, ran_out_of_gas: found.shut_off_at >= firing.longest_burn }
+  Ending { error, ran_out_of_gas: found.shut_off_at >= burners.longest_burn }
 }
 
 test "with the usual glazes and one moderate setting, they end within 30 °C, if the gas lasts" (

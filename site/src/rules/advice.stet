@@ -1,5 +1,6 @@
 // What the console tells the potter. It's given the notebook and the load, and never the kiln or
 // its settings.
+import ./burners
 import ./estimate { Estimate }
 import ./glazes { Fate, Glaze, Load }
 import ./heatwork
@@ -18,7 +19,11 @@ pub type Action = climb | hold | shut_off
 // Something to see to on the way up.
 pub type Reminder = too_fast | look(List<Spyhole>) | stalled
 
-pub data Advice { action: Action, plan: Plan, reminder: Reminder? }
+// `gas_left` is in minutes.
+pub data Advice { action: Action, plan: Plan, reminder: Reminder?, gas_left: Size }
+
+// At this temperature, the gas will run out within the hour, before every shelf is ready.
+pub fn Advice.is_short_of_gas(self) -> Bool { @action == :climb and @gas_left <= longest_hold }
 
 pub fn outlook(estimate: Estimate, shelf: Shelf, glaze: Glaze) -> Outlook {
   // The claims on `advise` rest on this forecast, so it has its own. It starts from the shelf's own
@@ -47,6 +52,12 @@ pub spec fn expected_losses(notebook: Notebook, load: Load, wait: Int) -> Int {
   Shelf.all.count(shelf => expected(notebook, load, shelf, wait) != :mature)
 }
 
+// The times that it chooses from. Until the last hour of gas, a time that's too far off for the gas
+// only means that the kiln has to go hotter.
+pub spec fn is_a_choice(notebook: Notebook, wait: Int) -> Bool {
+  wait == 0 or (wait > 0 and (notebook.minutes() < 15 * 60 or notebook.minutes() + wait <= 16 * 60))
+}
+
 pub fn advise(notebook: Notebook, load: Load) -> Advice {
   // The fate that it gives each shelf is the one that the shelf's own estimate and glaze lead to.
   claim every shelf: Shelf {
@@ -61,26 +72,35 @@ pub fn advise(notebook: Notebook, load: Load) -> Advice {
   }
 
   // The time that it advises is still to come, and no other would spoil fewer shelves.
-  claim result.plan.wait >= 0
+  claim is_a_choice(notebook, result.plan.wait)
   claim every other: Int {
-    if other >= 0 {
+    if is_a_choice(notebook, other) {
       expected_losses(notebook, load, result.plan.wait) <= expected_losses(notebook, load, other)
     }
   }
 
   // It never gives a shelf up while some time would suit them all.
   claim every wait: Int {
-    if wait >= 0 and every shelf: Shelf { expected(notebook, load, shelf, wait) == :mature } {
+    if is_a_choice(notebook, wait)
+        and every shelf: Shelf { expected(notebook, load, shelf, wait) == :mature } {
       result.plan.suits_all()
     }
   }
 
   claim (result.action == :shut_off) == (result.plan.wait == 0)
-  claim (result.action == :climb) == (result.plan.wait > 60)
+
+  // It says to climb if a hold would be over an hour, or if the gas would run out on a shelf that
+  // needs more.
+  claim result.gas_left == max(16 * 60 - notebook.minutes(), 0)
+  claim (result.action == :climb)
+    == (result.plan.wait > 60
+      or (0 < result.plan.wait == result.gas_left
+        and any shelf: Shelf { result.plan.fate(shelf) == :underfired }))
 
   // It never writes off the whole load while some time would save a shelf.
   claim every wait: Int {
-    if wait >= 0 and any shelf: Shelf { expected(notebook, load, shelf, wait) == :mature } {
+    if is_a_choice(notebook, wait)
+        and any shelf: Shelf { expected(notebook, load, shelf, wait) == :mature } {
       any shelf: Shelf { result.plan.fate(shelf) == :mature }
     }
   }
@@ -98,17 +118,23 @@ pub fn advise(notebook: Notebook, load: Load) -> Advice {
   }
 
   estimate = notebook.estimate
-  plan = shutoff.plan([
+  outlooks = [
     outlook(estimate, :top, load[0]), outlook(estimate, :upper, load[1]),
     outlook(estimate, :lower, load[2]), outlook(estimate, :bottom, load[3]),
-  ])
-  action = action_for(plan.wait)
-  Advice { action, plan, reminder: reminder(notebook, action) }
+  ]
+  gas_left: Size = max(burners.longest_burn - notebook.minutes(), 0)
+  plan = shutoff.plan(outlooks, deadline: if gas_left <= longest_hold { gas_left } else { none })
+  action = action_for(plan, gas_left)
+  Advice { action, plan, reminder: reminder(notebook, action), gas_left }
 }
 
-fn action_for(wait: Int) -> Action {
-  if wait == 0 { return :shut_off }
-  if wait <= longest_hold { :hold } else { :climb }
+fn action_for(plan: Plan, gas_left: Size) -> Action {
+  if plan.wait == 0 { return :shut_off }
+  if plan.wait == gas_left and Shelf.all.any(shelf => plan.fate(shelf) == :underfired) {
+    return :climb
+  }
+
+  if plan.wait <= longest_hold { :hold } else { :climb }
 }
 
 // These are in °C and °C an hour. The first two leave a margin for the shelves that are hotter or

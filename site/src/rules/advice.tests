@@ -70,3 +70,16 @@ test "a cold kiln's advice gives a shelf up just when two glazes share no range"
   do_overlap = one.from.number < other.to.number and other.from.number < one.to.number
   expect advise(Notebook(), [one, one, other, other]).plan.suits_all() == do_overlap
 }
+
+test "in the last hour, it holds only for as long as there's gas" {
+  (gas_left, action, wait, suits_all) =
+    each((35, Action.hold, 34, true), (10, Action.hold, 10, true), (9, Action.climb, 9, false))
+
+  // As above, the window is from 10 to 84 minutes off. The note of a look uses no gas.
+  var notebook = held(20, 954 - gas_left)
+  see(edit notebook, :top, 20)
+  for _ in 0..5 { notebook.record(:reading(1260)) }
+  advice = advise(notebook, celadons)
+  expect advice.gas_left == gas_left and advice.action == action
+  expect advice.plan.wait == wait and advice.plan.suits_all() == suits_all
+}

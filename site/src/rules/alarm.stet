@@ -10,6 +10,7 @@ table Cue  | quiet_minutes: Int {
   too_fast | 15
   stalled  | 30
   look     | 2
+  low_gas  | 30
 }
 
 fn cues(advice: Advice) -> List<Cue> {
@@ -20,6 +21,7 @@ fn cues(advice: Advice) -> List<Cue> {
     :too_fast => advice.reminder == :too_fast
     :stalled => advice.reminder == :stalled
     :look => advice.reminder is some(:look(_))
+    :low_gas => advice.is_short_of_gas()
   })
 }
 

@@ -2,7 +2,8 @@ import ./advice { Action, Reminder }
 import ./shutoff { Plan, Window }
 
 fn saying(action: Action, reminder: Reminder? = none, wait: Int = 5) -> Advice {
-  Advice { action, reminder, plan: Plan { wait, windows: [Window { opens: 0, closes: 9 }; 4] } }
+  plan = Plan { wait, windows: [Window { opens: 0, closes: 9 }; 4] }
+  Advice { action, reminder, plan, gas_left: 500 }
 }
 
 test "it rings when a cue appears, and not while it lasts" {

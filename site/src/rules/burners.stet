@@ -5,6 +5,9 @@ pub type Percent = Int where 0 <= it <= 100
 // Each is how far it's open.
 pub data Burners { gas: Percent, air: Percent, damper: Percent }
 
+// The gas runs out after 16 hours.
+pub const longest_burn = 16 * 60
+
 pub const gentle = Burners { gas: 30, air: 20, damper: 50 }
 pub const closed = Burners { gas: 0, air: 0, damper: 0 }
 

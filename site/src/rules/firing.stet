@@ -10,9 +10,6 @@ import ./setup { Setup }
 import ./shelves { Shelf, Spyhole }
 import ./unloading { Outcome, Unloading }
 
-// The gas runs out after 16 hours.
-pub const longest_burn = 16 * 60
-
 const cool_enough_to_open = 150
 
 // The kiln as it was when the gas went off.
@@ -31,6 +28,9 @@ pub type Firing {
 }
   // The valves of a kiln that's shut off stay closed.
   claim @shutoff is none or @burners == burners.closed
+
+  // The console can tell the time from its notes.
+  claim @notebook.minutes() == @minute
 
   // The history, which is charted with the results, rises to the true heatwork and never falls.
   claim @minute >= 0 and @history.size == @minute + 1
@@ -118,7 +118,7 @@ pub fn Firing.advice(self) -> Advice? {
 
   // It counts on gas that isn't there only while there's still over an hour in which to go hotter,
   // and it says to do so. Otherwise the shelves are named for a time that can be reached.
-  claim if result is some(given) and @minute + given.plan.wait > 16 * 60 {
+  claim if result is some(given) and given.plan.wait > max(16 * 60 - @minute, 0) {
     given.action == :climb and @minute < 15 * 60
   }
 
@@ -172,7 +172,7 @@ pub fn Firing.pass_minute(edit self) {
   @history.push(@kiln.wares)
   @notebook.record(:reading(@kiln.thermometer()))
   @minute += 1
-  if @minute >= longest_burn { @shut_off() }
+  if @minute >= burners.longest_burn { @shut_off() }
 }
 
 // A look takes a minute.

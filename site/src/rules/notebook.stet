@@ -42,6 +42,9 @@ pub fn Notebook.record(edit self, note: Note) {
   }
 }
 
+// The time since lighting.
+pub fn Notebook.minutes(self) -> Int { @notes.count(note => note is :reading(_)) }
+
 // The thermometer at each minute, starting with the cold kiln.
 pub fn Notebook.readings(self) -> List<Int> {
   var readings: List<Int> = [Estimate {}.reading]

@@ -61,8 +61,11 @@ pub fn Plan.suits_all(self) -> Bool {
   spoiled(@windows, @wait) == 0
 }
 
-pub fn plan(outlooks: [Outlook; 4]) -> Plan {
-  claim result.wait >= 0
+fn is_in_time(wait: Int, deadline: Size?) -> Bool { 0 <= wait <= (deadline else wait) }
+
+// If there's a deadline, the kiln can't be held beyond it.
+pub fn plan(outlooks: [Outlook; 4], deadline: Size? = none) -> Plan {
+  claim is_in_time(result.wait, deadline)
 
   // The shelves that it names are just those that would suffer, and in the way that it says.
   claim every shelf: Shelf {
@@ -77,16 +80,31 @@ pub fn plan(outlooks: [Outlook; 4]) -> Plan {
 
   // No other time would spoil fewer shelves. So it gives none up if any time suits them all.
   claim every other: Int {
-    if other >= 0 {
+    if is_in_time(other, deadline) {
       spoiled_after(outlooks, result.wait) <= spoiled_after(outlooks, other)
     }
   }
 
-  // It waits only for the sake of a shelf that will then be mature.
-  claim result.wait == 0 or spoiled_after(outlooks, result.wait) < 4
+  // It waits only for the sake of a shelf that will then be mature, or that runs out of time.
+  claim result.wait == 0
+    or spoiled_after(outlooks, result.wait) < 4
+    or (result.wait == deadline and any shelf: Shelf { result.fate(shelf) == :underfired })
 
   windows = [outlooks[0].window(), outlooks[1].window(), outlooks[2].window(), outlooks[3].window()]
-  Plan { wait: with_margin(windows, earliest_best(windows)), windows }
+  ideal = with_margin(windows, earliest_best(windows, none))
+  if deadline is some(last) and ideal > last {
+    return Plan { wait: cut_short(windows, last), windows }
+  }
+
+  Plan { wait: ideal, windows }
+}
+
+// The ideal time is out of reach, so this uses every minute that's left, unless that would spoil
+// more shelves. A hotter kiln may yet get there.
+fn cut_short(windows: [Window; 4], last: Size) -> Int {
+  best = earliest_best(windows, last)
+  if spoiled(windows, last) == spoiled(windows, best) { return last }
+  min(with_margin(windows, best), last)
 }
 
 fn spoiled(windows: [Window; 4], wait: Int) -> Int {
@@ -95,10 +113,10 @@ fn spoiled(windows: [Window; 4], wait: Int) -> Int {
 
 // Waiting can only help at a moment when some window opens. Of equally good times this takes the
 // earliest, since an underfired pot can be fired again and an overfired one can't.
-fn earliest_best(windows: [Window; 4]) -> Int {
-  claim result >= 0
+fn earliest_best(windows: [Window; 4], deadline: Size?) -> Int {
+  claim is_in_time(result, deadline)
   claim every other: Int {
-    if other >= 0 { spoiled(windows, result) <= spoiled(windows, other) }
+    if is_in_time(other, deadline) { spoiled(windows, result) <= spoiled(windows, other) }
   }
 
   claim every other in 0..result { spoiled(windows, result) < spoiled(windows, other) }
@@ -106,6 +124,7 @@ fn earliest_best(windows: [Window; 4]) -> Int {
   var best = 0
   for window in windows {
     wait = max(window.opens, 0)
+    if not is_in_time(wait, deadline) { continue }
     if (spoiled(windows, wait), wait) < (spoiled(windows, best), best) { best = wait }
   }
 

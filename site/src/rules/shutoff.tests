@@ -45,3 +45,26 @@ test "when every shelf is past saving, it says now" {
   chosen = plan([suited(-9, -1); 4])
   expect chosen.wait == 0 and chosen.shelves(:overfired).size == 4
 }
+
+test "a deadline that the best time meets changes nothing" {
+  expect plan([suited(10, 40); 4], deadline: 20) == plan([suited(10, 40); 4])
+}
+
+test "with the best time out of reach, it goes on to the deadline" {
+  expect plan([suited(10, 40); 4], deadline: 12).wait == 12
+  expect plan([suited(10, 40); 4], deadline: 9).wait == 9
+  expect plan([suited(-40, 12), suited(20, 50), suited(20, 50), suited(20, 50)], deadline: 12).wait
+    == 12
+}
+
+test "it doesn't give up a shelf for others that the deadline won't let it reach" {
+  outlooks = [suited(0, 9), suited(20, 50), suited(20, 50), suited(20, 50)]
+  expect plan(outlooks).shelves(:overfired) == [Shelf.top]
+  chosen = plan(outlooks, deadline: 19)
+  expect chosen.wait == 3 and chosen.shelves(:mature) == [Shelf.top]
+}
+
+test "in a tie it goes on to the deadline, since a little more heat would save more" {
+  outlooks = [suited(0, 9), suited(15, 50), suited(20, 50), suited(20, 50)]
+  expect plan(outlooks, deadline: 19).wait == 19
+}

@@ -144,6 +144,10 @@ fn headline(given: Advice) -> Text {
 }
 
 fn reason(given: Advice, climb: Int) -> Text {
+  if given.is_short_of_gas() {
+    return "At this temperature, the gas runs out first, in {given.gas_left} min."
+  }
+
   if given.action == :climb {
     return "At this temperature, the shutoff is over an hour away."
   }
@@ -156,12 +160,13 @@ fn reason(given: Advice, climb: Int) -> Text {
     shelves.in_words(given.plan.shelves(:mature))
   }
 
+  latest = min(shared.closes, given.gas_left)
   if given.action == :shut_off {
-    spare = if shared.closes == 0 { "no time" } else { "{shared.closes} min" }
+    spare = if latest == 0 { "no time" } else { "{latest} min" }
     return "That suits {suited}, counting the cooling, with {spare} to spare."
   }
 
-  "At this temperature, a shutoff {max(shared.opens, 0)} to {shared.closes} min from now suits {suited}."
+  "At this temperature, a shutoff {max(shared.opens, 0)} to {latest} min from now suits {suited}."
     + (if climb >= 20 { " The kiln is still rising, so it will be sooner." } else { "" })
 }
 

@@ -103,8 +103,12 @@ test "the damper is suggested in the direction that would help" {
     ([early, right, right, early], ""),
     ([Window { opens: -9, closes: -1 }, right, right, right], ""),
   )
-  expect remedy(Advice { action: :hold, plan: Plan { wait: 10, windows }, reminder: none })
-    == expected
+  expect remedy(Advice {
+    action: :hold,
+    plan: Plan { wait: 10, windows },
+    reminder: none,
+    gas_left: 500,
+  }) == expected
 }
 
 test "the tip follows the thermometer" with test_tabs {

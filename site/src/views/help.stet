@@ -4,6 +4,7 @@ import widgets/dialog
 import widgets/shortcuts
 
 import ../keys
+import ../rules/burners
 import ../rules/kiln
 import ../rules/unloading
 import ../session
@@ -43,7 +44,8 @@ view Guide() {
     </li>
     <li>
       <strong>"Raise gas and air together. "</strong>
-      "A neutral flame heats best. The damper draws in air too, so when you open it, turn the air down."
+      "A neutral flame heats best. The damper draws in air too, so when you open it, turn the air down. "
+      "There’s gas for {burners.longest_burn / 60} hours."
     </li>
     <li>
       <strong>"Reduce for color. "</strong>

@@ -2,7 +2,6 @@
 import icons { Icon }
 
 import ../rules/burners
-import ../rules/firing
 import ../rules/glazes { Glaze }
 import ../rules/unloading { Finish, Outcome, Unloading }
 import ../session
@@ -51,7 +50,7 @@ view TryAgain(shut_off_at: Int) {
       aria-label="Time to go back to"
       aria-valuetext={words.clock(@minute)}
       min="0"
-      max={min(shut_off_at, firing.longest_burn - 1)}
+      max={min(shut_off_at, burners.longest_burn - 1)}
       value={edit @minute}
     />
     <div class="row">

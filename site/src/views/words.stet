@@ -1,6 +1,6 @@
 // How times and amounts are written.
+import ../rules/burners
 import ../rules/cones { Cone }
-import ../rules/firing
 import ../rules/glazes { Fate }
 import ../rules/heatwork { Heat }
 import ../rules/shelves
@@ -23,7 +23,7 @@ pub fn cone(heat: Heat) -> Text {
 }
 
 pub fn gas_off(minute: Int) -> Text {
-  "{if minute >= firing.longest_burn { "The gas ran out" } else { "Shut off" }} at {clock(minute)}"
+  "{if minute >= burners.longest_burn { "The gas ran out" } else { "Shut off" }} at {clock(minute)}"
 }
 
 pub fn verdict(finish: Finish) -> Str {
