@@ -7,4 +7,7 @@ limits site
   // Only a firing may make a kiln, or know its quirks.
   only site/src/rules/firing may use site/src/rules/kiln.Kiln.new, site/src/rules/setup.Setup.quirks
 
+  // The only rehearsal is the one on the screen.
+  only site/src/on_screen may use site/src/rules/rehearsal.Rehearsal.new
+
 ui site/

@@ -9,6 +9,7 @@ import ./resume { Resumed }
 import ./rules/cones
 import ./rules/firing { Firing }
 import ./rules/notebook { Notebook }
+import ./rules/rehearsal { Rehearsal }
 import ./rules/script
 import ./session
 import ./views/advice_card
@@ -28,6 +29,10 @@ claim never uses cones.glimpse except [Firing.look]
 
 // The cones are looked at only for a step that says so, which goes in the recording.
 claim never uses Firing.look except [script.perform]
+
+// No firing is run but the one on the screen, so nothing can peek at a copy's cones or its future.
+// package.stet lets only on_screen make a Rehearsal.
+claim never uses Firing.pass_minute except [Rehearsal.new, on_screen.perform, on_screen.cool]
 
 // The heatwork on the screen can fall only by replacing the firing. That's done only to light
 // another, to go back, or to open one from the logbook or after a reload.
@@ -55,6 +60,10 @@ claim never uses on_screen.perform except [
 ]
 
 claim never uses session.look except [spyholes.Peephole, advice_card.Remind, keys.press]
+
+// Neither shutting off nor leaving a firing can be undone from the console, so each has one button.
+claim never uses session.shut_off except [advice_card.Lit]
+claim never uses session.start_over except [results.TryAgain, resume.reopen]
 
 // The truth is let out only for the results.
 claim never uses Firing.unload except [session.show_results]

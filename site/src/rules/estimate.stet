@@ -27,6 +27,13 @@ pub fn Estimate.after(self, note: Note) -> Estimate {
     }
   }
 
+  // A look at one end of the kiln leaves the other end alone.
+  claim if note is :look(seen, _) {
+    result.reading == @reading and every other: Spyhole {
+      other == seen or result.beliefs[Int(other.shelf)] == @beliefs[Int(other.shelf)]
+    }
+  }
+
   match note {
     :reading(celsius) => @after_reading(celsius)
     :look(spyhole, glimpse) => @after_look(spyhole, glimpse)
