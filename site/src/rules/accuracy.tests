@@ -2,6 +2,7 @@
 // every look that it asks for, and shuts off when it says. README.md quotes these figures.
 import random
 
+import ./advice
 import ./burners { Burners }
 import ./firing { Firing }
 import ./glazes { Glaze }
@@ -47,8 +48,9 @@ fn obey(edit firing: Firing, until: Int) {
   }
 }
 
-// `error` is the worst shelf's, in °C on the scale of cone ratings.
-data Ending { error: F64, ran_out_of_gas: Bool }
+// `error` is the worst shelf's, in °C on the scale of cone ratings. `was_to_suit_all` is
+// what the console said at the shutoff.
+data Ending { error: F64, ran_out_of_gas: Bool, was_to_suit_all: Bool, saleable: Int }
 
 fn fire(setup: Setup, schedule: [Spell]) -> Ending {
   var fired = Script { setup, steps: script.to_red_heat }.replay()
@@ -58,6 +60,7 @@ fn fire(setup: Setup, schedule: [Spell]) -> Ending {
   }
 
   obey(edit fired, burners.longest_burn)
+  was_to_suit_all = advice.advise(fired.notebook, setup.load).plan.suits_all()
   fired.cool()
   found = fired.unload() else panic("a cold kiln can be unloaded")
   var error = 0.0
@@ -65,7 +68,12 @@ fn fire(setup: Setup, schedule: [Spell]) -> Ending {
     error = max(error, (heatwork.rating(outcome.estimated) - heatwork.rating(outcome.heat)).abs())
   }
 
-  Ending { error, ran_out_of_gas: found.shut_off_at >= burners.longest_burn }
+  Ending {
+    error,
+    ran_out_of_gas: found.shut_off_at >= burners.longest_burn,
+    was_to_suit_all,
+    saleable: found.saleable(),
+  }
 }
 
 test "with the usual glazes and one moderate setting, they end within 30 °C, if the gas lasts" (
@@ -95,6 +103,23 @@ test "with any glazes and up to four moderate settings, 19 firings in 20 end wit
   expect 2 * errors.count(error => error <= 5.0) >= errors.size
   expect 20 * errors.count(error => error <= 10.0) >= 19 * errors.size
   expect errors.all(error => error <= 25.0)
+}
+
+test "with the usual glazes, about one shutoff in eight that's said to suit every shelf doesn't" {
+  set_time_limit(120s)
+
+  var rng = random.new(7), promised = 0, broken = 0
+  for _ in 0..1000 {
+    var setup = borrowed(rng.below(1_000_000)), schedule = List<Spell>()
+    for _ in 0..rng.between(1, 4) { schedule.push(moderate_spell(edit rng)) }
+    ending = fire(setup, schedule)
+    if ending.ran_out_of_gas or not ending.was_to_suit_all { continue }
+    promised += 1
+    if ending.saleable < 4 { broken += 1 }
+  }
+
+  expect promised >= 400
+  expect 9 * broken >= promised >= 7 * broken
 }
 
 // The rest of these tests keep the bad cases that README.md admits to, so that it stays true.

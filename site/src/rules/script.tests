@@ -26,6 +26,34 @@ test "a script replays the firing that it recorded, and every minute on the way"
   for then in earlier { expect script.until(then.minute).replay() == then }
 }
 
+test "going back to any minute, even within a wait, finds the firing as it was" (
+  moves: List<Move>,
+  draw: u16,
+) {
+  // This has a step for each minute, so the script's merged waits play no part in it.
+  var steps = List<Step>()
+  for move in moves {
+    match move {
+      :pass(minutes) => for _ in 0..minutes { steps.push(:wait(1)) }
+      :set(setting) => steps.push(:adjust(setting))
+      :peek(spyhole) => steps.push(:look(spyhole))
+      :stop => steps.push(:shut_off)
+    }
+  }
+
+  var script = Script { setup: Setup {} }
+  for step in steps { script.add(step) }
+  ended = script.replay()
+  minute = Int(draw) % ((ended.shut_off_at() else ended.minute) + 1)
+
+  var then = Firing(Setup {})
+  for step in steps {
+    if then.minute < minute { perform(edit then, step) }
+  }
+
+  expect then.minute == minute and script.until(minute).replay() == then
+}
+
 test "runs of waits and of adjustments are merged" {
   var script = Script { setup: Setup {} }
   steps: List<Step> = [
