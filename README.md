@@ -12,6 +12,23 @@ tried only in Chromium. The kiln is a simplified one, and no guide to running a 
     stet prove          # proves the claims
     stet release        # writes the site to site/dist
 
+## Open questions for the owner
+
+1. **Should "suits every shelf" carry a warning when there's little time to spare?** It's said of the
+   estimates, as the brief asks. With the usual glazes, a potter who does all that she's told still
+   loses a shelf after about one such shutoff in eight. With under 15 minutes to spare it's over two
+   in five, and with more it's one in twenty. Looking more often barely helps.
+2. **Should the console also ask for a look every hour, once the kiln is hot?** It asks only when its
+   own estimate has grown, so when that's too low it can go hours without asking, and call an
+   overfired shelf underfired. Hourly looks bring the 83 °C case below to 4 °C, and the stalled kiln
+   from over 100 to 58 °C. They'd take a firing from about 10 looks to 17.
+3. **Does "accumulated heat never decreases" cover the estimate?** Here a look can lower it. The other
+   way is to keep a figure that the cones have shown to be too high.
+4. **Should it say to shut off once every shelf is ready, if the kiln has cooled since?** It aims a
+   third of the way into the glazes' range, and says "Keep climbing" until then.
+5. **Should more be kept?** Closing the tab loses a firing that hasn't been unloaded. Opening one from
+   the logbook replaces the kiln and glazes that were being chosen with its own.
+
 ## Using it
 
 1. Pick a kiln and a glaze for each shelf. Light it, or skip the first five hours.
@@ -29,12 +46,12 @@ a logbook of the last 30.
 **Accumulated heat never decreases.** It's proved that nothing the potter does in a firing, and no
 passing of time, lowers a shelf's true heatwork. On the page it can fall only when the firing is
 replaced: by lighting another, going back, opening one from the logbook, or a reload. No key, timer
-or control on the console can do that. It's also proved that the firing on the screen is always the
-replay of its recording. Cutting a recording short at the right minute to go back, and saving and
-loading it, are only tested.
+or control on the console can do that or abandon the firing, and no key or timer can shut off early.
+It's also proved that the firing on the screen is always the replay of its recording. Cutting a
+recording short at the right minute to go back, and saving and loading it, are only tested.
 
 The console's *estimate* is another matter. It's proved that only a look can lower it, which a look
-may do for the two middle shelves as well as the one that's seen.
+may do for the two middle shelves as well as the one that's seen, but never for the far end.
 
 **It keeps building during early cooling.** It's proved that each minute adds to every shelf that's
 at 700 °C or more, by an amount that depends only on its temperature, whether or not the gas is on.
@@ -47,18 +64,21 @@ does cool, and slowly enough to do about a quarter of the work in a usual firing
 notes and glazes always give the same estimates and advice, including the reminders. The console
 isn't even told how the valves are set. It's proved that the notes gain only each minute's reading,
 and at a look that spyhole's cones, whether the kiln is firing or cooling. Only the spyholes, the
-reminder and the keyboard can ask for a look. That each button and key asks for the right one is only
-tested. It's also proved that a glimpse never takes the estimate of the shelf that's seen further
-from the truth. How close the estimates come is only tested, as the next section says.
+reminder and the keyboard can ask for a look, and no firing is run but the one on the screen. That
+each button and key asks for the right one is only tested. It's also proved that a glimpse never
+takes the estimate of the shelf that's seen further from the truth, and that it leaves the estimate
+on the same side of each end of the glaze's range as the truth. How close the estimates come is only
+tested, as the next section says.
 
 **If no shutoff time suits every shelf's estimate, it names the shelves that would suffer.** It's
 proved, of the advice that a firing gives the page, that the shelves it lists as underfired or
 overfired are exactly those that its forecast puts outside their glaze's range at the advised time,
-and that no other time would spoil fewer. So it gives none up while some time suits them all. It's
-also proved to say "shut off" when every shelf is already forecast to be overfired. The forecast
-supposes that the present temperature is held, in whole minutes, and allows ten minutes' work for
-cooling. Whether it comes true is only tested. So is the sentence that names the shelves, for all 81
-mixes of fates.
+and that no other time would spoil fewer. So it gives none up while some time suits them all. In the
+last hour of gas, only the times that the gas reaches count, and it's proved never to advise a hold
+that outlasts the gas. It's also proved to say "shut off" when every shelf is already forecast to be
+overfired. The forecast supposes that the present temperature is held, in whole minutes, and allows
+ten minutes' work for cooling. Whether it comes true is only tested. So is the sentence that names
+the shelves, for all 81 mixes of fates.
 
 ### Where the proofs stop
 
@@ -69,9 +89,9 @@ mixes of fates.
 - No proof says what a view draws. Page tests read the figures and drawings back, and one makes drawn
   presses on both the page and a firing of its own, and compares them.
 - Everything else is only tested: the kiln's physics and its thermometer, cracking and glaze colors,
-  which of several equally good times is advised, the warnings of a fast or a stalled climb, and
-  stopping the clock. `site/src/rules/heatwork.tests` holds the heatwork curve to the usual charted
-  temperatures for cone 10.
+  which of several equally good times is advised, the warnings of a fast or a stalled climb,
+  stopping the clock, and which way to move the damper. `site/src/rules/heatwork.tests` holds the
+  heatwork curve to the usual charted temperatures for cone 10.
 
 ## How close the estimates come
 
@@ -97,7 +117,11 @@ damper has moved the heat until the next look. The tests are in `site/src/rules/
 - A look takes a minute, and chills that shelf by 3 °C.
 - The advised time is a third of the way through those that suit, to leave room for error. When
   shelves must suffer, it spoils the fewest, and in a tie takes the earlier time.
-- If the hold would be over an hour, the advice is to keep climbing.
+- If the hold would be over an hour, the advice is to keep climbing. So it is if the gas would run
+  out on a shelf that needs more, unless stopping sooner would spoil fewer.
+- A glaze is mature once the first cone of its range is down, and overfired once the last one is.
+- It suggests moving the damper only if the same move would ease every clash between shelves that
+  can still be saved.
 - Shutting off closes the damper too, and is final. The gas runs out after 16 hours.
 - Pots crack after 20 minutes of climbing over 300 °C an hour below 600 °C. Glazes take their
   reduction colors after 45 minutes of a reducing flame from 900 °C up.
