@@ -8,6 +8,15 @@ pub fn lit_kiln() -> BrowserTab {
   tab
 }
 
+// The usual load, with the clock stopped at 5:00.
+pub fn red_hot(kiln: Str) -> BrowserTab {
+  tab = open_tab("/")
+  tab.click(kiln)
+  tab.click("Skip to red heat")
+  tab.click("Pause")
+  tab
+}
+
 pub fn light(tab: BrowserTab) {
   tab.click("Light the kiln")
   tab.click("Pause")
@@ -22,6 +31,14 @@ pub fn set(tab: BrowserTab, gas: Int, air: Int, damper: Int = 50) {
 pub fn pass(tab: BrowserTab, minutes: Int) {
   for _ in 0..minutes / 10 { tab.click("+10 min") }
   for _ in 0..minutes % 10 { tab.click("+1 min") }
+}
+
+// Lets the clock reach a time such as "8:26".
+pub fn pass_until(tab: BrowserTab, clock: Str) { pass(tab, minute_of(clock) - minute_of(time(tab))) }
+
+fn minute_of(clock: Str) -> Int {
+  (hours, minutes) = clock.cut(':')
+  60 * (hours.to_int() else panic("no hours")) + (minutes?.to_int() else panic("no minutes"))
 }
 
 // Six hours of a sensible climb, which leave the gas turned up for the last stretch.

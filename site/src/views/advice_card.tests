@@ -1,6 +1,6 @@
-import test_tabs { css, open_tab, wait }
+import test_tabs { BrowserTab, css, open_tab, wait }
 
-import ../potter { light, lit_kiln, pass, set, text, time, warm_up }
+import ../potter { light, lit_kiln, pass, pass_until, red_hot, set, text, time, warm_up }
 import ../rules/burners { Burners, Percent }
 import ../rules/glazes { Glaze, Load }
 import ../rules/script { Script }
@@ -193,4 +193,41 @@ test "the time to spare is no longer than the gas would last" with test_tabs {
   pass(tab, 400)
   expect text(tab, ".reason")
     == "That suits every shelf, counting the cooling, with 39 min to spare."
+}
+
+// Old Faithful, fired until this time and then left to cool slowly.
+fn turned_down_at(clock: Str) -> BrowserTab {
+  tab = red_hot("Old Faithful")
+  set(tab, 66, 58)
+  pass_until(tab, clock)
+  set(tab, 20, 10)
+  tab
+}
+
+const cooled = "That suits every shelf. The kiln has cooled, and there’s little to gain by waiting."
+
+test "a finished load that has cooled is to be shut off, and not reheated" with test_tabs {
+  tab = turned_down_at("8:26")
+  pass_until(tab, "8:38")
+  expect text(tab, ".reading") == "1231 °C" and text(tab, ".advice h2") == "Hold for 19 minutes"
+  pass_until(tab, "9:06")
+  expect text(tab, ".reading") == "1176 °C"
+  expect text(tab, ".timing") == "ready | ready | ready | ready"
+  expect text(tab, ".advice h2") == "Shut off now" and text(tab, ".reason") == cooled
+}
+
+test "a finished load that has cooled isn't held until the gas runs out" with test_tabs {
+  tab = turned_down_at("8:26")
+  pass_until(tab, "9:06")
+  set(tab, 40, 30)
+  pass_until(tab, "15:10")
+  expect text(tab, ".reading") == "1109 °C"
+  expect text(tab, ".advice h2") == "Shut off now" and text(tab, ".reason") == cooled
+}
+
+test "a kiln that has cooled should still climb if a shelf needs more" with test_tabs {
+  tab = turned_down_at("8:10")
+  pass_until(tab, "8:50")
+  expect text(tab, ".reading") == "1166 °C" and tab.count(css(".timing.underfired")) == 3
+  expect text(tab, ".advice h2") == "Keep climbing"
 }
