@@ -34,7 +34,9 @@ pub fn pass(tab: BrowserTab, minutes: Int) {
 }
 
 // Lets the clock reach a time such as "8:26".
-pub fn pass_until(tab: BrowserTab, clock: Str) { pass(tab, minute_of(clock) - minute_of(time(tab))) }
+pub fn pass_until(tab: BrowserTab, clock: Str) {
+  pass(tab, minute_of(clock) - minute_of(time(tab)))
+}
 
 fn minute_of(clock: Str) -> Int {
   (hours, minutes) = clock.cut(':')

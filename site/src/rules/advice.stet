@@ -4,7 +4,7 @@ import ./burners
 import ./estimate { Estimate }
 import ./glazes { Fate, Glaze, Load }
 import ./heatwork
-import ./notebook { Notebook }
+import ./notebook { Notebook, highest_in }
 import ./shelves { Shelf, Spyhole }
 import ./shutoff { Outlook, Plan }
 
@@ -42,6 +42,13 @@ pub fn outlook(estimate: Estimate, shelf: Shelf, glaze: Glaze) -> Outlook {
   }
 }
 
+fn outlooks(estimate: Estimate, load: Load) -> [Outlook; 4] {
+  [
+    outlook(estimate, :top, load[0]), outlook(estimate, :upper, load[1]),
+    outlook(estimate, :lower, load[2]), outlook(estimate, :bottom, load[3]),
+  ]
+}
+
 // What the console expects of a shelf if the kiln is held for this long and then shut off.
 pub spec fn expected(notebook: Notebook, load: Load, shelf: Shelf, wait: Int) -> Fate {
   shutoff.fate_after(outlook(notebook.estimate, shelf, load[Int(shelf)]), wait)
@@ -56,6 +63,12 @@ pub spec fn expected_losses(notebook: Notebook, load: Load, wait: Int) -> Int {
 // only means that the kiln has to go hotter.
 pub spec fn is_a_choice(notebook: Notebook, wait: Int) -> Bool {
   wait == 0 or (wait > 0 and (notebook.minutes() < 15 * 60 or notebook.minutes() + wait <= 16 * 60))
+}
+
+// No shelf needs more heat, and the thermometer is at least 20 °C below its highest reading.
+spec fn is_done_and_cooled(notebook: Notebook, load: Load) -> Bool {
+  notebook.estimate.reading <= highest_in(notebook.notes) - 20
+    and every shelf: Shelf { expected(notebook, load, shelf, 0) != :underfired }
 }
 
 pub fn advise(notebook: Notebook, load: Load) -> Advice {
@@ -97,6 +110,12 @@ pub fn advise(notebook: Notebook, load: Load) -> Advice {
       or (0 < result.plan.wait == result.gas_left
         and any shelf: Shelf { result.plan.fate(shelf) == :underfired }))
 
+  // It never has a finished load reheated. Nor does it keep one waiting for a time that's over an
+  // hour away, however much gas is left.
+  spec aim = shutoff.plan(outlooks(notebook.estimate, load)).wait
+  claim if is_done_and_cooled(notebook, load) { result.action != :climb }
+  claim if is_done_and_cooled(notebook, load) and aim > 60 { result.action == :shut_off }
+
   // It never writes off the whole load while some time would save a shelf.
   claim every wait: Int {
     if is_a_choice(notebook, wait)
@@ -117,13 +136,9 @@ pub fn advise(notebook: Notebook, load: Load) -> Advice {
     result.action == :shut_off
   }
 
-  estimate = notebook.estimate
-  outlooks = [
-    outlook(estimate, :top, load[0]), outlook(estimate, :upper, load[1]),
-    outlook(estimate, :lower, load[2]), outlook(estimate, :bottom, load[3]),
-  ]
+  forecasts = outlooks(notebook.estimate, load)
   gas_left: Size = max(burners.longest_burn - notebook.minutes(), 0)
-  plan = shutoff.plan(outlooks, deadline: if gas_left <= longest_hold { gas_left } else { none })
+  plan = shutoff.plan(forecasts, deadline: if gas_left <= longest_hold { gas_left } else { none })
   action = action_for(plan, gas_left)
   Advice { action, plan, reminder: reminder(notebook, action), gas_left }
 }

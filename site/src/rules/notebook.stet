@@ -26,6 +26,12 @@ pub spec fn heat_at_last_look(notes: [Note], spyhole: Spyhole) -> Int {
   heat_at_last_look(notes[..notes.size - 1], spyhole)
 }
 
+pub spec fn highest_in(notes: [Note]) -> Int {
+  last = notes.last() else return Estimate {}.reading
+  earlier = highest_in(notes[..notes.size - 1])
+  if last is :reading(celsius) { max(earlier, celsius) } else { earlier }
+}
+
 pub fn Notebook.new() -> Notebook {
   claim result.notes.is_empty()
 
