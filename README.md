@@ -24,9 +24,7 @@ tried only in Chromium. The kiln is a simplified one, and no guide to running a 
    from over 100 to 58 °C. They'd take a firing from about 10 looks to 17.
 3. **Does "accumulated heat never decreases" cover the estimate?** Here a look can lower it. The other
    way is to keep a figure that the cones have shown to be too high.
-4. **Should it say to shut off once every shelf is ready, if the kiln has cooled since?** It aims a
-   third of the way into the glazes' range, and says "Keep climbing" until then.
-5. **Should more be kept?** Closing the tab loses a firing that hasn't been unloaded. Opening one from
+4. **Should more be kept?** Closing the tab loses a firing that hasn't been unloaded. Opening one from
    the logbook replaces the kiln and glazes that were being chosen with its own.
 
 ## Using it
@@ -80,6 +78,11 @@ overfired. The forecast supposes that the present temperature is held, in whole 
 ten minutes' work for cooling. Whether it comes true is only tested. So is the sentence that names
 the shelves, for all 81 mixes of fates.
 
+**It doesn't have a finished load reheated.** Suppose that no shelf is forecast to be underfired by
+shutting off now, and the thermometer is 20 °C or more below its highest reading. It's proved that
+the advice is then never to climb, and that it's to shut off if the time that it would aim for is
+over an hour away, whatever gas is left.
+
 ### Where the proofs stop
 
 - They're about calls that return, and don't rule out a panic. Overflow, indexes and the ranges in a
@@ -118,7 +121,8 @@ damper has moved the heat until the next look. The tests are in `site/src/rules/
 - The advised time is a third of the way through those that suit, to leave room for error. When
   shelves must suffer, it spoils the fewest, and in a tie takes the earlier time.
 - If the hold would be over an hour, the advice is to keep climbing. So it is if the gas would run
-  out on a shelf that needs more, unless stopping sooner would spoil fewer.
+  out on a shelf that needs more, unless stopping sooner would spoil fewer. The exception is a
+  finished load that has cooled, as above.
 - A glaze is mature once the first cone of its range is down, and overfired once the last one is.
 - It suggests moving the damper only if the same move would ease every clash between shelves that
   can still be saved.

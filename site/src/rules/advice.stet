@@ -14,13 +14,23 @@ const cooling_minutes = 10
 // Beyond this, holding would waste gas, and it's better to go hotter.
 const longest_hold = 60
 
+// A kiln that reads this many °C below its highest has cooled.
+const cooled_degrees = 20
+
 pub type Action = climb | hold | shut_off
 
 // Something to see to on the way up.
 pub type Reminder = too_fast | look(List<Spyhole>) | stalled
 
-// `gas_left` is in minutes.
-pub data Advice { action: Action, plan: Plan, reminder: Reminder?, gas_left: Size }
+pub data Advice {
+  action: Action,
+  plan: Plan,
+  reminder: Reminder?,
+  // This is in minutes.
+  gas_left: Size,
+  // The shutoff has been brought forward, since the load is done and the kiln has cooled.
+  is_for_cooled_kiln: Bool = false,
+}
 
 // At this temperature, the gas will run out within the hour, before every shelf is ready.
 pub fn Advice.is_short_of_gas(self) -> Bool { @action == :climb and @gas_left <= longest_hold }
@@ -43,6 +53,10 @@ pub fn outlook(estimate: Estimate, shelf: Shelf, glaze: Glaze) -> Outlook {
 }
 
 fn outlooks(estimate: Estimate, load: Load) -> [Outlook; 4] {
+  claim every shelf: Shelf {
+    result[Int(shelf)] == outlook(estimate, shelf, load[Int(shelf)])
+  }
+
   [
     outlook(estimate, :top, load[0]), outlook(estimate, :upper, load[1]),
     outlook(estimate, :lower, load[2]), outlook(estimate, :bottom, load[3]),
@@ -115,6 +129,7 @@ pub fn advise(notebook: Notebook, load: Load) -> Advice {
   spec aim = shutoff.plan(outlooks(notebook.estimate, load)).wait
   claim if is_done_and_cooled(notebook, load) { result.action != :climb }
   claim if is_done_and_cooled(notebook, load) and aim > 60 { result.action == :shut_off }
+  claim result.is_for_cooled_kiln == (is_done_and_cooled(notebook, load) and aim > 60)
 
   // It never writes off the whole load while some time would save a shelf.
   claim every wait: Int {
@@ -137,10 +152,25 @@ pub fn advise(notebook: Notebook, load: Load) -> Advice {
   }
 
   forecasts = outlooks(notebook.estimate, load)
+  prove every wait: Int {
+    expected_losses(notebook, load, wait) == shutoff.spoiled_after(forecasts, wait)
+  }
+
   gas_left: Size = max(burners.longest_burn - notebook.minutes(), 0)
-  plan = shutoff.plan(forecasts, deadline: if gas_left <= longest_hold { gas_left } else { none })
+  is_for_cooled_kiln = notebook.estimate.reading <= notebook.highest_reading - cooled_degrees
+    and shutoff.needs_no_more(forecasts)
+    and shutoff.plan(forecasts).wait > longest_hold
+  deadline: Size? = if is_for_cooled_kiln {
+    0
+  } else if gas_left <= longest_hold {
+    gas_left
+  } else {
+    none
+  }
+
+  plan = shutoff.plan(forecasts, deadline)
   action = action_for(plan, gas_left)
-  Advice { action, plan, reminder: reminder(notebook, action), gas_left }
+  Advice { action, plan, reminder: reminder(notebook, action), gas_left, is_for_cooled_kiln }
 }
 
 fn action_for(plan: Plan, gas_left: Size) -> Action {

@@ -83,3 +83,28 @@ test "in the last hour, it holds only for as long as there's gas" {
   expect advice.gas_left == gas_left and advice.action == action
   expect advice.plan.wait == wait and advice.plan.suits_all() == suits_all
 }
+
+// Cone 8 is 15.2 minutes at 1260 °C, and cooling from 1240 °C gives 4.3, so shino needs 11.
+test "a finished load is shut off once the thermometer is 20 °C below its highest" {
+  (minutes, celsius, action) =
+    each((11, 1240, Action.shut_off), (11, 1241, Action.climb), (10, 1240, Action.climb))
+  var notebook = held(1260, minutes - 1)
+  notebook.record(:reading(celsius))
+  advice = advise(notebook, [:shino; 4])
+  expect advice.action == action and advice.is_for_cooled_kiln == (action == :shut_off)
+}
+
+test "a kiln that has cooled is still held for a time that's just an hour away" {
+  var notebook = held(1260, 19)
+  for _ in 0..3 { notebook.record(:reading(1238)) }
+  expect advise(notebook, celadons).is_for_cooled_kiln
+  notebook.record(:reading(1238))
+  expect advise(notebook, celadons).action == :hold and advise(notebook, celadons).plan.wait == 60
+}
+
+test "a cooled kiln is shut off even if a shelf is overfired already, which is named" {
+  var notebook = held(1260, 24)
+  notebook.record(:reading(1100))
+  advice = advise(notebook, [:celadon, :satin_white, :celadon, :celadon])
+  expect advice.action == :shut_off and advice.plan.shelves(:overfired) == [Shelf.upper]
+}

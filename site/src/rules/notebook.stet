@@ -7,11 +7,13 @@ import ./shelves { Spyhole }
 pub type Notebook {
   pub readonly notes: List<Note>,
   pub readonly estimate: Estimate,
+  pub readonly highest_reading: Int,
   // What each spyhole's shelf was thought to have had, just after its last look.
   heat_when_seen: [Heat; 2],
 }
   // What's worked out comes from the notes, and from nothing else.
   claim @estimate == estimate_from(@notes)
+  claim @highest_reading == highest_in(@notes)
   claim @heat_when_seen[0] == heat_at_last_look(@notes, :top)
   claim @heat_when_seen[1] == heat_at_last_look(@notes, :bottom)
 
@@ -35,7 +37,8 @@ pub spec fn highest_in(notes: [Note]) -> Int {
 pub fn Notebook.new() -> Notebook {
   claim result.notes.is_empty()
 
-  Notebook { notes: [], estimate: Estimate {}, heat_when_seen: [0, 0] }
+  estimate = Estimate {}
+  Notebook { notes: [], estimate, highest_reading: estimate.reading, heat_when_seen: [0, 0] }
 }
 
 pub fn Notebook.record(edit self, note: Note) {
@@ -43,6 +46,7 @@ pub fn Notebook.record(edit self, note: Note) {
 
   @estimate = @estimate.after(note)
   @notes.push(note)
+  if note is :reading(celsius) { @highest_reading = max(@highest_reading, celsius) }
   if note is :look(spyhole, _) {
     @heat_when_seen[Int(spyhole)] = @estimate.heat(spyhole.shelf)
   }

@@ -18,7 +18,7 @@ pub spec fn fate_after(outlook: Outlook, wait: Int) -> Fate {
   if heat > outlook.wanted.most { :overfired } else { :mature }
 }
 
-spec fn spoiled_after(outlooks: [Outlook; 4], wait: Int) -> Int {
+pub spec fn spoiled_after(outlooks: [Outlook; 4], wait: Int) -> Int {
   outlooks.count(outlook => fate_after(outlook, wait) != :mature)
 }
 
@@ -62,6 +62,17 @@ pub fn Plan.suits_all(self) -> Bool {
 }
 
 fn is_in_time(wait: Int, deadline: Size?) -> Bool { 0 <= wait <= (deadline else wait) }
+
+pub fn needs_no_more(outlooks: [Outlook; 4]) -> Bool {
+  claim result == every shelf: Shelf { fate_after(outlooks[Int(shelf)], 0) != :underfired }
+
+  // Waiting can save only a shelf that's underfired.
+  claim every wait: Int {
+    if result and wait >= 0 { spoiled_after(outlooks, 0) <= spoiled_after(outlooks, wait) }
+  }
+
+  outlooks.all(outlook => outlook.heat >= outlook.wanted.least)
+}
 
 // If there's a deadline, the kiln can't be held beyond it.
 pub fn plan(outlooks: [Outlook; 4], deadline: Size? = none) -> Plan {

@@ -160,6 +160,10 @@ fn reason(given: Advice, climb: Int) -> Text {
     shelves.in_words(given.plan.shelves(:mature))
   }
 
+  if given.is_for_cooled_kiln {
+    return "That suits {suited}. The kiln has cooled, and there’s little to gain by waiting."
+  }
+
   latest = min(shared.closes, given.gas_left)
   if given.action == :shut_off {
     spare = if latest == 0 { "no time" } else { "{latest} min" }
