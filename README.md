@@ -12,21 +12,6 @@ tried only in Chromium. The kiln is a simplified one, and no guide to running a 
     stet prove          # proves the claims
     stet release        # writes the site to site/dist
 
-## Open questions for the owner
-
-1. **Should "suits every shelf" carry a warning when there's little time to spare?** It's said of the
-   estimates, as the brief asks. With the usual glazes, a potter who does all that she's told still
-   loses a shelf after about one such shutoff in eight. With under 15 minutes to spare it's over two
-   in five, and with more it's one in twenty. Looking more often barely helps.
-2. **Should the console also ask for a look every hour, once the kiln is hot?** It asks only when its
-   own estimate has grown, so when that's too low it can go hours without asking, and call an
-   overfired shelf underfired. Hourly looks bring the 83 °C case below to 4 °C, and the stalled kiln
-   from over 100 to 58 °C. They'd take a firing from about 10 looks to 17.
-3. **Does "accumulated heat never decreases" cover the estimate?** Here a look can lower it. The other
-   way is to keep a figure that the cones have shown to be too high.
-4. **Should more be kept?** Closing the tab loses a firing that hasn't been unloaded. Opening one from
-   the logbook replaces the kiln and glazes that were being chosen with its own.
-
 ## Using it
 
 1. Pick a kiln and a glaze for each shelf. Light it, or skip the first five hours.
@@ -113,6 +98,24 @@ row leave out firings that run out of gas first, which is about a third of those
 No cone is bending below 1142 °C, from 1162 to 1202 °C, or above 1306 °C, so a look there says
 little. The console also takes any error that it sees to be a lasting one, and can't know that the
 damper has moved the heat until the next look. The tests are in `site/src/rules/accuracy.tests`.
+
+## What the owner has decided
+
+- **A cooled kiln.** It says to shut off now if no shelf needs more, the thermometer is 20 °C or more
+  below its highest reading, and the time that it would aim for is over an hour away. It then says
+  that the kiln has cooled, and quotes no time to spare.
+- **Close calls.** While the advice is to hold or shut off, and suits every shelf, it names each shelf
+  that's forecast to end less than 4 °C inside its glaze's range, and says which way it could spoil.
+  That shows beside any reminder. It doesn't change the advised time, or stop the clock.
+- **Hourly looks.** Besides asking as a shelf's estimate grows, it asks for a spyhole that has gone 60
+  minutes unseen, while the thermometer reads 1000 °C or more. That's counted from the last look, or
+  from the first such reading if that's later. It then asks for the other too, if that has gone 55.
+  A request to look doesn't hide the warning of a stalled climb.
+- "Never decreases" is about the true heat. A look may correct an estimate downward.
+- "No shutoff time suits" supposes that the present temperature is held.
+- Cracking and reduction colors stay.
+- Closing the tab loses a firing that isn't unloaded. Opening one from the logbook brings back its
+  kiln and glazes, in place of those that were being chosen.
 
 ## What was decided where the brief is silent
 
