@@ -22,9 +22,15 @@ pub type Action = climb | hold | shut_off
 // Something to see to on the way up.
 pub type Reminder = too_fast | look(List<Spyhole>) | stalled
 
+// The shelves that are only just inside their range, under the way that each could spoil.
+pub data CloseCalls { underfired: List<Shelf> = [], overfired: List<Shelf> = [] }
+
+pub fn CloseCalls.is_empty(self) -> Bool { @underfired.is_empty() and @overfired.is_empty() }
+
 pub data Advice {
   action: Action,
   plan: Plan,
+  close_calls: CloseCalls = CloseCalls {},
   reminder: Reminder?,
   // This is in minutes.
   gas_left: Size,
@@ -139,6 +145,18 @@ pub fn advise(notebook: Notebook, load: Load) -> Advice {
     }
   }
 
+  // When it says to hold or shut off, and that this suits every shelf, it names just the shelves
+  // whose forecast is less than 4 °C inside either end of their range. Otherwise it names none.
+  spec is_promised = result.action != :climb and result.plan.suits_all()
+  claim every shelf: Shelf {
+    glaze = load[Int(shelf)]
+    heat = shutoff.heat_after(outlook(notebook.estimate, shelf, glaze), result.plan.wait)
+    result.close_calls.underfired.has(shelf)
+        == (is_promised and heat < heatwork.of_rating(glaze.from.celsius + 4))
+      and result.close_calls.overfired.has(shelf)
+        == (is_promised and heat > heatwork.of_rating(glaze.to.celsius - 4))
+  }
+
   // It asks for a look at just the spyholes where one is due, unless the pots are about to crack.
   claim if result.reminder != :too_fast {
     every spyhole: Spyhole {
@@ -170,7 +188,27 @@ pub fn advise(notebook: Notebook, load: Load) -> Advice {
 
   plan = shutoff.plan(forecasts, deadline)
   action = action_for(plan, gas_left)
-  Advice { action, plan, reminder: reminder(notebook, action), gas_left, is_for_cooled_kiln }
+  prove if shutoff.needs_no_more(forecasts) { (action == :climb) == (plan.wait > longest_hold) }
+  Advice {
+    action,
+    plan,
+    close_calls: if action != :climb and plan.suits_all() {
+      close_calls(forecasts, load, plan.wait)
+    } else {
+      CloseCalls {}
+    },
+    reminder: reminder(notebook, action),
+    gas_left,
+    is_for_cooled_kiln,
+  }
+}
+
+fn close_calls(forecasts: [Outlook; 4], load: Load, wait: Int) -> CloseCalls {
+  heats = forecasts.map(forecast => forecast.heat + wait * forecast.gain)
+  CloseCalls {
+    underfired: Shelf.all.filter(shelf => heats[Int(shelf)] < load[Int(shelf)].inner().least),
+    overfired: Shelf.all.filter(shelf => heats[Int(shelf)] > load[Int(shelf)].inner().most),
+  }
 }
 
 fn action_for(plan: Plan, gas_left: Size) -> Action {

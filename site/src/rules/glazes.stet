@@ -18,7 +18,19 @@ pub type Load = [Glaze; 4]
 
 pub type Fate = underfired | mature | overfired
 
+// A shelf that's less than this far inside its range is a close call. It's in °C on the scale of
+// cone ratings.
+pub const close_call_degrees = 4
+
 pub fn Glaze.wanted(self) -> Bounds { Bounds { least: @from.heat(), most: @to.heat() - 1 } }
+
+// The part of its range that isn't a close call.
+pub fn Glaze.inner(self) -> Bounds {
+  Bounds {
+    least: heatwork.of_rating(@from.celsius + close_call_degrees),
+    most: heatwork.of_rating(@to.celsius - close_call_degrees),
+  }
+}
 
 pub fn Glaze.range(self) -> Text { "cone {@from.number}–{@to.number}" }
 

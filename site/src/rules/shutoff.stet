@@ -11,9 +11,11 @@ pub type Gain = Int where it >= 1
 // it's held first.
 pub data Outlook { heat: Heat, gain: Gain, wanted: Bounds }
 
+pub spec fn heat_after(outlook: Outlook, wait: Int) -> Int { outlook.heat + wait * outlook.gain }
+
 // What the claims mean by a shelf's fate. The code works with windows instead.
 pub spec fn fate_after(outlook: Outlook, wait: Int) -> Fate {
-  heat = outlook.heat + wait * outlook.gain
+  heat = heat_after(outlook, wait)
   if heat < outlook.wanted.least { return :underfired }
   if heat > outlook.wanted.most { :overfired } else { :mature }
 }
@@ -66,9 +68,12 @@ fn is_in_time(wait: Int, deadline: Size?) -> Bool { 0 <= wait <= (deadline else 
 pub fn needs_no_more(outlooks: [Outlook; 4]) -> Bool {
   claim result == every shelf: Shelf { fate_after(outlooks[Int(shelf)], 0) != :underfired }
 
-  // Waiting can save only a shelf that's underfired.
+  // Waiting can then save no shelf, and leaves none underfired.
   claim every wait: Int {
-    if result and wait >= 0 { spoiled_after(outlooks, 0) <= spoiled_after(outlooks, wait) }
+    if result and wait >= 0 {
+      spoiled_after(outlooks, 0) <= spoiled_after(outlooks, wait)
+        and every shelf: Shelf { fate_after(outlooks[Int(shelf)], wait) != :underfired }
+    }
   }
 
   outlooks.all(outlook => outlook.heat >= outlook.wanted.least)
