@@ -45,12 +45,14 @@ fn press_on_both(tab: BrowserTab, edit model: Firing, press: Press) {
 
 fn expect_console(tab: BrowserTab, model: Firing) {
   estimate = model.notebook.estimate
-  plan = model.advice()?.plan else panic("the gas is on")
+  given = model.advice() else panic("the gas is on")
+  (plan, close) = (given.plan, given.close_calls)
   expect time(tab) == words.clock(model.minute)
   expect text(tab, ".reading") == "{estimate.reading} °C"
   expect tab.texts(css(".progress"))
     == Shelf.all.map(it => "{estimate.degrees(it)} °C · {words.cone(estimate.heat(it))}")
   expect tab.count(css("path.look")) == model.notebook.looks().size
+  expect text(tab, ".close-call") == if close.is_empty() { "" } else { words.close_calls(close) }
   if plan.suits_all() {
     expect tab.count(css(".conflict")) == 0
   } else {

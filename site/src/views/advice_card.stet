@@ -40,6 +40,12 @@ view Lit(given: Advice) {
         <span>"{words.conflict(given.plan)}{remedy(given)}"</span>
       </p>
     }
+    if not given.close_calls.is_empty() {
+      <p class="notice close-call">
+        <Icon name={icons.scale}/>
+        <span>{words.close_calls(given.close_calls)}</span>
+      </p>
+    }
     if given.reminder is some(reminder) {
       <Remind reminder={reminder}/>
     } else if given.plan.suits_all() {

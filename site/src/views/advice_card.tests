@@ -231,3 +231,42 @@ test "a kiln that has cooled should still climb if a shelf needs more" with test
   expect text(tab, ".reading") == "1166 °C" and tab.count(css(".timing.underfired")) == 3
   expect text(tab, ".advice h2") == "Keep climbing"
 }
+
+fn warning(risks: Str) -> Text {
+  "A close call: {risks}. The margin is less than 4 °C, and the estimate could be out by that much."
+}
+
+test "a look can make a close call of a kiln that has cooled" with test_tabs {
+  tab = turned_down_at("8:26")
+  pass_until(tab, "9:06")
+  expect text(tab, ".advice h2") == "Shut off now" and tab.count(css(".close-call")) == 0
+  tab.click("Look at the top cones")
+  tab.click("Look at the bottom cones")
+  expect time(tab) == "9:08" and text(tab, ".advice h2") == "Shut off now"
+  expect text(tab, ".reason") == cooled
+  expect text(tab, ".close-call") == warning("the lower shelf risks being underfired")
+}
+
+// The upper shelf is 4.2 °C inside its range at 8:44, and 3.4 °C at 8:45.
+test "a close call shows beside a reminder, until the shelf is given up" with test_tabs {
+  tab = red_hot("Old Faithful")
+  set(tab, 66, 58)
+  pass_until(tab, "8:44")
+  expect text(tab, ".advice h2") == "Shut off now" and tab.count(css(".close-call")) == 0
+  pass_until(tab, "8:45")
+  expect text(tab, ".advice h2") == "Shut off now"
+  expect text(tab, ".close-call") == warning("the upper shelf risks being overfired")
+  expect tab.is_visible("Look now")
+  pass_until(tab, "8:50")
+  expect tab.count(css(".close-call")) == 0
+  expect text(tab, ".conflict").ends_with("the upper shelf would be overfired.")
+}
+
+test "a close call doesn't stop the clock" with test_tabs {
+  tab = red_hot("Old Faithful")
+  set(tab, 66, 58)
+  pass_until(tab, "8:44")
+  tab.click("Run")
+  wait(250ms)
+  expect time(tab) == "8:46" and tab.count(css(".close-call")) == 1 and tab.is_visible("Pause")
+}

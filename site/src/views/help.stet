@@ -5,6 +5,7 @@ import widgets/shortcuts
 
 import ../keys
 import ../rules/burners
+import ../rules/glazes
 import ../rules/kiln
 import ../rules/unloading
 import ../session
@@ -66,7 +67,14 @@ view Guide() {
     </li>
     <li>
       <strong>"Shut off a little short. "</strong>
-      "The pots go on maturing as the kiln starts to cool. The advice allows for that."
+      "The pots go on maturing as the kiln starts to cool. The advice allows for that. "
+      "If you’ve let a finished load cool, it says to shut off rather than reheat it."
+    </li>
+    <li>
+      <strong>"Mind the close calls. "</strong>
+      "A time can suit every shelf and still be a gamble. The console names any shelf that would end "
+      "less than {glazes.close_call_degrees} °C inside its glaze’s range, "
+      "since its estimate could be out by that much."
     </li>
   </ol>
   <p class="muted">

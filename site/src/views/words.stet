@@ -1,4 +1,5 @@
 // How times and amounts are written.
+import ../rules/advice { CloseCalls }
 import ../rules/burners
 import ../rules/cones { Cone }
 import ../rules/glazes { Fate }
@@ -44,6 +45,19 @@ pub fn conflict(plan: Plan) -> Text {
   }
 
   "No shutoff time suits every shelf. At the best one, {harms.join(", and ")}."
+}
+
+// Names the shelves that only just suit.
+pub fn close_calls(close: CloseCalls) -> Text {
+  var risks = List<Text>()
+  for (named, fate) in [(close.overfired, Fate.overfired), (close.underfired, Fate.underfired)] {
+    if named.is_empty() { continue }
+    verb = if named.size == 1 { "risks" } else { "risk" }
+    risks.push("{shelves.in_words(named)} {verb} being {fate.name}")
+  }
+
+  "A close call: {risks.join(", and ")}. The margin is less than {glazes.close_call_degrees} °C,"
+    + " and the estimate could be out by that much."
 }
 
 expect gas_off(959) == "Shut off at 15:59" and gas_off(960) == "The gas ran out at 16:00"
