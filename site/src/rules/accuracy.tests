@@ -38,8 +38,8 @@ fn moderate_spell(edit rng: random.Rng) -> Spell {
 fn obey(edit firing: Firing, until: Int) {
   while firing.minute < until {
     given = firing.advice() else return
-    if given.reminder is some(:look(due)) {
-      for spyhole in due { firing.look(spyhole) }
+    if not given.looks().is_empty() {
+      for spyhole in given.looks() { firing.look(spyhole) }
     } else if given.action == :shut_off {
       firing.shut_off()
     } else {

@@ -31,7 +31,7 @@ pub data Advice {
   action: Action,
   plan: Plan,
   close_calls: CloseCalls = CloseCalls {},
-  reminder: Reminder?,
+  reminders: List<Reminder>,
   // This is in minutes.
   gas_left: Size,
   // The shutoff has been brought forward, since the load is done and the kiln has cooled.
@@ -40,6 +40,15 @@ pub data Advice {
 
 // At this temperature, the gas will run out within the hour, before every shelf is ready.
 pub fn Advice.is_short_of_gas(self) -> Bool { @action == :climb and @gas_left <= longest_hold }
+
+// The spyholes that it asks the potter to look through.
+pub fn Advice.looks(self) -> List<Spyhole> {
+  for reminder in @reminders {
+    if reminder is :look(due) { return due }
+  }
+
+  []
+}
 
 pub fn outlook(estimate: Estimate, shelf: Shelf, glaze: Glaze) -> Outlook {
   // The claims on `advise` rest on this forecast, so it has its own. It starts from the shelf's own
@@ -158,10 +167,16 @@ pub fn advise(notebook: Notebook, load: Load) -> Advice {
   }
 
   // It asks for a look at just the spyholes where one is due, unless the pots are about to crack.
-  claim if result.reminder != :too_fast {
+  claim if not result.reminders.has(:too_fast) {
     every spyhole: Spyhole {
-      notebook.is_look_due(spyhole) == (result.reminder is some(:look(due)) and due.has(spyhole))
+      notebook.is_look_due(spyhole)
+        == any reminder in result.reminders { reminder is :look(due) and due.has(spyhole) }
     }
+  }
+
+  // Nothing else hides a stall either, whether or not a look is due.
+  claim if not result.reminders.has(:too_fast) {
+    result.reminders.has(:stalled) == (result.action == :climb and has_stalled(notebook))
   }
 
   // It never keeps the gas on when every shelf is already thought to be overfired.
@@ -197,7 +212,7 @@ pub fn advise(notebook: Notebook, load: Load) -> Advice {
     } else {
       CloseCalls {}
     },
-    reminder: reminder(notebook, action),
+    reminders: reminders(notebook, action),
     gas_left,
     is_for_cooled_kiln,
   }
@@ -226,16 +241,21 @@ const brisk_climb = 270
 const fragile_below = 620
 const stalled_climb = 30
 
-fn reminder(notebook: Notebook, action: Action) -> Reminder? {
+fn reminders(notebook: Notebook, action: Action) -> List<Reminder> {
   if notebook.estimate.reading < fragile_below and notebook.climb(5) > brisk_climb {
-    return :too_fast
+    return [:too_fast]
   }
 
+  var found = List<Reminder>()
   due = Spyhole.all.filter(spyhole => notebook.is_look_due(spyhole))
-  if not due.is_empty() { return :look(due) }
+  if not due.is_empty() { found.push(:look(due)) }
+  if action == :climb and has_stalled(notebook) { found.push(:stalled) }
+  found
+}
+
+fn has_stalled(notebook: Notebook) -> Bool {
   has_settled = notebook.notes.size >= 20
-  if action == :climb and has_settled and notebook.climb(20) < stalled_climb { return :stalled }
-  none
+  has_settled and notebook.climb(20) < stalled_climb
 }
 
 // A notebook holds nothing that its notes don't settle, so all of the advice follows from them,

@@ -16,7 +16,7 @@ fn see(edit notebook: Notebook, spyhole: Spyhole, rating: Int) {
 
 test "a cold kiln should climb" {
   advice = advise(Notebook(), celadons)
-  expect advice.action == :climb and advice.plan.suits_all() and advice.reminder is none
+  expect advice.action == :climb and advice.plan.suits_all() and advice.reminders.is_empty()
 }
 
 // Cone 9 is 24 minutes at 1260 °C, and cone 11 is 24 × e^(34/24), or 98.97. Cooling gives 10.
@@ -52,17 +52,17 @@ test "it warns of a fast climb only while the clay is fragile" {
   (start, step, is_warned) = each((100, 5, true), (100, 4, false), (700, 5, false))
   var notebook = held(start, 0)
   for minute in 1..=5 { notebook.record(:reading(start + step * minute)) }
-  expect (advise(notebook, celadons).reminder == :too_fast) == is_warned
+  expect (advise(notebook, celadons).reminders == [:too_fast]) == is_warned
 }
 
 test "it calls a level thermometer a stall only if the kiln should be climbing" {
-  expect advise(held(900, 20), celadons).reminder == :stalled
+  expect advise(held(900, 20), celadons).reminders == [:stalled]
   var notebook = held(1260, 24)
-  expect advise(notebook, celadons).reminder == :look([:top, :bottom])
+  expect advise(notebook, celadons).reminders == [:look([:top, :bottom])]
   see(edit notebook, :top, 1260)
-  expect advise(notebook, celadons).reminder == :look([:bottom])
+  expect advise(notebook, celadons).reminders == [:look([:bottom])]
   see(edit notebook, :bottom, 1260)
-  expect advise(notebook, celadons).reminder is none
+  expect advise(notebook, celadons).reminders.is_empty()
 }
 
 test "a cold kiln's advice gives a shelf up just when two glazes share no range" {

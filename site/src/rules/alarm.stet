@@ -18,9 +18,9 @@ fn cues(advice: Advice) -> List<Cue> {
     :hold => advice.action == :hold
     :shut_off => advice.action == :shut_off
     :conflict => not advice.plan.suits_all()
-    :too_fast => advice.reminder == :too_fast
-    :stalled => advice.reminder == :stalled
-    :look => advice.reminder is some(:look(_))
+    :too_fast => advice.reminders.has(:too_fast)
+    :stalled => advice.reminders.has(:stalled)
+    :look => not advice.looks().is_empty()
     :low_gas => advice.is_short_of_gas()
   })
 }

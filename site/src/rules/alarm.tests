@@ -1,9 +1,9 @@
 import ./advice { Action, Reminder }
 import ./shutoff { Plan, Window }
 
-fn saying(action: Action, reminder: Reminder? = none, wait: Int = 5) -> Advice {
+fn saying(action: Action, reminders: List<Reminder> = [], wait: Int = 5) -> Advice {
   plan = Plan { wait, windows: [Window { opens: 0, closes: 9 }; 4] }
-  Advice { action, reminder, plan, gas_left: 500 }
+  Advice { action, reminders, plan, gas_left: 500 }
 }
 
 test "it rings when a cue appears, and not while it lasts" {
@@ -17,8 +17,19 @@ test "it rings when a cue appears, and not while it lasts" {
 
 test "a cue that flickers rings once, until it has been gone for a while" {
   var alarm = Alarm()
-  stalled = saying(:climb, reminder: :stalled)
+  stalled = saying(:climb, reminders: [:stalled])
   expect alarm.rings(stalled, 1)
   expect not alarm.rings(stalled, 30)
   expect alarm.rings(stalled, 60)
+}
+
+test "a stall rings while a look is being asked for, and not again once it's taken" {
+  var alarm = Alarm()
+  expect alarm.rings(saying(:climb, reminders: [:look([:top])]), 1)
+  for minute in 2..50 {
+    both = saying(:climb, reminders: [:look([:top]), :stalled])
+    expect alarm.rings(both, minute) == (minute == 2)
+  }
+
+  expect not alarm.rings(saying(:climb, reminders: [:stalled]), 50)
 }

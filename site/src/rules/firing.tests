@@ -31,8 +31,8 @@ fn cooled(take firing: Firing) -> Unloading {
 fn follow_advice(edit firing: Firing, looks_at_cones: Bool) -> Advice {
   loop {
     given = firing.advice() else panic("the gas ran out")
-    if looks_at_cones and given.reminder is some(:look(due)) {
-      for spyhole in due { firing.look(spyhole) }
+    if looks_at_cones and not given.looks().is_empty() {
+      for spyhole in given.looks() { firing.look(spyhole) }
       continue
     }
 
@@ -136,7 +136,7 @@ test "no steady start with the damper half open cracks a pot without a warning" 
   firing.adjust(Burners { gas, air: gas - 10, damper: 50 })
   for _ in 0..240 {
     firing.pass_minute()
-    if firing.advice()?.reminder == :too_fast { was_warned = true }
+    if firing.advice() is some(given) and given.reminders.has(:too_fast) { was_warned = true }
   }
 
   expect was_warned or cooled(firing).outcomes.all(outcome => not outcome.finish.is_cracked)

@@ -46,9 +46,8 @@ view Lit(given: Advice) {
         <span>{words.close_calls(given.close_calls)}</span>
       </p>
     }
-    if given.reminder is some(reminder) {
-      <Remind reminder={reminder}/>
-    } else if given.plan.suits_all() {
+    for i, reminder in given.reminders key i { <Remind reminder={reminder}/> }
+    if given.reminders.is_empty() and given.plan.suits_all() {
       <p class="notice tip">
         <Icon name={icons.lightbulb}/>
         <span>{tip(given.action, @notebook.estimate.reading)}</span>

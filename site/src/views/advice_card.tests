@@ -106,7 +106,7 @@ test "the damper is suggested in the direction that would help" {
   expect remedy(Advice {
     action: :hold,
     plan: Plan { wait: 10, windows },
-    reminder: none,
+    reminders: [],
     gas_left: 500,
   }) == expected
 }
@@ -269,4 +269,14 @@ test "a close call doesn't stop the clock" with test_tabs {
   tab.click("Run")
   wait(250ms)
   expect time(tab) == "8:46" and tab.count(css(".close-call")) == 1 and tab.is_visible("Pause")
+}
+
+test "a request to look doesn't hide a stall, and the stall outlasts the look" with test_tabs {
+  tab = turned_down_at("8:10")
+  pass_until(tab, "8:50")
+  stalled = "The climb has stalled. Give it more gas, and enough air to burn it."
+  expect tab.texts(css(".reminder span"))
+    == ["Check the top and bottom cones. The thermometer drifts.", stalled]
+  tab.click("Look now")
+  expect tab.texts(css(".reminder span")) == [stalled]
 }
