@@ -16,7 +16,7 @@ tried only in Chromium. The kiln is a simplified one, and no guide to running a 
 
 1. Pick a kiln and a glaze for each shelf. Light it, or skip the first five hours.
 2. Raise the gas and air as the climb slows. Opening the damper pulls heat down to the bottom.
-3. Look at the cones when the console asks. Each look corrects its estimates.
+3. Look at the cones when the console asks, about 14 times in all. Each look corrects its estimates.
 4. Hold or shut off as it advises, or as you see fit. The clock stops itself for new advice.
 5. Unload, and see each shelf's pots beside what was really going on. You can then go back to any
    minute before the shutoff and try something else.
@@ -90,10 +90,10 @@ row leave out firings that run out of gas first, which is about a third of those
 
 | Firing | How far out they end |
 |-|-|
-| The usual glazes and one moderate setting, in any kiln | Within 30 °C in every firing tried. The worst that a search found was 28 °C |
-| Any glazes and up to four moderate settings, drawn at random | Half within 5 °C, and 19 in 20 within 10 °C |
-| The same, picked to mislead it | No useful bound: 59 °C on one setting, and 83 °C with the damper swung between looks |
-| A kiln that stalls before a look is due, and runs out of gas | Over 100 °C is possible |
+| The usual glazes and one moderate setting, in any kiln | Within 25 °C in every firing tried. The worst that a search found was 21 °C |
+| Any glazes and up to four moderate settings, drawn at random | Half within 5 °C, and 19 in 20 within 9 °C |
+| The same, picked to mislead it | No useful bound: 55 °C on one setting, and 73 °C with the damper swung |
+| A kiln that stalls, and runs out of gas | In one with hourly looks, 58 °C, though the top shelf is within 5 °C. Below 1000 °C no look is asked for, and over 100 °C is possible |
 
 No cone is bending below 1142 °C, from 1162 to 1202 °C, or above 1306 °C, so a look there says
 little. The console also takes any error that it sees to be a lasting one, and can't know that the

@@ -5,7 +5,7 @@ import random
 import ./advice
 import ./burners { Burners }
 import ./firing { Firing }
-import ./glazes { Glaze }
+import ./glazes { Glaze, Load }
 import ./heatwork
 import ./script { Script }
 import ./setup { Model, Setup }
@@ -48,9 +48,11 @@ fn obey(edit firing: Firing, until: Int) {
   }
 }
 
-// `error` is the worst shelf's, in °C on the scale of cone ratings. `was_to_suit_all` is
-// what the console said at the shutoff.
-data Ending { error: F64, ran_out_of_gas: Bool, was_to_suit_all: Bool, saleable: Int }
+// `errors` are in °C on the scale of cone ratings, from the top down. `was_to_suit_all` is what the
+// console said at the shutoff.
+data Ending { errors: List<F64>, ran_out_of_gas: Bool, was_to_suit_all: Bool, saleable: Int }
+
+fn Ending.error(self) -> F64 { @errors.max() else panic("there are four shelves") }
 
 fn fire(setup: Setup, schedule: [Spell]) -> Ending {
   var fired = Script { setup, steps: script.to_red_heat }.replay()
@@ -63,30 +65,27 @@ fn fire(setup: Setup, schedule: [Spell]) -> Ending {
   was_to_suit_all = advice.advise(fired.notebook, setup.load).plan.suits_all()
   fired.cool()
   found = fired.unload() else panic("a cold kiln can be unloaded")
-  var error = 0.0
-  for outcome in found.outcomes {
-    error = max(error, (heatwork.rating(outcome.estimated) - heatwork.rating(outcome.heat)).abs())
-  }
-
   Ending {
-    error,
+    errors: found.outcomes.map(
+      it => (heatwork.rating(it.estimated) - heatwork.rating(it.heat)).abs()
+    ),
     ran_out_of_gas: found.shut_off_at >= burners.longest_burn,
     was_to_suit_all,
     saleable: found.saleable(),
   }
 }
 
-test "with the usual glazes and one moderate setting, they end within 30 °C, if the gas lasts" (
+test "with the usual glazes and one moderate setting, they end within 25 °C, if the gas lasts" (
   model: Model,
   seed: Int,
 ) {
   var rng = random.new(seed)
   ending = fire(Setup { model, seed: rng.below(1_000_000) }, [moderate_spell(edit rng)])
-  if not ending.ran_out_of_gas { expect ending.error <= 30.0 }
+  if not ending.ran_out_of_gas { expect ending.error() <= 25.0 }
 }
 
 // The bound above is too loose to notice an estimate that has got a little worse.
-test "with any glazes and up to four moderate settings, 19 firings in 20 end within 10 °C" {
+test "with any glazes and up to four moderate settings, 19 firings in 20 end within 9 °C" {
   set_time_limit(120s)
 
   var rng = random.new(1), errors = List<F64>()
@@ -95,14 +94,14 @@ test "with any glazes and up to four moderate settings, 19 firings in 20 end wit
     for edit glaze in setup.load { glaze = Glaze.all[rng.below(Glaze.all.size)] }
     for _ in 0..rng.between(1, 4) { schedule.push(moderate_spell(edit rng)) }
     ending = fire(setup, schedule)
-    if not ending.ran_out_of_gas { errors.push(ending.error) }
+    if not ending.ran_out_of_gas { errors.push(ending.error()) }
   }
 
   // The rest never get hot enough, and run out of gas.
   expect errors.size >= 650
   expect 2 * errors.count(error => error <= 5.0) >= errors.size
-  expect 20 * errors.count(error => error <= 10.0) >= 19 * errors.size
-  expect errors.all(error => error <= 25.0)
+  expect 20 * errors.count(error => error <= 9.0) >= 19 * errors.size
+  expect errors.all(error => error <= 20.0)
 }
 
 test "with the usual glazes, about one shutoff in eight that's said to suit every shelf doesn't" {
@@ -129,34 +128,52 @@ fn borrowed(seed: Int) -> Setup { Setup { model: :borrowed, seed } }
 fn error_at_shutoff(setup: Setup, schedule: [Spell]) -> F64 {
   ending = fire(setup, schedule)
   if ending.ran_out_of_gas { panic("the console never said to shut off") }
-  ending.error
+  ending.error()
 }
 
-test "one moderate setting can end well over 8 °C out" {
-  expect error_at_shutoff(Setup { model: :hothead }, [spell(64, 52, 40)]).is_near(13.0, 0.5)
-  expect error_at_shutoff(borrowed(15815), [spell(64, 69, 46)]).is_near(27.0, 0.5)
+test "one moderate setting can end 21 °C out" {
+  expect error_at_shutoff(borrowed(458624), [spell(65, 55, 34)]).is_near(21.0, 0.5)
 }
 
-test "glazes that call for an uneven kiln can end 59 °C out" {
-  setup = Setup {
-    ..borrowed(59425),
-    load: [:satin_white, :rutile_blue, :satin_white, :rutile_blue],
-  }
+const clashing: Load = [:satin_white, :rutile_blue, :satin_white, :rutile_blue]
 
-  expect error_at_shutoff(setup, [spell(79, 68, 30)]).is_near(59.0, 0.5)
+test "glazes that call for an uneven kiln can end 55 °C out" {
+  setup = Setup { ..borrowed(463945), load: clashing }
+  expect error_at_shutoff(setup, [spell(78, 69, 30)]).is_near(55.0, 0.5)
 }
 
-test "swinging the damper between looks can end 83 °C out" {
+test "swinging the damper can end 73 °C out" {
+  setup = Setup { ..borrowed(316586), load: [:tenmoku, :celadon, :satin_white, :satin_white] }
   schedule = [
+    spell(63, 51, 70, minutes: 13),
+    spell(78, 71, 30, minutes: 217),
+    spell(61, 33, 49, minutes: 240),
+    spell(80, 72, 70),
+  ]
+  expect error_at_shutoff(setup, schedule).is_near(73.0, 0.5)
+}
+
+test "a kiln that stalls and runs out of gas ends 58 °C out, but within 5 °C on the top shelf" {
+  ending = fire(Setup { model: :hothead }, [spell(93, 83, 0)])
+  expect ending.ran_out_of_gas and ending.error().is_near(58.0, 0.5) and ending.errors[0] <= 5.0
+}
+
+test "a kiln that stalls below 1000 °C is never looked at, and can end over 100 °C out" {
+  ending = fire(Setup { model: :hothead }, [spell(100, 84, 0)])
+  expect ending.ran_out_of_gas and ending.error() > 100.0
+}
+
+// With looks only as the estimates grow, these end 13, 27, 59 and 83 °C out.
+test "hourly looks help in firings that mislead the estimates" {
+  expect error_at_shutoff(Setup { model: :hothead }, [spell(64, 52, 40)]).is_near(2.0, 0.5)
+  expect error_at_shutoff(borrowed(15815), [spell(64, 69, 46)]).is_near(7.0, 0.5)
+  uneven = Setup { ..borrowed(59425), load: clashing }
+  expect error_at_shutoff(uneven, [spell(79, 68, 30)]).is_near(49.0, 0.5)
+  swinging = [
     spell(75, 80, 30, minutes: 104),
     spell(60, 45, 36, minutes: 214),
     spell(74, 43, 70, minutes: 240),
     spell(80, 71, 70),
   ]
-  expect error_at_shutoff(borrowed(31223), schedule).is_near(83.0, 0.5)
-}
-
-test "a kiln that stalls before any look is due can run out of gas over 100 °C out" {
-  ending = fire(Setup { model: :hothead }, [spell(93, 83, 0)])
-  expect ending.ran_out_of_gas and ending.error > 100.0
+  expect error_at_shutoff(borrowed(31223), swinging).is_near(7.0, 0.5)
 }

@@ -1,6 +1,6 @@
 import test_tabs { BrowserTab, css, open_tab, wait }
 
-import ../potter { light, lit_kiln, pass, pass_until, red_hot, set, text, time, warm_up }
+import ../potter { light, lit_kiln, pass, pass_until, red_hot, set, text, time, unload, warm_up }
 import ../rules/burners { Burners, Percent }
 import ../rules/glazes { Glaze, Load }
 import ../rules/script { Script }
@@ -279,4 +279,100 @@ test "a request to look doesn't hide a stall, and the stall outlasts the look" w
     == ["Check the top and bottom cones. The thermometer drifts.", stalled]
   tab.click("Look now")
   expect tab.texts(css(".reminder span")) == [stalled]
+}
+
+// What the console asks for, such as "top and bottom", or "" if no look is due.
+fn asked_for(tab: BrowserTab) -> Text {
+  (_, some(rest)) = text(tab, ".reminder span").cut_text("Check the ") else return ""
+  rest.cut_text(" cones").0
+}
+
+// Takes the look that's offered, or else lets a minute pass.
+fn go_on(tab: BrowserTab) {
+  tab.click(if tab.is_visible("Look now") { "Look now" } else { "+1 min" })
+}
+
+test "the hothead's close calls are named both ways, and one of them comes true" with test_tabs {
+  tab = red_hot("Hothead")
+  set(tab, 67, 53, damper: 60)
+  while text(tab, ".advice h2") != "Shut off now" { go_on(tab) }
+
+  // The lower shelf is 4.3 °C inside its range.
+  expect time(tab) == "8:53"
+  expect text(tab, ".close-call")
+    == warning("the upper shelf risks being overfired, and the bottom shelf risks being underfired")
+  unload(tab)
+  expect verdicts(tab) == ["Mature", "Overfired", "Mature", "Mature"]
+}
+
+fn verdicts(tab: BrowserTab) -> List<Text> {
+  tab.texts(css(".verdict")).map(verdict => verdict.cut(' ').0)
+}
+
+test "a well watched firing in Old Faithful has no close call" with test_tabs {
+  tab = red_hot("Old Faithful")
+  set(tab, 66, 58)
+  while asked_for(tab) == "" { go_on(tab) }
+  expect time(tab) == "6:23" and asked_for(tab) == "top and bottom"
+  while text(tab, ".advice h2") != "Shut off now" {
+    go_on(tab)
+    expect tab.count(css(".close-call")) == 0
+  }
+
+  expect time(tab) == "8:46"
+  unload(tab)
+  expect verdicts(tab) == ["Mature", "Mature", "Mature", "Mature"]
+}
+
+// It first reads 1000 °C at 6:31, and never gets hot enough for the estimates to call for a look.
+fn stalling_hothead() -> BrowserTab {
+  tab = red_hot("Hothead")
+  set(tab, 93, 83, damper: 0)
+  tab
+}
+
+test "a stalled kiln is asked for both spyholes every hour, and said to have stalled"
+    with test_tabs {
+  tab = stalling_hothead()
+  pass_until(tab, "7:30")
+  expect asked_for(tab) == ""
+  pass_until(tab, "7:31")
+  expect text(tab, ".reminder span").contains("The climb has stalled.")
+  var requests = List<Text>()
+  while text(tab, ".advice h2") != "Cooling" {
+    if asked_for(tab) != "" { requests.push("{time(tab)} {asked_for(tab)}") }
+    go_on(tab)
+  }
+
+  expect requests == List.filled_by(9, i => "{7 + i}:31 top and bottom")
+}
+
+test "each spyhole's hour is counted from its own last look" with test_tabs {
+  tab = stalling_hothead()
+  pass_until(tab, "7:00")
+  tab.click("Look at the top cones")
+  pass_until(tab, "7:31")
+  expect asked_for(tab) == "bottom"
+  expect tab.count(css(".peephole .primary")) == 1 and tab.count(css(".bottom .primary")) == 1
+  tab.click("Look now")
+  pass_until(tab, "7:59")
+  expect asked_for(tab) == ""
+  pass_until(tab, "8:00")
+  expect asked_for(tab) == "top"
+}
+
+test "no hourly look is asked for once the kiln is back below 1000 °C" with test_tabs {
+  tab = stalling_hothead()
+  pass_until(tab, "7:00")
+  set(tab, 30, 20)
+  pass_until(tab, "8:00")
+  expect text(tab, ".reading") == "983 °C" and asked_for(tab) == ""
+}
+
+test "the clock stops for an hourly look" with test_tabs {
+  tab = red_hot("Old Faithful")
+  set(tab, 66, 58)
+  tab.click("Run")
+  wait(20s)
+  expect time(tab) == "6:23" and asked_for(tab) == "top and bottom"
 }

@@ -7,6 +7,7 @@ import ../keys
 import ../rules/burners
 import ../rules/glazes
 import ../rules/kiln
+import ../rules/notebook
 import ../rules/unloading
 import ../session
 
@@ -58,7 +59,8 @@ view Guide() {
       "They’re little clay spikes that slump with heatwork, which is time and temperature together. "
       "Their tips are read like a clock’s hand, and at 6 o’clock a cone is down. "
       "The console knows nothing but the thermometer and the cones that you’ve looked at, "
-      "so a look can move its estimate either way."
+      "so a look can move its estimate either way. It asks for one as the heatwork grows, "
+      "and every hour while the thermometer reads {notebook.watched_celsius} °C or more."
     </li>
     <li>
       <strong>"Even it out. "</strong>
