@@ -44,14 +44,14 @@ gain, and that each shelf is judged on its own glaze and all of its true heatwor
 does cool, and slowly enough to do about a quarter of the work in a usual firing, is only tested.
 
 **Advice relies only on the thermometer and cones already inspected.** It's proved that the same
-notes and glazes always give the same estimates and advice, including the reminders. The console
-isn't even told how the valves are set. It's proved that the notes gain only each minute's reading,
-and at a look that spyhole's cones, whether the kiln is firing or cooling. Only the spyholes, the
-reminder and the keyboard can ask for a look, and no firing is run but the one on the screen. That
-each button and key asks for the right one is only tested. It's also proved that a glimpse never
-takes the estimate of the shelf that's seen further from the truth, and that it leaves the estimate
-on the same side of each end of the glaze's range as the truth. How close the estimates come is only
-tested, as the next section says.
+notes and glazes always give the same estimates and advice, including the reminders and close calls.
+The console isn't even told how the valves are set. It's proved that the notes gain only each
+minute's reading, and at a look that spyhole's cones, whether the kiln is firing or cooling. Only
+the spyholes, the reminder and the keyboard can ask for a look, and no firing is run but the one on
+the screen. That each button and key asks for the right one is only tested. It's also proved that a
+glimpse never takes the estimate of the shelf that's seen further from the truth, and that it leaves
+the estimate on the same side of each end of the glaze's range as the truth. How close the estimates
+come is only tested, as the next section says.
 
 **If no shutoff time suits every shelf's estimate, it names the shelves that would suffer.** It's
 proved, of the advice that a firing gives the page, that the shelves it lists as underfired or
@@ -68,6 +68,16 @@ shutting off now, and the thermometer is 20 °C or more below its highest readin
 the advice is then never to climb, and that it's to shut off if the time that it would aim for is
 over an hour away, whatever gas is left.
 
+**It names exactly the close calls.** It's proved that when the advice is to hold or shut off, and
+suits every shelf, it lists just the shelves whose forecast at that time is less than 4 °C inside an
+end of their range, each under the right risk. At any other time it lists none. Turning those 4 °C
+into heatwork is only tested, for every glaze, and so is the sentence, for all 81 mixes of risks.
+
+**It asks for a look every hour.** It's proved that a spyhole is due whenever the thermometer
+reads 1000 °C or more and it has gone an hour unseen, and that the advice asks for just those that are
+due. It's also proved that a request to look doesn't hide a stall. Only the warning that the pots are
+about to crack hides either.
+
 ### Where the proofs stop
 
 - They're about calls that return, and don't rule out a panic. Overflow, indexes and the ranges in a
@@ -77,7 +87,7 @@ over an hour away, whatever gas is left.
 - No proof says what a view draws. Page tests read the figures and drawings back, and one makes drawn
   presses on both the page and a firing of its own, and compares them.
 - Everything else is only tested: the kiln's physics and its thermometer, cracking and glaze colors,
-  which of several equally good times is advised, the warnings of a fast or a stalled climb,
+  which of several equally good times is advised, what counts as a fast or a stalled climb,
   stopping the clock, and which way to move the damper. `site/src/rules/heatwork.tests` holds the
   heatwork curve to the usual charted temperatures for cone 10.
 
@@ -98,6 +108,16 @@ row leave out firings that run out of gas first, which is about a third of those
 No cone is bending below 1142 °C, from 1162 to 1202 °C, or above 1306 °C, so a look there says
 little. The console also takes any error that it sees to be a lasting one, and can't know that the
 damper has moved the heat until the next look. The tests are in `site/src/rules/accuracy.tests`.
+
+**Close calls** were counted in 10,000 drawn firings of the usual glazes, in borrowed kilns with up to
+four moderate settings. The test repeats the first 1,000.
+
+| Shutoffs that were said to suit every shelf | In all | Spoiled a shelf |
+|-|-|-|
+| With a close call | 1,152 | 517 |
+| Without one | 3,515 | 28 |
+
+So the warning came with a quarter of such shutoffs, and with 517 of the 545 that spoiled a shelf.
 
 ## What the owner has decided
 

@@ -48,9 +48,15 @@ fn obey(edit firing: Firing, until: Int) {
   }
 }
 
-// `errors` are in °C on the scale of cone ratings, from the top down. `was_to_suit_all` is what the
-// console said at the shutoff.
-data Ending { errors: List<F64>, ran_out_of_gas: Bool, was_to_suit_all: Bool, saleable: Int }
+// `errors` are in °C on the scale of cone ratings, from the top down. `was_to_suit_all` and
+// `was_close_call` are what the console said at the shutoff.
+data Ending {
+  errors: List<F64>,
+  ran_out_of_gas: Bool,
+  was_to_suit_all: Bool,
+  was_close_call: Bool,
+  saleable: Int,
+}
 
 fn Ending.error(self) -> F64 { @errors.max() else panic("there are four shelves") }
 
@@ -62,7 +68,7 @@ fn fire(setup: Setup, schedule: [Spell]) -> Ending {
   }
 
   obey(edit fired, burners.longest_burn)
-  was_to_suit_all = advice.advise(fired.notebook, setup.load).plan.suits_all()
+  last_advice = advice.advise(fired.notebook, setup.load)
   fired.cool()
   found = fired.unload() else panic("a cold kiln can be unloaded")
   Ending {
@@ -70,7 +76,8 @@ fn fire(setup: Setup, schedule: [Spell]) -> Ending {
       it => (heatwork.rating(it.estimated) - heatwork.rating(it.heat)).abs()
     ),
     ran_out_of_gas: found.shut_off_at >= burners.longest_burn,
-    was_to_suit_all,
+    was_to_suit_all: last_advice.plan.suits_all(),
+    was_close_call: not last_advice.close_calls.is_empty(),
     saleable: found.saleable(),
   }
 }
@@ -104,21 +111,26 @@ test "with any glazes and up to four moderate settings, 19 firings in 20 end wit
   expect errors.all(error => error <= 20.0)
 }
 
-test "with the usual glazes, about one shutoff in eight that's said to suit every shelf doesn't" {
+test "with the usual glazes, one shutoff in eight belies \"suits every shelf\", and most are warned of" {
   set_time_limit(120s)
 
-  var rng = random.new(7), promised = 0, broken = 0
+  var rng = random.new(7), promised = List<Ending>()
   for _ in 0..1000 {
     var setup = borrowed(rng.below(1_000_000)), schedule = List<Spell>()
     for _ in 0..rng.between(1, 4) { schedule.push(moderate_spell(edit rng)) }
     ending = fire(setup, schedule)
-    if ending.ran_out_of_gas or not ending.was_to_suit_all { continue }
-    promised += 1
-    if ending.saleable < 4 { broken += 1 }
+    if ending.was_to_suit_all and not ending.ran_out_of_gas { promised.push(ending) }
   }
 
-  expect promised >= 400
-  expect 9 * broken >= promised >= 7 * broken
+  broken = promised.filter(ending => ending.saleable < 4)
+  expect promised.size >= 400
+  expect 9 * broken.size >= promised.size >= 7 * broken.size
+
+  // A close call comes with a fifth to a quarter of them, and with over nine in ten that spoil a
+  // shelf.
+  warned = promised.count(ending => ending.was_close_call)
+  expect 5 * warned >= promised.size >= 4 * warned
+  expect 10 * broken.count(ending => ending.was_close_call) > 9 * broken.size
 }
 
 // The rest of these tests keep the bad cases that README.md admits to, so that it stays true.
