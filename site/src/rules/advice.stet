@@ -174,7 +174,10 @@ pub fn advise(notebook: Notebook, load: Load) -> Advice {
     }
   }
 
-  // Nothing else hides a stall either, whether or not a look is due.
+  // That's only in a cool kiln, so it never hides an hourly look.
+  claim if result.reminders.has(:too_fast) { notebook.estimate.reading < 620 }
+
+  // It warns of a stall whether or not a look is due.
   claim if not result.reminders.has(:too_fast) {
     result.reminders.has(:stalled) == (result.action == :climb and has_stalled(notebook))
   }
@@ -193,6 +196,8 @@ pub fn advise(notebook: Notebook, load: Load) -> Advice {
   is_for_cooled_kiln = notebook.estimate.reading <= notebook.highest_reading - cooled_degrees
     and shutoff.needs_no_more(forecasts)
     and shutoff.plan(forecasts).wait > longest_hold
+
+  // A cooled kiln gets no more time. That costs no shelf, since none needs more.
   deadline: Size? = if is_for_cooled_kiln {
     0
   } else if gas_left <= longest_hold {

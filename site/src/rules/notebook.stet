@@ -140,6 +140,8 @@ pub fn Notebook.climb(self, minutes: Int = 10) -> Int {
 }
 
 pub fn Notebook.is_look_due(self, spyhole: Spyhole) -> Bool {
+  claim result == (@has_grown_since_seen(spyhole) or @is_hourly_look_due(spyhole))
+
   // A hot kiln never goes an hour unseen without a look being due, however low its estimates are.
   claim if estimate_from(@notes).reading >= 1000 and time_unseen(@notes, spyhole) >= 60 { result }
 
