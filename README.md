@@ -146,6 +146,8 @@ So the warning came with a quarter of such shutoffs, and with 517 of the 545 tha
 - If the hold would be over an hour, the advice is to keep climbing. So it is if the gas would run
   out on a shelf that needs more, unless stopping sooner would spoil fewer. The exception is a
   finished load that has cooled, as above.
+- A cooled kiln that's within an hour of its aim, or past it, gets the usual advice. So it can still
+  be told of hours to spare, though never of more than the gas would last.
 - A glaze is mature once the first cone of its range is down, and overfired once the last one is.
 - It suggests moving the damper only if the same move would ease every clash between shelves that
   can still be saved.

@@ -207,6 +207,10 @@ pub fn advise(notebook: Notebook, load: Load) -> Advice {
   }
 
   plan = shutoff.plan(forecasts, deadline)
+  spec losses = shutoff.spoiled_after(forecasts, plan.wait)
+  prove (losses == 0) == plan.suits_all()
+  prove (losses < 4) == any shelf: Shelf { plan.fate(shelf) == :mature }
+
   action = action_for(plan, gas_left)
   prove if shutoff.needs_no_more(forecasts) { (action == :climb) == (plan.wait > longest_hold) }
   Advice {
@@ -224,6 +228,12 @@ pub fn advise(notebook: Notebook, load: Load) -> Advice {
 }
 
 fn close_calls(forecasts: [Outlook; 4], load: Load, wait: Int) -> CloseCalls {
+  claim every shelf: Shelf {
+    (heat, inner) = (shutoff.heat_after(forecasts[Int(shelf)], wait), load[Int(shelf)].inner())
+    result.underfired.has(shelf) == (heat < inner.least)
+      and result.overfired.has(shelf) == (heat > inner.most)
+  }
+
   heats = forecasts.map(forecast => forecast.heat + wait * forecast.gain)
   CloseCalls {
     underfired: Shelf.all.filter(shelf => heats[Int(shelf)] < load[Int(shelf)].inner().least),

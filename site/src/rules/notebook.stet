@@ -140,10 +140,18 @@ pub fn Notebook.climb(self, minutes: Int = 10) -> Int {
 }
 
 pub fn Notebook.is_look_due(self, spyhole: Spyhole) -> Bool {
-  claim result == (@has_grown_since_seen(spyhole) or @is_hourly_look_due(spyhole))
+  // It goes by the notes alone.
+  spec now = estimate_from(@notes).heat(spyhole.shelf)
+  spec then = heat_at_last_look(@notes, spyhole)
+  spec has_grown =
+    now >= Cone.four.heat() and (now >= 4 * then or (now >= Cone.six.heat() and now >= 2 * then))
+  spec is_hot = estimate_from(@notes).reading >= 1000
+  spec unseen = time_unseen(@notes, spyhole)
+  spec is_an_hour_up = any either: Spyhole { time_unseen(@notes, either) >= 60 }
+  claim result == (has_grown or (is_hot and is_an_hour_up and unseen >= 55))
 
   // A hot kiln never goes an hour unseen without a look being due, however low its estimates are.
-  claim if estimate_from(@notes).reading >= 1000 and time_unseen(@notes, spyhole) >= 60 { result }
+  claim if is_hot and unseen >= 60 { result }
 
   @has_grown_since_seen(spyhole) or @is_hourly_look_due(spyhole)
 }
@@ -152,13 +160,6 @@ pub fn Notebook.is_look_due(self, spyhole: Spyhole) -> Bool {
 // grown fourfold, which is every 33 °C of a steady climb. From cone 6 on, an error would be costly,
 // so looks come twice as often.
 fn Notebook.has_grown_since_seen(self, spyhole: Spyhole) -> Bool {
-  // It goes by the notes alone.
-  spec now = estimate_from(@notes).heat(spyhole.shelf)
-  spec then = heat_at_last_look(@notes, spyhole)
-  claim result
-    == (now >= Cone.four.heat()
-      and (now >= 4 * then or (now >= Cone.six.heat() and now >= 2 * then)))
-
   heat = @estimate.heat(spyhole.shelf)
   growth = if heat >= Cone.six.heat() { 2 } else { 4 }
   heat >= Cone.four.heat() and heat / growth >= @heat_when_seen[Int(spyhole)]
@@ -166,11 +167,6 @@ fn Notebook.has_grown_since_seen(self, spyhole: Spyhole) -> Bool {
 
 // An estimate that's too low may never grow enough to call for the look that would correct it.
 fn Notebook.is_hourly_look_due(self, spyhole: Spyhole) -> Bool {
-  claim result
-    == (estimate_from(@notes).reading >= 1000
-      and time_unseen(@notes, spyhole) >= 55
-      and any either: Spyhole { time_unseen(@notes, either) >= 60 })
-
   @estimate.reading >= watched_celsius
     and @minutes_unseen.any(minutes => minutes >= minutes_between_looks)
     and @minutes_unseen[Int(spyhole)] >= minutes_between_looks - minutes_early
