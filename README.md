@@ -103,7 +103,7 @@ row leave out firings that run out of gas first, which is about a third of those
 | The usual glazes and one moderate setting, in any kiln | Within 25 °C in every firing tried. The worst that a search found was 21 °C |
 | Any glazes and up to four moderate settings, drawn at random | Half within 5 °C, and 19 in 20 within 9 °C |
 | The same, picked to mislead it | No useful bound: 55 °C on one setting, and 73 °C with the damper swung |
-| A kiln that stalls, and runs out of gas | In one with hourly looks, 58 °C, though the top shelf is within 5 °C. Below 1000 °C no look is asked for, and over 100 °C is possible |
+| A kiln that stalls, and runs out of gas | In one with hourly looks, 58 °C, though the top shelf is within 5 °C. One that never reads 1000 °C is asked for no look, and can end over 100 °C out |
 
 No cone is bending below 1142 °C, from 1162 to 1202 °C, or above 1306 °C, so a look there says
 little. The console also takes any error that it sees to be a lasting one, and can't know that the

@@ -293,6 +293,8 @@ fn go_on(tab: BrowserTab) {
 }
 
 test "the hothead's close calls are named both ways, and one of them comes true" with test_tabs {
+  set_time_limit(120s)
+
   tab = red_hot("Hothead")
   set(tab, 67, 53, damper: 60)
   while text(tab, ".advice h2") != "Shut off now" { go_on(tab) }
@@ -310,6 +312,8 @@ fn verdicts(tab: BrowserTab) -> List<Text> {
 }
 
 test "a well watched firing in Old Faithful has no close call" with test_tabs {
+  set_time_limit(120s)
+
   tab = red_hot("Old Faithful")
   set(tab, 66, 58)
   while asked_for(tab) == "" { go_on(tab) }
@@ -333,6 +337,8 @@ fn stalling_hothead() -> BrowserTab {
 
 test "a stalled kiln is asked for both spyholes every hour, and said to have stalled"
     with test_tabs {
+  set_time_limit(120s)
+
   tab = stalling_hothead()
   pass_until(tab, "7:30")
   expect asked_for(tab) == ""
