@@ -133,9 +133,27 @@ So the warning came with a quarter of such shutoffs, and with 517 of the 545 tha
   A request to look doesn't hide the warning of a stalled climb.
 - "Never decreases" is about the true heat. A look may correct an estimate downward.
 - "No shutoff time suits" supposes that the present temperature is held.
-- Cracking and reduction colors stay.
-- Closing the tab loses a firing that isn't unloaded. Opening one from the logbook brings back its
-  kiln and glazes, in place of those that were being chosen.
+- Cracking stays, and its warning hides the other reminders.
+- A cooled kiln that's within an hour of its aim, or past it, gets the usual advice. So it can still
+  be told of hours to spare, though never of more than the gas would last.
+- **Color counts.** A shelf is reduced by 45 minutes of a reducing or smoky flame while it's truly at
+  900 °C or more. It's off color if its glaze needs reduction and it isn't reduced, or needs oxidation
+  and it is. It comes out well exactly when it's mature, uncracked and not off color, and that goes for
+  firings that were saved before color counted. Satin white takes either flame, and the other six
+  built-in glazes need reduction. A load that needs both flames is pointed out, but may be lit.
+- **The tally** beside the valves counts the minutes that began with a reducing or smoky flame and a
+  reading of 900 °C or more. Color never changes the advice, or stops the clock.
+- **My glazes.** The browser keeps up to 20. Each has a name of 1 to 24 characters once trimmed, unlike
+  any other glaze's whatever the case, a first cone and a higher last one from 5 to 13, a flame and a
+  color. Anything else is refused with a reason, and the typing is kept. Both spyholes gain cone 5, 7
+  or 13 whenever it begins or ends a range in the load.
+- **My kiln** is set by two whole numbers, which the browser keeps: how many °C hotter the top is than
+  the bottom (−80 to 80), and how many °C high the thermometer reads (−40 to 40). They're what the
+  unloading reports if you skip to red heat, touch nothing and shut off at 9:00.
+- **A firing keeps the glazes and kiln that it was lit with,** whatever is edited or deleted later.
+  Opening one from the logbook chooses its kiln and glazes for the next load, but alters nothing that's
+  saved. That load has them as they're now saved, and a deleted glaze gives way to the shelf's usual one.
+- Closing the tab loses a firing that isn't unloaded.
 
 ## What was decided where the brief is silent
 
@@ -146,14 +164,11 @@ So the warning came with a quarter of such shutoffs, and with 517 of the 545 tha
 - If the hold would be over an hour, the advice is to keep climbing. So it is if the gas would run
   out on a shelf that needs more, unless stopping sooner would spoil fewer. The exception is a
   finished load that has cooled, as above.
-- A cooled kiln that's within an hour of its aim, or past it, gets the usual advice. So it can still
-  be told of hours to spare, though never of more than the gas would last.
 - A glaze is mature once the first cone of its range is down, and overfired once the last one is.
 - It suggests moving the damper only if the same move would ease every clash between shelves that
   can still be saved.
 - Shutting off closes the damper too, and is final. The gas runs out after 16 hours.
-- Pots crack after 20 minutes of climbing over 300 °C an hour below 600 °C. Glazes take their
-  reduction colors after 45 minutes of a reducing flame from 900 °C up.
+- Pots crack after 20 minutes of climbing over 300 °C an hour below 600 °C.
 
 ## The code
 
