@@ -10,6 +10,7 @@
   --underfired: #8fbcf0;
   --mature: #8fd3a5;
   --overfired: #ff8a75;
+  --off-color: #f4e6a1;
   --panel: #211a16;
   --rule: #3a2f28;
 }

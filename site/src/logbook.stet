@@ -2,6 +2,7 @@
 import json { Json }
 import storage
 
+import ./rules/glazes { Glaze }
 import ./rules/script { Script }
 import ./rules/unloading { Finish }
 import ./session
@@ -11,6 +12,11 @@ pub const most_entries = 30
 // `finishes` and `shut_off_at` follow from the script. They're kept so that listing the book
 // doesn't mean replaying every firing in it.
 pub data Entry { key number: Int, script: Script, shut_off_at: Int, finishes: List<Finish> }
+
+// Each shelf's finish, with the glaze that it was fired with.
+pub fn Entry.shelves(self) -> List<(Finish, Glaze)> {
+  List.filled_by(@finishes.size, i => (@finishes[i], @script.setup.load[i]))
+}
 
 // The newest entry comes first.
 data Book { entries: List<Entry> = [] }

@@ -84,7 +84,7 @@ test "whatever is pressed, the page shows the firing that those presses make" (
   model.cool()
   found = model.unload() else panic("a cold kiln can be unloaded")
   expect tab.texts(css(".verdict"))
-    == found.outcomes.map(it => "{words.verdict(it.finish)} · {words.cone(it.heat)}")
+    == found.outcomes.map(it => "{words.verdict(it.finish, it.glaze)} · {words.cone(it.heat)}")
   saved = json.decode<Saved>(tab.stored(:session, "bookmark") else "")
   expect saved.script.replay() == model
 }

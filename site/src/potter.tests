@@ -12,8 +12,7 @@ pub fn lit_kiln() -> BrowserTab {
 pub fn red_hot(kiln: Str) -> BrowserTab {
   tab = open_tab("/")
   tab.click(kiln)
-  tab.click("Skip to red heat")
-  tab.click("Pause")
+  skip_ahead(tab)
   tab
 }
 
@@ -51,6 +50,17 @@ pub fn warm_up(tab: BrowserTab) {
   set(tab, 60, 50)
   pass(tab, 120)
   set(tab, 66, 58)
+}
+
+// Skips to red heat with the kiln and glazes that are chosen, and stops the clock at 5:00.
+pub fn skip_ahead(tab: BrowserTab) {
+  tab.click("Skip to red heat")
+  tab.click("Pause")
+}
+
+// Each shelf's verdict, without its cone.
+pub fn verdicts(tab: BrowserTab) -> List<Text> {
+  tab.texts(css(".verdict")).map(verdict => verdict.cut_text(" · ").0)
 }
 
 pub fn text(tab: BrowserTab, selector: Str) -> Text { tab.texts(css(selector)).join(" | ") }

@@ -10,7 +10,7 @@ test "skipping to red heat starts five hours in" {
   expect time(tab) == "5:00" and text(tab, ".opening") == "60% | 50% | 50%"
 }
 
-test "going back restores that minute, and a better shutoff saves the load" {
+test "going back restores that minute, and a better shutoff matures the load" {
   tab = lit_kiln()
   warm_up(tab)
   potter.pass(tab, 170)
@@ -18,7 +18,7 @@ test "going back restores that minute, and a better shutoff saves the load" {
   tab.click("Look at the top cones")
   potter.pass(tab, 30)
   unload(tab)
-  expect tab.is_visible("Go back to 7:21") and not tab.is_visible("All four shelves came out well")
+  expect tab.is_visible("Go back to 7:21") and potter.verdicts(tab).has("Overfired")
 
   tab.type("Time to go back to", "521")
   tab.click("Go back to 8:41")
@@ -29,7 +29,7 @@ test "going back restores that minute, and a better shutoff saves the load" {
   // What was learned later, from the cones or the unloading, is no longer known.
   expect text(tab, ".basis") == "Advice from the thermometer alone"
   unload(tab)
-  expect tab.is_visible("All four shelves came out well")
+  expect potter.verdicts(tab) == List.filled(4, "Mature but off color")
 }
 
 test "after going back, the clock stops for the same advice again" {

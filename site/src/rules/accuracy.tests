@@ -49,13 +49,14 @@ fn obey(edit firing: Firing, until: Int) {
 }
 
 // `errors` are in °C on the scale of cone ratings, from the top down. `was_to_suit_all` and
-// `was_close_call` are what the console said at the shutoff.
+// `was_close_call` are what the console said at the shutoff. `sound` counts the shelves that are
+// mature and uncracked, since the advice says nothing of color.
 data Ending {
   errors: List<F64>,
   ran_out_of_gas: Bool,
   was_to_suit_all: Bool,
   was_close_call: Bool,
-  saleable: Int,
+  sound: Int,
 }
 
 fn Ending.error(self) -> F64 { @errors.max() else panic("there are four shelves") }
@@ -78,7 +79,7 @@ fn fire(setup: Setup, schedule: [Spell]) -> Ending {
     ran_out_of_gas: found.shut_off_at >= burners.longest_burn,
     was_to_suit_all: last_advice.plan.suits_all(),
     was_close_call: not last_advice.close_calls.is_empty(),
-    saleable: found.saleable(),
+    sound: found.outcomes.count(it => it.finish.fate == :mature and not it.finish.is_cracked),
   }
 }
 
@@ -122,7 +123,7 @@ test "with the usual glazes, one shutoff in eight belies \"suits every shelf\", 
     if ending.was_to_suit_all and not ending.ran_out_of_gas { promised.push(ending) }
   }
 
-  broken = promised.filter(ending => ending.saleable < 4)
+  broken = promised.filter(ending => ending.sound < 4)
   expect promised.size >= 400
   expect 9 * broken.size >= promised.size >= 7 * broken.size
 

@@ -278,6 +278,7 @@ fn Firing.outcome(self, shelf: Shelf, at_shutoff: Kiln) -> Outcome {
     heat: ware.heat,
     heat_at_shutoff: at_shutoff.ware(shelf).heat,
     estimated: @notebook.estimate.heat(shelf),
+    reduced_minutes: ware.reduced_minutes,
   }
 }
 

@@ -47,7 +47,7 @@ test "following the advice in the faithful kiln matures every shelf" {
   var firing = warmed(Setup {})
   firing.adjust(Burners { gas: 66, air: 58, damper: 50 })
   expect follow_advice(edit firing, true).plan.suits_all()
-  expect cooled(firing).saleable() == 4
+  expect cooled(firing).outcomes.all(it => it.finish.fate == :mature and not it.finish.is_cracked)
 }
 
 test "trusting the hothead's thermometer overfires the top, with no warning" {
@@ -61,7 +61,7 @@ test "cones and an open damper save the hothead's whole load" {
   var firing = warmed(Setup { model: :hothead })
   firing.adjust(Burners { gas: 66, air: 43, damper: 80 })
   expect follow_advice(edit firing, true).plan.suits_all()
-  expect cooled(firing).saleable() == 4
+  expect cooled(firing).outcomes.all(it => it.finish.fate == :mature and not it.finish.is_cracked)
 }
 
 test "on one schedule, with the cones watched, 40 borrowed kilns end within 8 °C of their estimates" {

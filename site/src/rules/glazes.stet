@@ -1,16 +1,23 @@
-// The glazes that a shelf can hold, and how much heatwork each one wants.
+// The glazes that a shelf can hold, and the heatwork and the flame that each one wants.
 import ./cones { Bounds, Cone }
 import ./heatwork { Heat }
 
+// The flame that a glaze needs for its color.
+pub table Flame | label: Str {
+  reduction     | "Reduction"
+  oxidation     | "Oxidation"
+  either        | "Either flame"
+}
+
 // A glaze matures from the moment that one cone is down until the moment that another is.
-pub table Glaze | label: Str    | from: Cone | to: Cone {
-  shino         | "Shino"       | :eight     | :twelve
-  tenmoku       | "Tenmoku"     | :nine      | :twelve
-  celadon       | "Celadon"     | :nine      | :eleven
-  wood_ash      | "Wood ash"    | :eight     | :ten
-  copper_red    | "Copper red"  | :nine      | :ten
-  rutile_blue   | "Rutile blue" | :ten       | :twelve
-  satin_white   | "Satin white" | :six       | :eight
+pub table Glaze | label: Str    | from: Cone | to: Cone | flame: Flame {
+  shino         | "Shino"       | :eight     | :twelve  | :reduction
+  tenmoku       | "Tenmoku"     | :nine      | :twelve  | :reduction
+  celadon       | "Celadon"     | :nine      | :eleven  | :reduction
+  wood_ash      | "Wood ash"    | :eight     | :ten     | :reduction
+  copper_red    | "Copper red"  | :nine      | :ten     | :reduction
+  rutile_blue   | "Rutile blue" | :ten       | :twelve  | :reduction
+  satin_white   | "Satin white" | :six       | :eight   | :either
 }
 
 // The glaze on each shelf, from the top down.

@@ -8,10 +8,25 @@ import ./shelves { Shelf }
 pub const minutes_to_color = 45
 const minutes_to_crack = 20
 
-// How a shelf's pots look.
+// What the firing did to a shelf's pots. Whether that's the right color is up to their glaze.
 pub data Finish { fate: Fate, is_reduced: Bool, is_cracked: Bool }
 
-pub fn Finish.is_saleable(self) -> Bool { @fate == :mature and not @is_cracked }
+pub fn Finish.is_off_color(self, glaze: Glaze) -> Bool {
+  match glaze.flame {
+    :reduction => not @is_reduced
+    :oxidation => @is_reduced
+    :either => false
+  }
+}
+
+// Only a mature glaze has a color to be seen.
+pub fn Finish.shows_off_color(self, glaze: Glaze) -> Bool {
+  @fate == :mature and @is_off_color(glaze)
+}
+
+pub fn Finish.is_saleable(self, glaze: Glaze) -> Bool {
+  @fate == :mature and not @is_cracked and not @is_off_color(glaze)
+}
 
 pub fn finish(glaze: Glaze, ware: Ware) -> Finish {
   Finish {
@@ -28,6 +43,7 @@ pub data Outcome {
   heat: Heat,
   heat_at_shutoff: Heat,
   estimated: Heat,
+  reduced_minutes: Int,
 }
 
 // The percentage of the shelf's heatwork that was done after the gas went off.
@@ -45,10 +61,12 @@ pub data Unloading {
   drift: Int,
 }
 
-pub fn Unloading.saleable(self) -> Int { @outcomes.count(outcome => outcome.finish.is_saleable()) }
+pub fn Unloading.saleable(self) -> Int {
+  @outcomes.count(outcome => outcome.finish.is_saleable(outcome.glaze))
+}
 
 expect not finish(:shino, Ware { reduced_minutes: 44 }).is_reduced
 expect finish(:shino, Ware { reduced_minutes: 45 }).is_reduced
 expect not finish(:shino, Ware { strained_minutes: 19 }).is_cracked
 expect finish(:shino, Ware { strained_minutes: 20 }).is_cracked
-expect not Finish { fate: :mature, is_reduced: true, is_cracked: true }.is_saleable()
+expect not Finish { fate: :mature, is_reduced: true, is_cracked: true }.is_saleable(:shino)

@@ -1,6 +1,8 @@
 import test_tabs { BrowserTab, css, open_tab, wait }
 
-import ../potter { light, lit_kiln, pass, pass_until, red_hot, set, text, time, unload, warm_up }
+import ../potter {
+  light, lit_kiln, pass, pass_until, red_hot, set, text, time, unload, verdicts, warm_up,
+}
 import ../rules/burners { Burners, Percent }
 import ../rules/glazes { Glaze, Load }
 import ../rules/script { Script }
@@ -304,12 +306,10 @@ test "the hothead's close calls are named both ways, and one of them comes true"
   expect text(tab, ".close-call")
     == warning("the upper shelf risks being overfired, and the bottom shelf risks being underfired")
   unload(tab)
-  expect verdicts(tab) == ["Mature", "Overfired", "Mature", "Mature"]
+  expect verdicts(tab) == [off_color, "Overfired", off_color, off_color]
 }
 
-fn verdicts(tab: BrowserTab) -> List<Text> {
-  tab.texts(css(".verdict")).map(verdict => verdict.cut(' ').0)
-}
+const off_color = "Mature but off color"
 
 test "a well watched firing in Old Faithful has no close call" with test_tabs {
   set_time_limit(120s)
@@ -325,7 +325,7 @@ test "a well watched firing in Old Faithful has no close call" with test_tabs {
 
   expect time(tab) == "8:46"
   unload(tab)
-  expect verdicts(tab) == ["Mature", "Mature", "Mature", "Mature"]
+  expect verdicts(tab) == [off_color, off_color, off_color, off_color]
 }
 
 // It first reads 1000 °C at 6:31, and never gets hot enough for the estimates to call for a look.

@@ -15,7 +15,7 @@ fn line_for(entry: Entry) -> Line {
     number: entry.number,
     kiln: entry.script.setup.model.label,
     shut_off_at: entry.shut_off_at,
-    saleable: entry.finishes.count(finish => finish.is_saleable()),
+    saleable: entry.shelves().count(((finish, glaze)) => finish.is_saleable(glaze)),
   }
 }
 
@@ -58,7 +58,7 @@ view Samples(entry: Entry) {
   <svg
     viewBox="-28 -57 206 61"
     role="img"
-    aria-label={entry.finishes.map(finish => words.verdict(finish)).join(", ")}
+    aria-label={entry.shelves().map(((finish, glaze)) => words.verdict(finish, glaze)).join(", ")}
   >
     for shelf in Shelf.all {
       <g transform="translate({50 * Int(shelf)} 0)">

@@ -27,6 +27,7 @@
 .foot { fill: #a9764f }
 .shine { fill: none; stroke: #fff; stroke-opacity: 0.6; stroke-width: 1.8; stroke-linecap: round }
 .crack { fill: none; stroke: #120c09; stroke-width: 1.4 }
+.blotches { stroke: #6b6258; stroke-opacity: 0.8; stroke-width: 6; stroke-linecap: round }
 .blisters { stroke: #1a100b; stroke-opacity: 0.55; stroke-width: 3; stroke-linecap: round }
 
 .overfired .shape { transform: scale(1.06, 0.84) skewX(-8deg) }

@@ -66,11 +66,13 @@ pub view Row(shelf: Shelf, glaze: Glaze, finish: Finish?, celsius: Int = 20) {
 
 pub view Pot(form: Form, glaze: Glaze, finish: Finish?) {
   live fate = finish?.fate
+  live is_off_color = finish?.shows_off_color(glaze) == true
 
   <g
     class="pot {glaze.name}"
     class.raw={finish is none}
     class.reduced={finish?.is_reduced else true}
+    class.off-color={@is_off_color}
     class.underfired={@fate == :underfired}
     class.overfired={@fate == :overfired}
   >
@@ -80,6 +82,7 @@ pub view Pot(form: Form, glaze: Glaze, finish: Finish?) {
       <g clip-path={form.clip}>
         <rect class="body" x="-30" y="-60" width="60" height="60"/>
         <path class="dip" transform="translate(0 {form.dip_line})" d={dip}/>
+        if @is_off_color { <path class="blotches" d={blotches}/> }
         <rect class="foot" x="-30" y="-4" width="60" height="4"/>
         if @fate == :mature { <path class="shine" d="M-9-27Q-12-19-8-11"/> }
         if @fate == :overfired { <path class="blisters" d={blisters}/> }
@@ -92,6 +95,7 @@ pub view Pot(form: Form, glaze: Glaze, finish: Finish?) {
 
 const dip = "M-30-30V0q5 5 9 1t6 3t5-2t6 5t6-4t6 1t7-1t15 0V-30Z"
 const blisters = "M-7-12h0M4-18h0M9-9h0M-2-24h0M-11-21h0M11-25h0M1-7h0M5-33h0"
+const blotches = "M-10-19l3 2M5-12l4-1M6-25l3 2M-4-31l-3 1M-4-9l2 1M0-41l1 1"
 const crack = "M3-60L0-40L5-31L-2-22L3-14L-1-5M-2-22L-9-17"
 
 // A hot pot shows a little darker than the wall behind it.

@@ -81,11 +81,18 @@ view ShelfResult(outcome: Outcome) {
       <h3>
         <strong>{outcome.shelf.label}</strong>" {outcome.glaze.label}, {outcome.glaze.range()}"
       </h3>
-      <strong class="verdict {outcome.finish.fate.name}" class.cracked={outcome.finish.is_cracked}>
-        "{words.verdict(outcome.finish)} · {words.cone(outcome.heat)}"
+      <strong
+        class="verdict {outcome.finish.fate.name}"
+        class.cracked={outcome.finish.is_cracked}
+        class.off-color={outcome.finish.shows_off_color(outcome.glaze)}
+      >
+        "{words.verdict(outcome.finish, outcome.glaze)} · {words.cone(outcome.heat)}"
       </strong>
       <p>
         {appearance(outcome.glaze, outcome.finish)}" "
+        <span class="reduction">
+          "{outcome.reduced_minutes.with_noun("minute", "minutes")} of reduction."
+        </span>" "
         <span class="account">{account(outcome)}</span>
       </p>
       <gauges.Gauge glaze={outcome.glaze} heat={outcome.heat_at_shutoff} cooled={outcome.heat}/>

@@ -1,20 +1,26 @@
-import test_tabs { css }
+import test_tabs { css, open_tab }
 
-import ../potter { lit_kiln, pass, set, text, unload, warm_up }
+import ../potter {
+  lit_kiln, pass, pass_until, red_hot, set, skip_ahead, text, unload, verdicts, warm_up,
+}
 
 with test_tabs
+
+const nothing_to_sell = "Nothing to sell. It’s as well this was a rehearsal."
+const off_color = "Mature but off color"
 
 test "each shelf is reported by its true heatwork, beside the estimate" {
   tab = lit_kiln()
   warm_up(tab)
   pass(tab, 161)
   unload(tab)
-  expect tab.is_visible("All four shelves came out well")
+  expect tab.is_visible(nothing_to_sell)
   expect tab.is_visible("Old Faithful · Shut off at 8:41")
-  expect text(tab, ".verdict")
-    == "Mature · cone 9.5 | Mature · cone 9.3 | Mature · cone 9.0 | Mature · cone 8.7"
+  expect tab.texts(css(".verdict"))
+    == ["9.5", "9.3", "9.0", "8.7"].map(cone => "{off_color} · cone {cone}")
   expect text(tab, ".outcome.lower p")
-    == "Straw yellow, for want of reduction. Estimated: cone 9.4. Cooling did 27% of the work."
+    == "Straw yellow, for want of reduction. 0 minutes of reduction."
+      + " Estimated: cone 9.4. Cooling did 27% of the work."
   expect tab.count(css(".outcome .pot.reduced")) == 0
 
   // The top had 1267.4 °C at the shutoff, and 1274.5 °C in the end.
@@ -53,7 +59,8 @@ test "a late shutoff overfires the least forgiving glaze" {
   warm_up(tab)
   pass(tab, 185)
   unload(tab)
-  expect tab.is_visible("Three shelves of four came out well")
+  expect verdicts(tab) == [off_color, "Overfired", off_color, off_color]
+  expect tab.count(css(".outcome .blotches")) == 12 and tab.count(css(".upper .blotches")) == 0
   expect text(tab, ".outcome.upper .verdict") == "Overfired · cone 10.1"
   expect tab.count(css(".outcome.upper .puddle")) == 4 and tab.count(css(".outcome .puddle")) == 4
   expect tab.count(css(".kiln .copper_red.overfired")) == 4
@@ -83,7 +90,50 @@ test "a hard start cracks the pots" {
 test "a kiln that's shut off at once unloads raw pots" {
   tab = lit_kiln()
   unload(tab)
-  expect tab.is_visible("Nothing to sell. It’s as well this was a rehearsal.")
+  expect tab.is_visible(nothing_to_sell)
   expect text(tab, ".outcome.top p")
-    == "Dry and chalky. Estimated: below cone 4. Cooling did 0% of the work."
+    == "Dry and chalky. 0 minutes of reduction. Estimated: below cone 4. Cooling did 0% of the work."
+}
+
+test "mature pots that were never reduced haven't come out well, here or in the logbook" {
+  set_time_limit(120s)
+
+  tab = red_hot("Old Faithful")
+  pass_until(tab, "9:43")
+  unload(tab)
+  expect tab.is_visible(nothing_to_sell) and verdicts(tab) == List<Text>.filled(4, off_color)
+  expect tab.texts(css(".outcome .reduction")) == List.filled(4, "0 minutes of reduction.")
+  expect tab.count(css(".outcome .blotches")) == 16 and tab.count(css(".kiln .blotches")) == 16
+  tab.click("Load another kiln")
+  expect text(tab, ".past td") == "Firing 1 | Old Faithful | 9:43 | 0 of 4 | "
+  expect tab.count(css(".past .blotches")) == 4 and tab.count(css("figure .blotches")) == 0
+}
+
+test "satin white comes out well without reduction" {
+  tab = open_tab("/")
+  for shelf in ["Top", "Upper", "Lower", "Bottom"] { tab.type("{shelf} glaze", "satin_white") }
+  skip_ahead(tab)
+  pass_until(tab, "8:40")
+  unload(tab)
+  expect tab.is_visible("All four shelves came out well") and tab.count(css(".blotches")) == 0
+}
+
+test "45 minutes of reduction color the load, and 44 don't" {
+  tab = red_hot("Old Faithful")
+  set(tab, 66, 50)
+  pass_until(tab, "5:45")
+  set(tab, 66, 58)
+  pass_until(tab, "8:50")
+  unload(tab)
+  expect tab.is_visible("All four shelves came out well")
+    and verdicts(tab) == List.filled(4, "Mature")
+  expect tab.texts(css(".outcome .reduction")) == List.filled(4, "45 minutes of reduction.")
+
+  tab.type("Time to go back to", "344")
+  tab.click("Go back to 5:44")
+  set(tab, 66, 58)
+  pass_until(tab, "8:50")
+  unload(tab)
+  expect tab.is_visible(nothing_to_sell) and verdicts(tab) == List<Text>.filled(4, off_color)
+  expect tab.texts(css(".outcome .reduction")) == List.filled(4, "44 minutes of reduction.")
 }

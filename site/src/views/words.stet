@@ -2,7 +2,7 @@
 import ../rules/advice { CloseCalls }
 import ../rules/burners
 import ../rules/cones { Cone }
-import ../rules/glazes { Fate }
+import ../rules/glazes { Fate, Glaze }
 import ../rules/heatwork { Heat }
 import ../rules/shelves
 import ../rules/shutoff { Plan }
@@ -27,7 +27,11 @@ pub fn gas_off(minute: Int) -> Text {
   "{if minute >= burners.longest_burn { "The gas ran out" } else { "Shut off" }} at {clock(minute)}"
 }
 
-pub fn verdict(finish: Finish) -> Str {
+pub fn verdict(finish: Finish, glaze: Glaze) -> Str {
+  if finish.shows_off_color(glaze) {
+    return if finish.is_cracked { "Cracked and off color" } else { "Mature but off color" }
+  }
+
   if finish.is_cracked { return "Cracked" }
   match finish.fate {
     :underfired => "Underfired"

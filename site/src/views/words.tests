@@ -53,3 +53,11 @@ test "a close call names just the shelves at risk, and of what, for every mix of
 expect close_calls(CloseCalls { underfired: [:lower, :bottom], overfired: [:top] })
   == "A close call: the top shelf risks being overfired, and the lower and bottom shelves risk being"
     + " underfired. The margin is less than 4 °C, and the estimate could be out by that much."
+
+test verdict {
+  Finish { fate: :mature, is_reduced: true, is_cracked: false }, :shino       => "Mature"
+  Finish { fate: :mature, is_reduced: false, is_cracked: false }, :shino      => "Mature but off color"
+  Finish { fate: :mature, is_reduced: false, is_cracked: true }, :shino       => "Cracked and off color"
+  Finish { fate: :mature, is_reduced: false, is_cracked: true }, :satin_white => "Cracked"
+  Finish { fate: :underfired, is_reduced: false, is_cracked: false }, :shino  => "Underfired"
+}
