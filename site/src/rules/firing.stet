@@ -4,7 +4,7 @@ import ./advice { Advice }
 import ./burners { Atmosphere, Burners }
 import ./cones
 import ./heatwork { Heat }
-import ./kiln { Kiln, Ware }
+import ./kiln { Kiln, Ware, coloring_celsius }
 import ./notebook { Notebook }
 import ./setup { Setup }
 import ./shelves { Shelf, Spyhole }
@@ -22,6 +22,8 @@ pub type Firing {
   pub readonly minute: Int,
   // There's one of these for each minute that has passed.
   pub readonly atmospheres: List<Atmosphere>,
+  // The minutes that began with a reducing or smoky flame, and a reading of 900 °C or more.
+  pub readonly tally: Int,
   kiln: Kiln,
   history: List<[Ware; 4]>,
   shutoff: Shutoff?,
@@ -61,7 +63,7 @@ spec fn never_falls(earlier: [Ware; 4], later: [Ware; 4]) -> Bool {
 
 pub fn Firing.new(setup: Setup) -> Firing {
   claim result.notebook.notes.is_empty()
-  claim result.setup == setup and result.minute == 0 and result.is_lit()
+  claim result.setup == setup and result.minute == 0 and result.is_lit() and result.tally == 0
   claim every shelf: Shelf {
     result.true_heat(shelf) == 0 and result.estimated_heat(shelf) == 0
   }
@@ -73,6 +75,7 @@ pub fn Firing.new(setup: Setup) -> Firing {
     notebook: Notebook(),
     minute: 0,
     atmospheres: [],
+    tally: 0,
     history: [kiln.wares],
     kiln,
     shutoff: none,
@@ -167,7 +170,14 @@ pub fn Firing.pass_minute(edit self) {
   // The console is told the thermometer's reading, and nothing more.
   claim @notebook.notes == old @notebook.notes + [:reading(@kiln.thermometer())]
 
-  @atmospheres.push(@burners.atmosphere())
+  // The tally goes by the flame and the reading that the minute began with, and not by the truth.
+  spec is_tallied =
+    old @burners.atmosphere() is :reducing | :smoky and old @notebook.estimate.reading >= 900
+  claim @tally == old @tally + (if is_tallied { 1 } else { 0 })
+
+  atmosphere = @burners.atmosphere()
+  if atmosphere.is_reduction() and @notebook.estimate.reading >= coloring_celsius { @tally += 1 }
+  @atmospheres.push(atmosphere)
   @kiln.pass_minute(@burners)
   @history.push(@kiln.wares)
   @notebook.record(:reading(@kiln.thermometer()))

@@ -1,6 +1,7 @@
 // The glazes that a shelf can hold, and the heatwork and the flame that each one wants.
 import ./cones { Bounds, Cone }
 import ./heatwork { Heat }
+import ./shelves { Shelf }
 
 // The flame that a glaze needs for its color.
 pub table Flame | label: Str {
@@ -22,6 +23,12 @@ pub table Glaze | label: Str    | from: Cone | to: Cone | flame: Flame {
 
 // The glaze on each shelf, from the top down.
 pub type Load = [Glaze; 4]
+
+pub fn shelves_needing(flame: Flame, load: Load) -> List<Shelf> {
+  claim every shelf: Shelf { result.has(shelf) == (load[Int(shelf)].flame == flame) }
+
+  Shelf.all.filter(shelf => load[Int(shelf)].flame == flame)
+}
 
 pub type Fate = underfired | mature | overfired
 

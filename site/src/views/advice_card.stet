@@ -9,7 +9,6 @@ import ../rules/kiln
 import ../rules/notebook { Notebook }
 import ../rules/shelves { Shelf }
 import ../rules/shutoff
-import ../rules/unloading
 import ../session
 import ./words
 
@@ -47,10 +46,12 @@ view Lit(given: Advice) {
       </p>
     }
     for i, reminder in given.reminders key i { <Remind reminder={reminder}/> }
-    if given.reminders.is_empty() and given.plan.suits_all() {
+    if given.reminders.is_empty()
+        and given.plan.suits_all()
+        and tip(given.action, @notebook.estimate.reading) is some(said) {
       <p class="notice tip">
         <Icon name={icons.lightbulb}/>
-        <span>{tip(given.action, @notebook.estimate.reading)}</span>
+        <span>{said}</span>
       </p>
     }
   </div>
@@ -121,7 +122,7 @@ view Cooling() {
 }
 
 // What an old hand would say at this stage of a firing.
-fn tip(action: Action, reading: Int) -> Text {
+fn tip(action: Action, reading: Int) -> Text? {
   if action == :shut_off { return "The pots will gain a little more as the kiln cools." }
   if action == :hold {
     return "To hold, trim the gas and the air until the thermometer is level."
@@ -132,7 +133,7 @@ fn tip(action: Action, reading: Int) -> Text {
   }
 
   if reading < kiln.coloring_celsius { return "The pots are safe now, so you can turn up the gas." }
-  "For reds and greens, give the glazes {unloading.minutes_to_color} minutes of a reducing flame."
+  none
 }
 
 fn basis(notebook: Notebook) -> Text {

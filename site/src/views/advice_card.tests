@@ -116,8 +116,15 @@ test "the damper is suggested in the direction that would help" {
 test "the tip follows the thermometer" with test_tabs {
   tab = lit_kiln()
   expect text(tab, ".tip").starts_with("Go gently")
-  warm_up(tab)
-  expect text(tab, ".tip") == "For reds and greens, give the glazes 45 minutes of a reducing flame."
+  pass(tab, 120)
+  set(tab, 45, 32)
+  pass(tab, 120)
+  expect text(tab, ".tip") == "The pots are safe now, so you can turn up the gas."
+
+  // From 900 °C, the tally speaks for color.
+  set(tab, 60, 50)
+  pass(tab, 60)
+  expect tab.count(css(".notice")) == 0
 }
 
 test "a shelf that needs more heat than the one above it calls for an open damper" with test_tabs {

@@ -25,6 +25,11 @@
 .reducing strong { color: var(--ember) }
 .smoky strong { color: var(--overfired) }
 
+.tally { margin-top: 0.5rem; padding-top: 0.5rem; border-top: 1px solid var(--rule) }
+.tally header { display: flex; align-items: baseline; justify-content: space-between; gap: 0.5rem }
+.minutes { font-family: var(--font-figures); white-space: nowrap }
+.tally p { margin: 0.2rem 0 0; color: var(--muted-foreground); font-size: 0.82rem }
+
 .timekeeper { display: flex; flex-wrap: wrap; align-items: center; gap: 0.5rem }
 .elapsed { min-width: 5ch; margin-inline-end: 0.3rem; text-align: end; font: 600 1.4rem var(--font-figures) }
 .run { min-width: 6rem }

@@ -1,7 +1,8 @@
-// The thermometer, the three valves and the clock.
+// The thermometer, the three valves, the tally of reduction and the clock.
 import icons { Icon }
 
 import ../rules/burners { Burners, Percent }
+import ../rules/kiln
 import ../session { Speed }
 import ./words
 
@@ -37,6 +38,19 @@ pub view Valves() {
       <p>{@atmosphere.effect}</p>
     </div>
   </fieldset>
+}
+
+pub view Tally() {
+  <section class="tally" aria-label="Reduction tally">
+    <header>
+      <span>"Reduction at {kiln.coloring_celsius} °C or more"</span>
+      <strong class="minutes">"{session.current.tally} min"</strong>
+    </header>
+    <p>
+      <span class="needs">{words.color_needs(session.current.setup.load)}</span>
+      " Any shelf may have had more or less than this tally."
+    </p>
+  </section>
 }
 
 view Valve(name: Str, open: Percent, on.turn: Percent) {

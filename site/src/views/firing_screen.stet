@@ -21,7 +21,7 @@ pub view FiringScreen() {
         />
         <div class="dial"><controls.Thermometer/></div>
       </div>
-      <div class="panel"><controls.Valves/></div>
+      <div class="panel"><controls.Valves/><controls.Tally/></div>
     </section>
     <div class="desk">
       <AdviceCard/>

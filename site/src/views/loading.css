@@ -11,9 +11,16 @@ header p { max-width: 44rem; margin: 0; color: var(--muted-foreground); font-siz
 .kilns input { flex: none; margin-top: 0.15rem }
 .kilns small { display: block; margin-top: 0.15rem; color: var(--muted-foreground); font-weight: 400 }
 
-.stacking { display: grid; grid-template-columns: 4rem 14rem 1fr; align-items: center; gap: 0.3rem 0.8rem; margin-top: 0.45rem }
+.stacking { display: grid; grid-template-columns: 4rem 18rem 5.2rem 1fr; align-items: center; gap: 0.3rem 0.8rem; margin-top: 0.45rem }
 .range { grid-column: -2 }
+.flame { color: var(--muted-foreground); font-size: 0.85rem }
+.clash { margin: 0.4rem 0 0; color: var(--off-color) }
 .overlap { margin: 0.2rem 0 0; color: var(--muted-foreground) }
+
+@media (max-width: 86rem) {
+  .stacking { grid-template-columns: 4rem minmax(0, 1fr) 5.2rem }
+  .range { grid-column: 2 / -1 }
+}
 
 @media (max-width: 60rem) {
   .desk { padding-top: 0 }
@@ -22,5 +29,7 @@ header p { max-width: 44rem; margin: 0; color: var(--muted-foreground); font-siz
 
 @media (max-width: 36rem) {
   h2 { font-size: 1.6rem }
-  .stacking { grid-template-columns: 4rem 1fr }
+  .stacking { grid-template-columns: 1fr auto }
+  .stacking select { grid-row: 2; grid-column: 1 / -1 }
+  .range { grid-column: 1 / -1 }
 }

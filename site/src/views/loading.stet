@@ -12,13 +12,20 @@ import ../session
 import ./cutaway { Cutaway }
 import ./gauges
 import ./past_firings { PastFirings }
+import ./words
 
-const hoped_for = Finish { fate: :mature, is_reduced: true, is_cracked: false }
+fn hoped_for(glaze: Glaze) -> Finish {
+  Finish { fate: :mature, is_reduced: glaze.flame != :oxidation, is_cracked: false }
+}
 
 pub view LoadingScreen() {
   <main class="screen loading">
     <figure>
-      <Cutaway load={session.setup.load} burners={burners.closed} finishes={[hoped_for; 4]}/>
+      <Cutaway
+        load={session.setup.load}
+        burners={burners.closed}
+        finishes={session.setup.load.map(hoped_for)}
+      />
       <figcaption>"A month’s work, as you hope to see it again."</figcaption>
     </figure>
     <div class="desk">
@@ -63,7 +70,7 @@ view Kilns() {
 
 view Stacking() {
   <section class="panel" aria-label="Glazes">
-    <h3 class="eyebrow">"Glazes, and the heatwork that each one wants"</h3>
+    <h3 class="eyebrow">"Glazes, and the flame and heatwork that each one wants"</h3>
     for shelf in Shelf.all {
       glaze = session.setup.load[Int(shelf)]
       <div class="stacking">
@@ -74,14 +81,20 @@ view Stacking() {
           on.change={session.choose_glaze(shelf, value)}
         >
           for choice in Glaze.all {
-            <option value={choice.name}>"{choice.label}, {choice.range()}"</option>
+            <option value={choice.name}>
+              "{choice.label}, {choice.range()}, {choice.flame.label.lower_ascii()}"
+            </option>
           }
         </select>
+        <span class="flame">{glaze.flame.label}</span>
         <div class="range"><gauges.Gauge glaze={glaze} heat={0} cooled={0}/></div>
       </div>
     }
     <div class="stacking"><div class="range"><gauges.Scale/></div></div>
     <p class="overlap" role="status">{overlap(session.setup.load)}</p>
+    <div role="status">
+      if words.flame_clash(session.setup.load) is some(clash) { <p class="clash">{clash}</p> }
+    </div>
   </section>
 }
 

@@ -48,3 +48,13 @@ test "glazes whose ranges only touch are named as soon as the kiln is lit" {
   light(tab)
   expect text(tab, ".conflict").contains("the top shelf would be underfired")
 }
+
+test "each shelf's flame is shown, and so is each choice's" {
+  tab = open_tab("/")
+  tab.type("Lower glaze", "satin_white")
+  expect text(tab, ".stacking .flame") == "Reduction | Reduction | Either flame | Reduction"
+  expect tab.count(css(".clash")) == 0
+  choices = tab.texts(css(`select[aria-label="Top glaze"] option`))
+  expect choices.count(choice => choice.ends_with(", reduction")) == 6
+  expect choices.last() == "Satin white, cone 6–8, either flame"
+}

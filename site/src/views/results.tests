@@ -100,6 +100,7 @@ test "mature pots that were never reduced haven't come out well, here or in the 
 
   tab = red_hot("Old Faithful")
   pass_until(tab, "9:43")
+  expect text(tab, ".tally .minutes") == "0 min"
   unload(tab)
   expect tab.is_visible(nothing_to_sell) and verdicts(tab) == List<Text>.filled(4, off_color)
   expect tab.texts(css(".outcome .reduction")) == List.filled(4, "0 minutes of reduction.")

@@ -2,9 +2,9 @@
 import ../rules/advice { CloseCalls }
 import ../rules/burners
 import ../rules/cones { Cone }
-import ../rules/glazes { Fate, Glaze }
+import ../rules/glazes { Fate, Glaze, Load }
 import ../rules/heatwork { Heat }
-import ../rules/shelves
+import ../rules/shelves { Shelf }
 import ../rules/shutoff { Plan }
 import ../rules/unloading { Finish }
 
@@ -49,6 +49,36 @@ pub fn conflict(plan: Plan) -> Text {
   }
 
   "No shutoff time suits every shelf. At the best one, {harms.join(", and ")}."
+}
+
+// Names the shelves that need the tally to reach 45, and those that need it not to.
+pub fn color_needs(load: Load) -> Text {
+  (reduced, oxidized) =
+    (glazes.shelves_needing(:reduction, load), glazes.shelves_needing(:oxidation, load))
+  var needs = List<Text>()
+  if not reduced.is_empty() {
+    needs.push("{in_need(reduced)} {unloading.minutes_to_color}")
+  }
+
+  if not oxidized.is_empty() {
+    needs.push("{shelves.in_words(oxidized)} must stay under {unloading.minutes_to_color}")
+  }
+
+  if needs.is_empty() { return "Every shelf takes either flame." }
+  "For color, {needs.join(", and ")}."
+}
+
+// Names the shelves on each side, if the load needs both flames.
+pub fn flame_clash(load: Load) -> Text? {
+  (reduced, oxidized) =
+    (glazes.shelves_needing(:reduction, load), glazes.shelves_needing(:oxidation, load))
+  if reduced.is_empty() or oxidized.is_empty() { return none }
+  "This load wants both flames: {in_need(reduced)} reduction, and {in_need(oxidized)} oxidation."
+    + " You can light it, but some may come out off color."
+}
+
+fn in_need(named: [Shelf]) -> Text {
+  "{shelves.in_words(named)} {if named.size == 1 { "needs" } else { "need" }}"
 }
 
 // Names the shelves that only just suit.

@@ -1,0 +1,41 @@
+import test_tabs { open_tab, wait }
+
+import ../potter { pass_until, red_hot, set, skip_ahead, text, time, unload }
+
+with test_tabs
+
+test "the tally counts only a reducing or smoky flame, and goes back with the firing" {
+  tab = red_hot("Old Faithful")
+  expect text(tab, ".tally .minutes") == "0 min"
+  set(tab, 66, 50)
+  pass_until(tab, "5:45")
+  set(tab, 66, 58)
+  pass_until(tab, "6:00")
+  expect text(tab, ".tally .minutes") == "45 min"
+
+  // A look is a minute too.
+  set(tab, 66, 20)
+  tab.click("Look at the top cones")
+  expect text(tab, ".atmosphere strong") == "Smoky" and text(tab, ".tally .minutes") == "46 min"
+  unload(tab)
+  tab.type("Time to go back to", "344")
+  tab.click("Go back to 5:44")
+  expect text(tab, ".tally .minutes") == "44 min"
+}
+
+test "the tally says what each shelf needs, and that it's no more than a guide" {
+  tab = open_tab("/")
+  tab.type("Upper glaze", "satin_white")
+  skip_ahead(tab)
+  expect text(tab, ".tally p")
+    == "For color, the top, lower and bottom shelves need 45."
+      + " Any shelf may have had more or less than this tally."
+}
+
+test "the clock runs on as the tally passes 45" {
+  tab = red_hot("Old Faithful")
+  set(tab, 66, 50)
+  tab.click("Run")
+  wait(5050ms)
+  expect time(tab) == "5:50" and text(tab, ".tally .minutes") == "50 min"
+}
