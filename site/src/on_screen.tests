@@ -4,7 +4,7 @@ import test_tabs { BrowserTab, css, open_tab }
 import ./potter { text, time }
 import ./rules/burners { Burners }
 import ./rules/firing { Firing }
-import ./rules/glazes { Load }
+import ./rules/glazes { Pick }
 import ./rules/shelves { Spyhole }
 import ./views/words
 
@@ -63,13 +63,13 @@ fn expect_console(tab: BrowserTab, model: Firing) {
 // It starts at about cone 8, where every press can change the advice.
 test "whatever is pressed, the page shows the firing that those presses make" (
   seed: Int,
-  load: Load,
+  picks: [Pick; 4],
   presses: Presses,
 ) with test_tabs {
   set_time_limit(120s)
 
   steps = script.to_red_heat + [:adjust(Burners { gas: 66, air: 58, damper: 50 }), :wait(190)]
-  start = Script { setup: Setup { model: :borrowed, seed, load }, steps }
+  start = Script { setup: Setup { model: :borrowed, seed, load: glazes.picked(picks) }, steps }
   tab = open_tab("/")
   tab.store(:session, "bookmark", json.encode(Saved { script: start, screen: "firing" }))
   tab.reload()

@@ -2,7 +2,7 @@
 import ./on_screen
 import ./rules/alarm { Alarm }
 import ./rules/burners { Burners }
-import ./rules/glazes { Glaze }
+import ./rules/glazes
 import ./rules/script { Minutes, Script, Step }
 import ./rules/setup { Model, Setup }
 import ./rules/shelves { Shelf, Spyhole }
@@ -33,7 +33,9 @@ pub live advice = on_screen.rehearsal.firing.advice()
 
 pub fn choose_kiln(model: Model) { @setup.model = model }
 
-pub fn choose_glaze(shelf: Shelf, glaze: Glaze) { @setup.load[Int(shelf)] = glaze }
+pub fn choose_glaze(shelf: Shelf, id: Str) {
+  @setup.load[Int(shelf)] = glazes.built_in.first_where(glaze => glaze.id() == id) else return
+}
 
 pub fn light(head_start: List<Step> = []) {
   open(Script { setup: Setup { ..@setup, seed: Random.below(1_000_000) }, steps: head_start })

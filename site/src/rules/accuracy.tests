@@ -99,7 +99,7 @@ test "with any glazes and up to four moderate settings, 19 firings in 20 end wit
   var rng = random.new(1), errors = List<F64>()
   for _ in 0..1000 {
     var setup = Setup { model: :borrowed, seed: rng.below(1_000_000) }, schedule = List<Spell>()
-    for edit glaze in setup.load { glaze = Glaze.all[rng.below(Glaze.all.size)] }
+    for edit glaze in setup.load { glaze = glazes.built_in[rng.below(glazes.built_in.size)] }
     for _ in 0..rng.between(1, 4) { schedule.push(moderate_spell(edit rng)) }
     ending = fire(setup, schedule)
     if not ending.ran_out_of_gas { errors.push(ending.error()) }

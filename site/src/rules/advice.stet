@@ -161,9 +161,9 @@ pub fn advise(notebook: Notebook, load: Load) -> Advice {
     glaze = load[Int(shelf)]
     heat = shutoff.heat_after(outlook(notebook.estimate, shelf, glaze), result.plan.wait)
     result.close_calls.underfired.has(shelf)
-        == (is_promised and heat < heatwork.of_rating(glaze.from.celsius + 4))
+        == (is_promised and heat < heatwork.of_rating(glaze.from().celsius + 4))
       and result.close_calls.overfired.has(shelf)
-        == (is_promised and heat > heatwork.of_rating(glaze.to.celsius - 4))
+        == (is_promised and heat > heatwork.of_rating(glaze.to().celsius - 4))
   }
 
   // It asks for a look at just the spyholes where one is due, unless the pots are about to crack.

@@ -66,8 +66,8 @@ test "it calls a level thermometer a stall only if the kiln should be climbing" 
 }
 
 test "a cold kiln's advice gives a shelf up just when two glazes share no range" {
-  (one, other) = (each(Glaze.all), each(Glaze.all))
-  do_overlap = one.from.number < other.to.number and other.from.number < one.to.number
+  (one, other) = (each(glazes.every_range()), each(glazes.every_range()))
+  do_overlap = one.from().number < other.to().number and other.from().number < one.to().number
   expect advise(Notebook(), [one, one, other, other]).plan.suits_all() == do_overlap
 }
 
@@ -124,9 +124,9 @@ test "a shelf that's just 4 °C inside its range isn't a close call, and one tha
 // The claim on `advise` compares heatwork, and this holds it to degrees on the scale of cone
 // ratings.
 test "every glaze's close calls are the 4 °C at each end of its range" {
-  glaze = each(Glaze.all)
-  expect heatwork.rating(glaze.inner().least).is_near(F64(glaze.from.celsius + 4), 1e-6)
-  expect heatwork.rating(glaze.inner().most).is_near(F64(glaze.to.celsius - 4), 1e-6)
+  glaze = each(glazes.every_range() + glazes.built_in)
+  expect heatwork.rating(glaze.inner().least).is_near(F64(glaze.from().celsius + 4), 1e-6)
+  expect heatwork.rating(glaze.inner().most).is_near(F64(glaze.to().celsius - 4), 1e-6)
 }
 
 // As above, the window is from 10 to 84 minutes off, and 4 °C inside is 24 × e^(4/24) - 14, or

@@ -12,7 +12,7 @@ const minutes_to_crack = 20
 pub data Finish { fate: Fate, is_reduced: Bool, is_cracked: Bool }
 
 pub fn Finish.is_off_color(self, glaze: Glaze) -> Bool {
-  match glaze.flame {
+  match glaze.flame() {
     :reduction => not @is_reduced
     :oxidation => @is_reduced
     :either => false

@@ -153,8 +153,8 @@ fn ratings_with(damper: Percent) -> List<F64> {
 fn clash(load: Load, ratings: [F64]) -> F64 {
   var short = -1e6, past = -1e6
   for i, glaze in load {
-    short = max(short, F64(glaze.from.celsius) - ratings[i])
-    past = max(past, ratings[i] - F64(glaze.to.celsius))
+    short = max(short, F64(glaze.from().celsius) - ratings[i])
+    past = max(past, ratings[i] - F64(glaze.to().celsius))
   }
 
   short + past
@@ -166,10 +166,10 @@ test "for every load, the suggested damper eases the clash in a real firing" {
   // Old Faithful fires evenly with its damper at 60.
   (damper, word) = each((55, "Closing"), (65, "Opening"))
   (even, moved) = ([0.0; 4], ratings_with(damper))
-  for n in 0..Glaze.all.size.pow(4) {
+  for n in 0..glazes.built_in.size.pow(4) {
     var load = Setup {}.load
     for i in 0..4 {
-      load[i] = Glaze.all[n / Glaze.all.size.pow(i) % Glaze.all.size]
+      load[i] = glazes.built_in[n / glazes.built_in.size.pow(i) % glazes.built_in.size]
     }
 
     given = advice.advise(Notebook(), load)

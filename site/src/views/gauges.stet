@@ -34,7 +34,7 @@ pub view Scale() {
 // The bar is solid as far as `heat`, and striped from there to `cooled`. The frame is the glaze's
 // range.
 pub view Gauge(glaze: Glaze, heat: Heat, cooled: Heat) {
-  live from = position(glaze.from.heat())
+  live from = position(glaze.from().heat())
 
   <div class="gauge" aria-hidden="true">
     <div class="cooling" style.width="{position(cooled)}%"></div>
@@ -42,7 +42,7 @@ pub view Gauge(glaze: Glaze, heat: Heat, cooled: Heat) {
     <div
       class="wanted"
       style.left="{@from}%"
-      style.width="{(position(glaze.to.heat()) - @from).round_to(1)}%"
+      style.width="{(position(glaze.to().heat()) - @from).round_to(1)}%"
     ></div>
   </div>
 }
@@ -68,7 +68,7 @@ view Row(shelf: Shelf) {
   live heat = @estimate.heat(shelf)
 
   <li class="shelf {shelf.name}">
-    <span class="name"><strong>{shelf.label}</strong>" {@glaze.label}"</span>
+    <span class="name"><strong>{shelf.label}</strong>" {@glaze.label()}"</span>
     <span class="progress">"{@estimate.degrees(shelf)} °C · {words.cone(@heat)}"</span>
     if session.advice is some(given) {
       window = given.plan.windows[Int(shelf)]

@@ -15,7 +15,7 @@ import ./past_firings { PastFirings }
 import ./words
 
 fn hoped_for(glaze: Glaze) -> Finish {
-  Finish { fate: :mature, is_reduced: glaze.flame != :oxidation, is_cracked: false }
+  Finish { fate: :mature, is_reduced: glaze.flame() != :oxidation, is_cracked: false }
 }
 
 pub view LoadingScreen() {
@@ -77,16 +77,16 @@ view Stacking() {
         <strong>{shelf.label}</strong>
         <select
           aria-label="{shelf.label} glaze"
-          value={glaze}
+          value={glaze.id()}
           on.change={session.choose_glaze(shelf, value)}
         >
-          for choice in Glaze.all {
-            <option value={choice.name}>
-              "{choice.label}, {choice.range()}, {choice.flame.label.lower_ascii()}"
+          for choice in glazes.built_in key choice.id() {
+            <option value={choice.id()}>
+              "{choice.label()}, {choice.range()}, {choice.flame().label.lower_ascii()}"
             </option>
           }
         </select>
-        <span class="flame">{glaze.flame.label}</span>
+        <span class="flame">{glaze.flame().label}</span>
         <div class="range"><gauges.Gauge glaze={glaze} heat={0} cooled={0}/></div>
       </div>
     }
@@ -99,8 +99,8 @@ view Stacking() {
 }
 
 fn overlap(load: [Glaze]) -> Text {
-  from = load.map(glaze => glaze.from.number).max() else 0
-  to = load.map(glaze => glaze.to.number).min() else 0
+  from = load.map(glaze => glaze.from().number).max() else 0
+  to = load.map(glaze => glaze.to().number).min() else 0
   if from < to {
     return "An even kiln would suit them all from cone {from} to cone {to}."
   }

@@ -16,6 +16,10 @@
 .satin_white { --body: #f1ead9; --dip: #fffaf0 }
 .satin_white.reduced { --body: #dfe4e3; --dip: #f7fafa }
 
+/* The potter's own has one color, which the wrong flame muddies. */
+.mine { --body: var(--own); --dip: color-mix(in srgb, var(--body), #fff 40%) }
+.mine.off-color { --body: color-mix(in srgb, var(--own), #9a8f78 75%) }
+
 /* A glaze that hasn't melted is chalky. */
 .pot { --chalk: 0%; --coat: color-mix(in srgb, var(--body), #cbbba8 var(--chalk)) }
 .raw { --chalk: 68% }

@@ -1,4 +1,6 @@
 // Drawings of pots. Each stands on the origin, and takes its colors from pots.css.
+import colors { Color }
+
 import ../rules/glazes { Glaze }
 import ../rules/shelves { Shelf }
 import ../rules/unloading { Finish }
@@ -64,12 +66,17 @@ pub view Row(shelf: Shelf, glaze: Glaze, finish: Finish?, celsius: Int = 20) {
   }
 }
 
+fn own_color(glaze: Glaze) -> Color? {
+  if glaze is :mine(recipe) { recipe.color } else { none }
+}
+
 pub view Pot(form: Form, glaze: Glaze, finish: Finish?) {
   live fate = finish?.fate
   live is_off_color = finish?.shows_off_color(glaze) == true
 
   <g
     class="pot {glaze.name}"
+    style.--own={own_color(glaze)}
     class.raw={finish is none}
     class.reduced={finish?.is_reduced else true}
     class.off-color={@is_off_color}

@@ -2,7 +2,7 @@
 import icons { Icon }
 
 import ../rules/burners
-import ../rules/glazes { Glaze }
+import ../rules/glazes { Flame, Glaze }
 import ../rules/unloading { Finish, Outcome, Unloading }
 import ../session
 import ./cutaway { Cutaway }
@@ -79,7 +79,7 @@ view ShelfResult(outcome: Outcome) {
     </svg>
     <div class="findings">
       <h3>
-        <strong>{outcome.shelf.label}</strong>" {outcome.glaze.label}, {outcome.glaze.range()}"
+        <strong>{outcome.shelf.label}</strong>" {outcome.glaze.label()}, {outcome.glaze.range()}"
       </h3>
       <strong
         class="verdict {outcome.finish.fate.name}"
@@ -111,20 +111,27 @@ fn appearance(glaze: Glaze, finish: Finish) -> Text {
 }
 
 table color(glaze: Glaze, is_reduced: Bool) -> Str {
-  :shino       | true  => "Toasted orange"
-  :shino       | false => "Plain white, for want of reduction"
-  :tenmoku     | true  => "Black, breaking to rust"
-  :tenmoku     | false => "Flat brown, for want of reduction"
-  :celadon     | true  => "Sea green"
-  :celadon     | false => "Straw yellow, for want of reduction"
-  :wood_ash    | true  => "Mossy olive"
-  :wood_ash    | false => "Tan, for want of reduction"
-  :copper_red  | true  => "Oxblood red"
-  :copper_red  | false => "Pale green, for want of reduction"
-  :rutile_blue | true  => "Streaked blue"
-  :rutile_blue | false => "Beige, for want of reduction"
-  :satin_white | true  => "Cool, soft white"
-  :satin_white | false => "Warm, soft white"
+  :shino        | true  => "Toasted orange"
+  :shino        | false => "Plain white, for want of reduction"
+  :tenmoku      | true  => "Black, breaking to rust"
+  :tenmoku      | false => "Flat brown, for want of reduction"
+  :celadon      | true  => "Sea green"
+  :celadon      | false => "Straw yellow, for want of reduction"
+  :wood_ash     | true  => "Mossy olive"
+  :wood_ash     | false => "Tan, for want of reduction"
+  :copper_red   | true  => "Oxblood red"
+  :copper_red   | false => "Pale green, for want of reduction"
+  :rutile_blue  | true  => "Streaked blue"
+  :rutile_blue  | false => "Beige, for want of reduction"
+  :satin_white  | true  => "Cool, soft white"
+  :satin_white  | false => "Warm, soft white"
+  :mine(recipe) | _     => color_of_mine(recipe.flame, is_reduced)
+}
+
+table color_of_mine(flame: Flame, is_reduced: Bool) -> Str {
+  :reduction | false => "Muddy, for want of reduction"
+  :oxidation | true  => "Muddy, from too much reduction"
+  _          | _     => "The color that you hoped for"
 }
 
 fn account(outcome: Outcome) -> Text {
