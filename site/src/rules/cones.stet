@@ -17,8 +17,9 @@ pub table Cone | number: Int | celsius: Int {
 
 pub fn Cone.heat(self) -> Heat { heatwork.of_rating(@celsius) }
 
-// The cones behind each spyhole. The first two fall early, while there's time to even the kiln out.
-pub const pack: [Cone; 7] = [:four, :six, :eight, :nine, :ten, :eleven, :twelve]
+// The cones that are always behind each spyhole. The first two fall early, while there's time to
+// even the kiln out.
+pub const usual_pack: [Cone; 7] = [:four, :six, :eight, :nine, :ten, :eleven, :twelve]
 
 // Potters read a cone's tip like the hand of a clock. It stands at 0, and is down at 6 o'clock.
 pub type Bend = Int where 0 <= it <= 6
@@ -38,19 +39,19 @@ pub data Bounds { least: Heat = 0, most: Heat = Int.max_value() }
 
 pub fn Bounds.has(self, heat: Heat) -> Bool { @least <= heat <= @most }
 
-// How far each cone of the pack has bent.
-pub data Glimpse { bends: [Bend; 7] }
+pub data Sighting { key cone: Cone, bend: Bend }
 
-pub fn glimpse(heat: Heat) -> Glimpse {
+// How far each cone of a pack has bent.
+pub data Glimpse { sightings: List<Sighting> }
+
+pub fn glimpse(heat: Heat, pack: [Cone] = usual_pack) -> Glimpse {
+  // It shows the cones of the pack, and no others.
+  claim result.sightings.map(seen => seen.cone) == pack
+
   // Cones are coarse, but they never lie.
   claim result.bounds().has(heat)
 
-  Glimpse {
-    bends: [
-      bend(pack[0], heat), bend(pack[1], heat), bend(pack[2], heat),
-      bend(pack[3], heat), bend(pack[4], heat), bend(pack[5], heat), bend(pack[6], heat),
-    ],
-  }
+  Glimpse { sightings: pack.map(cone => Sighting { cone, bend: bend(cone, heat) }) }
 }
 
 fn bend(cone: Cone, heat: Heat) -> Bend {
@@ -69,9 +70,13 @@ fn bounds_of(cone: Cone, bent: Bend) -> Bounds {
 }
 
 pub fn Glimpse.bounds(self) -> Bounds {
+  claim every heat: Heat {
+    result.has(heat) == every seen in @sightings { bounds_of(seen.cone, seen.bend).has(heat) }
+  }
+
   var all = Bounds {}
-  for i, cone in pack {
-    one = bounds_of(cone, @bends[i])
+  for seen in @sightings {
+    one = bounds_of(seen.cone, seen.bend)
     all = Bounds { least: max(all.least, one.least), most: min(all.most, one.most) }
   }
 
@@ -96,8 +101,8 @@ proof fn bends_come_in_order() {
 }
 
 // A glimpse leaves no doubt whether a cone of the pack is down.
-pub proof fn a_glimpse_shows_what_is_down(truth: Heat, guess: Heat) {
-  require glimpse(truth).bounds().has(guess)
+pub proof fn a_glimpse_shows_what_is_down(pack: [Cone], truth: Heat, guess: Heat) {
+  require glimpse(truth, pack).bounds().has(guess)
 
   claim every cone in pack { (guess >= cone.heat()) == (truth >= cone.heat()) }
 

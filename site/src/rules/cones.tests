@@ -1,6 +1,8 @@
-fn bends_at(rating: Int) -> [Bend; 7] { glimpse(heatwork.of_rating(rating)).bends }
+fn bends_at(rating: Int) -> List<Bend> {
+  glimpse(heatwork.of_rating(rating)).sightings.map(seen => seen.bend)
+}
 
-expect glimpse(0).bends == [0, 0, 0, 0, 0, 0, 0]
+expect glimpse(0).sightings.map(seen => seen.bend) == [0, 0, 0, 0, 0, 0, 0]
 expect bends_at(1150) == [3, 0, 0, 0, 0, 0, 0]
 expect bends_at(1249) == [6, 6, 6, 3, 0, 0, 0]
 expect bends_at(1284) == [6, 6, 6, 6, 5, 3, 0]
@@ -16,6 +18,13 @@ test "a bending cone pins the heatwork to 4 °C, and a gap in the pack doesn't" 
     == Bounds { least: heatwork.of_rating(1150), most: heatwork.of_rating(1154) - 1 }
   expect glimpse(heatwork.of_rating(1180)).bounds()
     == Bounds { least: heatwork.of_rating(1162), most: heatwork.of_rating(1202) - 1 }
+}
+
+test "cone 5 narrows that gap, and cone 13 sees past the end of the usual pack" {
+  expect glimpse(heatwork.of_rating(1180), Cone.all).bounds()
+    == Bounds { least: heatwork.of_rating(1178), most: heatwork.of_rating(1182) - 1 }
+  expect glimpse(heatwork.of_rating(1328), Cone.all).bounds()
+    == Bounds { least: heatwork.of_rating(1327), most: heatwork.of_rating(1331) - 1 }
 }
 
 expect number_for(heatwork.of_rating(1270))?.to_fixed(2) == "9.40"

@@ -1,7 +1,7 @@
 // The console's belief about each shelf. It's built from notes, and a note can hold only a reading
 // of the thermometer or a glimpse of cones.
-import ./cones { Glimpse }
-import ./glazes { Glaze }
+import ./cones { Cone, Glimpse }
+import ./glazes { Load }
 import ./heatwork { Heat }
 import ./shelves { Shelf, Spyhole }
 
@@ -78,23 +78,19 @@ fn middle_shelf(near: Belief, far: Belief) -> Belief {
 }
 
 // After a look, that shelf's estimate fits what was seen, and is no further from the truth.
-pub proof fn a_look_never_misleads(before: Estimate, spyhole: Spyhole, truth: Heat) {
-  spec seen = cones.glimpse(truth)
+pub proof fn a_look_never_misleads(before: Estimate, spyhole: Spyhole, pack: [Cone], truth: Heat) {
+  spec seen = cones.glimpse(truth, pack)
   spec revised = before.after(:look(spyhole, seen)).heat(spyhole.shelf)
   claim seen.bounds().has(revised)
   claim (revised - truth).abs() <= (before.heat(spyhole.shelf) - truth).abs()
 }
 
-// Every glaze's range begins and ends at a cone of the pack. So the console can't call a shelf
+// Every range in a load begins and ends at a cone of its pack. So the console can't call a shelf
 // mature, or spoiled, when the cones that it has just seen say otherwise.
-pub proof fn a_look_settles_the_fate(
-  before: Estimate,
-  spyhole: Spyhole,
-  truth: Heat,
-  glaze: Glaze,
-) {
-  spec revised = before.after(:look(spyhole, cones.glimpse(truth))).heat(spyhole.shelf)
-  claim glaze.fate(revised) == glaze.fate(truth)
+pub proof fn a_look_settles_the_fate(before: Estimate, spyhole: Spyhole, truth: Heat, load: Load) {
+  spec pack = glazes.pack_for(load)
+  spec revised = before.after(:look(spyhole, cones.glimpse(truth, pack))).heat(spyhole.shelf)
+  claim every glaze in load { glaze.fate(revised) == glaze.fate(truth) }
 
-  cones.a_glimpse_shows_what_is_down(truth, revised)
+  cones.a_glimpse_shows_what_is_down(pack, truth, revised)
 }

@@ -3,6 +3,7 @@
 import ./advice { Advice }
 import ./burners { Atmosphere, Burners }
 import ./cones
+import ./glazes
 import ./heatwork { Heat }
 import ./kiln { Kiln, Ware, coloring_celsius }
 import ./notebook { Notebook }
@@ -192,11 +193,11 @@ pub fn Firing.look(edit self, spyhole: Spyhole) {
   // The console is told how that shelf's cones stand, and then the next reading.
   claim @notebook.notes
     == old @notebook.notes + [
-      :look(spyhole, cones.glimpse(old @true_heat(spyhole.shelf))),
+      :look(spyhole, cones.glimpse(old @true_heat(spyhole.shelf), glazes.pack_for(@setup.load))),
       :reading(@kiln.thermometer()),
     ]
 
-  @notebook.record(:look(spyhole, @kiln.open(spyhole)))
+  @notebook.record(:look(spyhole, @kiln.open(spyhole, glazes.pack_for(@setup.load))))
   @pass_minute()
 }
 

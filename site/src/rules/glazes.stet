@@ -76,6 +76,20 @@ pub fn shelves_needing(flame: Flame, load: Load) -> List<Shelf> {
   Shelf.all.filter(shelf => load[Int(shelf)].flame() == flame)
 }
 
+// The cones that are set behind both spyholes for this load.
+pub fn pack_for(load: Load) -> List<Cone> {
+  claim every cone: Cone {
+    result.has(cone)
+      == (cone.number is not 5 | 7 | 13
+        or any glaze in load { glaze.from() == cone or glaze.to() == cone })
+  }
+
+  Cone.all.filter(
+    cone => cones.usual_pack.has(cone)
+      or load.any(glaze => glaze.from() == cone or glaze.to() == cone)
+  )
+}
+
 pub type Fate = underfired | mature | overfired
 
 // A shelf that's less than this far inside its range is a close call. It's in °C on the scale of

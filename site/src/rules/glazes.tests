@@ -48,3 +48,14 @@ test "a built-in glaze is saved by its name, and one of my own with all of its r
   fired = Script { setup: Setup { load } }
   expect json.encode(fired).contains(saved) and json.decode<Script>(json.encode(fired)) == fired
 }
+
+test "the pack gains cone 5, 7 or 13 only if it begins or ends a range, and stays in order" {
+  (glaze, numbers) = each(
+    (Glaze.satin_white, "4 6 8 9 10 11 12"),
+    (own(:five, :six), "4 5 6 8 9 10 11 12"),
+    (own(:six, :seven), "4 6 7 8 9 10 11 12"),
+    (own(:seven, :thirteen), "4 6 7 8 9 10 11 12 13"),
+    (own(:five, :thirteen), "4 5 6 8 9 10 11 12 13"),
+  )
+  expect pack_for([:shino, glaze, :shino, :shino]).map(cone => "{cone.number}").join(" ") == numbers
+}

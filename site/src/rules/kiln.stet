@@ -1,6 +1,6 @@
 // What really happens inside the kiln. Nothing that estimates or advises imports this file.
 import ./burners { Burners }
-import ./cones { Glimpse }
+import ./cones { Cone, Glimpse }
 import ./heatwork { Heat }
 import ./shelves { Shelf, Spyhole }
 
@@ -54,13 +54,13 @@ pub fn Kiln.drift(self) -> Int { @thermometer_error.round().to_int_clamped() }
 fn whole_degrees(celsius: F64) -> Int { celsius.round().to_int_clamped(0, 2000) }
 
 // Opening a spyhole lets in a breath of cold air.
-pub fn Kiln.open(edit self, spyhole: Spyhole) -> Glimpse {
-  claim result == cones.glimpse(@ware(spyhole.shelf).heat)
+pub fn Kiln.open(edit self, spyhole: Spyhole, pack: [Cone]) -> Glimpse {
+  claim result == cones.glimpse(@ware(spyhole.shelf).heat, pack)
   claim every shelf: Shelf { @ware(shelf).heat == old @ware(shelf).heat }
 
   edit ware = @wares[Int(spyhole.shelf)]
   ware.celsius = max(ware.celsius - spyhole_chill, room_celsius)
-  cones.glimpse(ware.heat)
+  cones.glimpse(ware.heat, pack)
 }
 
 pub fn Kiln.pass_minute(edit self, burners: Burners) {

@@ -66,7 +66,7 @@ test "reduction counts only once the pots are hot" {
 
 test "an open spyhole chills only its own shelf" {
   var kiln = after(400, balanced)
-  _ = kiln.open(:bottom)
+  _ = kiln.open(:bottom, cones.usual_pack)
   expect gap(kiln) == 3 and kiln.thermometer() == after(400, balanced).thermometer()
 }
 

@@ -5,6 +5,7 @@ import json { Json }
 import ./burners { Burners }
 import ./cones
 import ./firing { Firing }
+import ./glazes
 import ./setup { Setup }
 import ./shelves { Shelf, Spyhole }
 
@@ -33,7 +34,10 @@ pub fn perform(edit firing: Firing, step: Step) {
   claim if step is :look(spyhole) {
     firing.notebook.notes
       == old firing.notebook.notes + [
-        :look(spyhole, cones.glimpse(old firing.true_heat(spyhole.shelf))),
+        :look(
+          spyhole,
+          cones.glimpse(old firing.true_heat(spyhole.shelf), glazes.pack_for(firing.setup.load)),
+        ),
         :reading(firing.thermometer()),
       ]
   } else {

@@ -1,7 +1,7 @@
 // Each shelf's progress, on a scale of cones.
 import ../rules/advice
 import ../rules/cones { Cone }
-import ../rules/glazes { Glaze }
+import ../rules/glazes { Load }
 import ../rules/heatwork { Heat }
 import ../rules/shelves { Shelf }
 import ../rules/shutoff { Window }
@@ -9,40 +9,52 @@ import ../session
 import ./words
 
 // The long haul up to cone 6 gets the first third of the scale, and the cones that matter get the
-// rest. The result is a percentage.
-fn position(heat: Heat) -> F64 {
-  (start, knee, end) = (F64(heatwork.threshold), F64(Cone.six.celsius), 1322.0)
-  rating = min(heatwork.rating(heat), end)
-  if rating < knee {
-    return (30.0 * (rating - start) / (knee - start)).round_to(1)
+// rest. Room is made at the ends for cones 5 and 13, if the load has them. Each point is a rating
+// and a percentage.
+fn scale_for(load: Load) -> List<(Int, F64)> {
+  pack = glazes.pack_for(load)
+  var points: List<(Int, F64)> = [(heatwork.threshold, 0.0)]
+  if pack.has(:five) { points.push((Cone.five.celsius, 18.0)) }
+  points.push((Cone.six.celsius, 30.0))
+  if pack.has(:thirteen) {
+    points.extend([(Cone.twelve.celsius, 88.8), (Cone.thirteen.celsius, 97.0), (1345, 100.0)])
+  } else {
+    points.push((1322, 100.0))
   }
 
-  (30.0 + 70.0 * (rating - knee) / (end - knee)).round_to(1)
+  points
 }
 
-const marked_cones: [Cone] = [:six, :eight, :nine, :ten, :eleven, :twelve]
+// The result is a percentage.
+fn position(heat: Heat, load: Load) -> F64 {
+  (points, rating) = (scale_for(load), heatwork.rating(heat))
+  next = points[1..].find_where(((celsius, _)) => rating < F64(celsius)) else return 100.0
+  ((from, left), (to, right)) = (points[next], points[next + 1])
+  (left + (right - left) * (rating - F64(from)) / F64(to - from)).round_to(1)
+}
 
-pub view Scale() {
+pub view Scale(load: Load) {
   <div class="scale" aria-hidden="true">
     <span class="unit">"cone"</span>
-    for cone in marked_cones {
-      <span class="mark" style.left="{position(cone.heat())}%">{cone.number}</span>
+    for cone in glazes.pack_for(load).filter(cone => cone != :four) {
+      <span class="mark" style.left="{position(cone.heat(), load)}%">{cone.number}</span>
     }
   </div>
 }
 
 // The bar is solid as far as `heat`, and striped from there to `cooled`. The frame is the glaze's
 // range.
-pub view Gauge(glaze: Glaze, heat: Heat, cooled: Heat) {
-  live from = position(glaze.from().heat())
+pub view Gauge(load: Load, shelf: Shelf, heat: Heat, cooled: Heat) {
+  live glaze = load[Int(shelf)]
+  live from = position(@glaze.from().heat(), load)
 
   <div class="gauge" aria-hidden="true">
-    <div class="cooling" style.width="{position(cooled)}%"></div>
-    <div class="done" style.width="{position(heat)}%"></div>
+    <div class="cooling" style.width="{position(cooled, load)}%"></div>
+    <div class="done" style.width="{position(heat, load)}%"></div>
     <div
       class="wanted"
       style.left="{@from}%"
-      style.width="{(position(glaze.to().heat()) - @from).round_to(1)}%"
+      style.width="{(position(@glaze.to().heat(), load) - @from).round_to(1)}%"
     ></div>
   </div>
 }
@@ -58,7 +70,7 @@ pub view Estimates() {
     <ul>
       for shelf in Shelf.all { <Row shelf={shelf}/> }
     </ul>
-    <Scale/>
+    <Scale load={session.current.setup.load}/>
   </section>
 }
 
@@ -76,7 +88,12 @@ view Row(shelf: Shelf) {
     } else {
       <span class="timing {@glaze.fate(@heat).name}">{@glaze.fate(@heat).name}</span>
     }
-    <Gauge glaze={@glaze} heat={@heat} cooled={advice.outlook(@estimate, shelf, @glaze).heat}/>
+    <Gauge
+      load={session.current.setup.load}
+      shelf={shelf}
+      heat={@heat}
+      cooled={advice.outlook(@estimate, shelf, @glaze).heat}
+    />
   </li>
 }
 
@@ -87,8 +104,8 @@ fn timing(window: Window) -> Text {
   if window.closes > 120 { "ready" } else { "ready, {window.closes} min left" }
 }
 
-expect position(0) == 0.0 and position(Cone.ten.heat()) == 74.1
-expect position(Int.max_value()) == 100.0
+expect position(0, [:shino; 4]) == 0.0 and position(Cone.ten.heat(), [:shino; 4]) == 74.1
+expect position(Int.max_value(), [:shino; 4]) == 100.0
 expect timing(Window { opens: -9, closes: -1 }) == "too late"
 expect timing(Window { opens: 0, closes: 0 }) == "ready, 0 min left"
 expect timing(Window { opens: 1, closes: 500 }) == "ready in 1 min"

@@ -49,3 +49,9 @@ test "a shelf whose last cone is seen to be down is called overfired" with test_
   expect text(tab, ".peephole.top p").ends_with("12 down")
   expect text(tab, ".top .timing") == "overfired"
 }
+
+test "every range is wide enough to see, and has room on both sides to be missed" {
+  glaze = each(glazes.every_range())
+  (from, to) = (position(glaze.from().heat(), [glaze; 4]), position(glaze.to().heat(), [glaze; 4]))
+  expect from >= 18.0 and to - from >= 6.0 and to <= 97.0
+}

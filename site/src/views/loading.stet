@@ -87,10 +87,12 @@ view Stacking() {
           }
         </select>
         <span class="flame">{glaze.flame().label}</span>
-        <div class="range"><gauges.Gauge glaze={glaze} heat={0} cooled={0}/></div>
+        <div class="range">
+          <gauges.Gauge load={session.setup.load} shelf={shelf} heat={0} cooled={0}/>
+        </div>
       </div>
     }
-    <div class="stacking"><div class="range"><gauges.Scale/></div></div>
+    <div class="stacking"><div class="range"><gauges.Scale load={session.setup.load}/></div></div>
     <p class="overlap" role="status">{overlap(session.setup.load)}</p>
     <div role="status">
       if words.flame_clash(session.setup.load) is some(clash) { <p class="clash">{clash}</p> }

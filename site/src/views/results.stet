@@ -32,7 +32,7 @@ pub view ResultsScreen(found: Unloading) {
         <ul>
           for outcome in found.outcomes { <ShelfResult outcome={outcome}/> }
         </ul>
-        <div class="under-gauges"><gauges.Scale/></div>
+        <div class="under-gauges"><gauges.Scale load={session.current.setup.load}/></div>
       </section>
       <Hindsight found={found} readings={session.current.notebook.readings()}/>
     </div>
@@ -95,7 +95,12 @@ view ShelfResult(outcome: Outcome) {
         </span>" "
         <span class="account">{account(outcome)}</span>
       </p>
-      <gauges.Gauge glaze={outcome.glaze} heat={outcome.heat_at_shutoff} cooled={outcome.heat}/>
+      <gauges.Gauge
+        load={session.current.setup.load}
+        shelf={outcome.shelf}
+        heat={outcome.heat_at_shutoff}
+        cooled={outcome.heat}
+      />
     </div>
   </li>
 }

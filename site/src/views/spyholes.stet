@@ -2,6 +2,8 @@
 import icons { Icon }
 
 import ../rules/cones { Bend, Glimpse }
+import ../rules/glazes
+import ../rules/heatwork
 import ../rules/notebook { Look }
 import ../rules/shelves { Spyhole }
 import ../session
@@ -38,7 +40,10 @@ view Peephole(spyhole: Spyhole, last: Look?) {
       <Pack key={look.minute} look={look}/>
       <p>"{words.clock(look.minute)} · {describe(look.glimpse)}"</p>
     } else {
-      <div class="plug">"The plug is in."</div>
+      pack = glazes.pack_for(session.current.setup.load)
+      <div class="plug">
+        "The plug is in."<small>"Cones {pack.map(cone => "{cone.number}").join(", ")}"</small>
+      </div>
       <p>"A look takes a minute."</p>
     }
   </div>
@@ -48,6 +53,9 @@ view Peephole(spyhole: Spyhole, last: Look?) {
 view Pack(look: Look) {
   live color = glow.color_at(look.reading)
 
+  // There's room for seven cones at full size.
+  live scale = (7.0 / F64(look.glimpse.sightings.size)).round_to(3)
+
   <svg viewBox="0 0 240 66" aria-hidden="true">
     <rect
       class="flare"
@@ -56,10 +64,10 @@ view Pack(look: Look) {
       fill="rgb({@color.red} {@color.green} {@color.blue})"
     />
     <rect class="pat" x="5" y="46" width="230" height="5" rx="2.5"/>
-    for i, cone in cones.pack key i {
-      <g transform="translate({14 + 32 * i} 47)">
-        <path class="cone" d={silhouette(look.glimpse.bends[i])}/>
-        <text y="15">{cone.number}</text>
+    for i, seen in look.glimpse.sightings {
+      <g transform="translate({14.0 + F64(32 * i) * @scale} 47)">
+        <path class="cone" transform="scale({@scale})" d={silhouette(seen.bend)}/>
+        <text y="15">{seen.cone.number}</text>
       </g>
     }
   </svg>
@@ -86,11 +94,11 @@ fn silhouette(bend: Bend) -> Text {
 // A potter notes the last cone that's down, and any that are on their way.
 fn describe(glimpse: Glimpse) -> Text {
   var last_down = List<Text>(), bending = List<Text>()
-  for i, cone in cones.pack {
-    match glimpse.bends[i] {
+  for seen in glimpse.sightings {
+    match seen.bend {
       0 => {}
-      6 => last_down = ["{cone.number} down"]
-      else => bending.push("{cone.number} at {glimpse.bends[i]} o’clock")
+      6 => last_down = ["{seen.cone.number} down"]
+      else => bending.push("{seen.cone.number} at {seen.bend} o’clock")
     }
   }
 
@@ -98,11 +106,11 @@ fn describe(glimpse: Glimpse) -> Text {
   (last_down + bending).join(", ")
 }
 
-expect describe(Glimpse { bends: [0; 7] }) == "all standing"
-expect describe(Glimpse { bends: [3, 0, 0, 0, 0, 0, 0] }) == "4 at 3 o’clock"
+expect describe(cones.glimpse(0)) == "all standing"
+expect describe(cones.glimpse(heatwork.of_rating(1150))) == "4 at 3 o’clock"
 
-expect describe(Glimpse { bends: [6, 6, 6, 6, 5, 3, 0] })
+expect describe(cones.glimpse(heatwork.of_rating(1284)))
   == "9 down, 10 at 5 o’clock, 11 at 3 o’clock"
 
-expect describe(Glimpse { bends: [6; 7] }) == "12 down"
+expect describe(cones.glimpse(heatwork.of_rating(1400))) == "12 down"
 expect silhouette(0) != silhouette(1)

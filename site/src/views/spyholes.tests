@@ -7,6 +7,7 @@ with test_tabs
 test "cones are hidden until they're looked at, and a look takes a minute" {
   tab = lit_kiln()
   expect tab.count(css(".cone")) == 0
+    and text(tab, ".top .plug small") == "Cones 4, 6, 8, 9, 10, 11, 12"
   tab.click("Look at the bottom cones")
   expect tab.count(css(".bottom .cone")) == 7 and tab.count(css(".top .cone")) == 0
   expect text(tab, ".peephole.bottom p") == "0:00 · all standing" and time(tab) == "0:01"
