@@ -13,7 +13,7 @@ pub table Model | label: Str      | reputation: Str {
 // The seed picks out which kiln was borrowed.
 pub data Setup { model: Model = :faithful, seed: Int = 0, load: Load = usual_load }
 
-const usual_load: Load = [:tenmoku, :copper_red, :celadon, :shino]
+pub const usual_load: Load = [:tenmoku, :copper_red, :celadon, :shino]
 
 pub fn Setup.quirks(self) -> Quirks {
   match @model {
