@@ -29,6 +29,9 @@ html, body { background: #15100d }
 .desk { display: grid; gap: 0.75rem }
 .panel { padding: 0.8rem 1rem; border: 1px solid var(--rule); border-radius: 0.75rem; background: var(--panel) }
 
+/* A glaze's name may be one long word. */
+dialog p { overflow-wrap: anywhere }
+
 .underfired { color: var(--underfired) }
 .mature { color: var(--mature) }
 .overfired { color: var(--overfired) }

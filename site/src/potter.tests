@@ -72,3 +72,29 @@ pub fn unload(tab: BrowserTab) {
   if tab.is_visible("Shut off anyway") { tab.click("Shut off anyway") }
   tab.click("Let it cool, and unload")
 }
+
+// Fills in the form for a glaze, and presses Save. The cones are words, such as "five".
+pub fn fill_glaze(tab: BrowserTab, name: Str, from: Str, to: Str, flame: Str) {
+  tab.type("Name", name)
+  tab.type("First cone", from)
+  tab.type("Last cone", to)
+  tab.type("Flame that it needs", flame)
+  tab.click("Save")
+}
+
+pub fn add_glaze(tab: BrowserTab, name: Str, from: Str, to: Str, flame: Str) {
+  tab.click("Add a glaze")
+  fill_glaze(tab, name, from, to, flame)
+}
+
+pub fn delete_glaze(tab: BrowserTab, name: Str) {
+  tab.click("Delete {name}")
+  tab.click("Delete")
+}
+
+// Puts the glaze of this name on each of these shelves.
+pub fn stack(tab: BrowserTab, name: Str, shelves: [Str] = ["Top", "Upper", "Lower", "Bottom"]) {
+  choices = tab.texts(css(`select[aria-label="Top glaze"] option`))
+  choice = choices.first_where(it => it.starts_with("{name},")) else panic("there's no such glaze")
+  for shelf in shelves { tab.type("{shelf} glaze", choice) }
+}

@@ -2,11 +2,11 @@
 import ./on_screen
 import ./rules/alarm { Alarm }
 import ./rules/burners { Burners }
-import ./rules/glazes
 import ./rules/script { Minutes, Script, Step }
 import ./rules/setup { Model, Setup }
 import ./rules/shelves { Shelf, Spyhole }
 import ./rules/unloading { Unloading }
+import ./studio
 
 pub table Speed | minutes_a_second: Int {
   slow          | 2
@@ -22,7 +22,10 @@ pub var speed = Speed.steady
 pub var pauses_for_news = true
 
 // What's chosen for the next firing. It starts as the last one's.
-pub var setup = Setup {}
+var chosen = Setup {}
+
+// The next firing has the potter's glazes as they're saved now, and not as they were when chosen.
+pub live setup = Setup { ..@chosen, load: studio.glazes.refresh(@chosen.load) }
 
 var alarm = Alarm()
 
@@ -31,10 +34,11 @@ pub live current = on_screen.rehearsal.firing
 pub live recording = on_screen.rehearsal.recording
 pub live advice = on_screen.rehearsal.firing.advice()
 
-pub fn choose_kiln(model: Model) { @setup.model = model }
+pub fn choose_kiln(model: Model) { @chosen.model = model }
 
 pub fn choose_glaze(shelf: Shelf, id: Str) {
-  @setup.load[Int(shelf)] = glazes.built_in.first_where(glaze => glaze.id() == id) else return
+  @chosen.load[Int(shelf)] =
+    studio.glazes.choices().first_where(glaze => glaze.id() == id) else return
 }
 
 pub fn light(head_start: List<Step> = []) {
@@ -47,7 +51,7 @@ pub fn go_back_to(minute: Minutes) { open(@recording.until(minute)) }
 // Brings back a firing where its script leaves off, with the clock stopped.
 pub fn open(opened: Script) {
   on_screen.replace(opened)
-  (@setup, @alarm, @stage) = (opened.setup, Alarm(), :firing)
+  (@chosen, @alarm, @stage) = (opened.setup, Alarm(), :firing)
   listen()
   pause()
 }

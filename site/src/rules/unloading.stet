@@ -36,6 +36,10 @@ pub fn finish(glaze: Glaze, ware: Ware) -> Finish {
   }
 }
 
+pub fn hoped_for(glaze: Glaze) -> Finish {
+  Finish { fate: :mature, is_reduced: glaze.flame() != :oxidation, is_cracked: false }
+}
+
 pub data Outcome {
   key shelf: Shelf,
   glaze: Glaze,

@@ -4,6 +4,7 @@ header { display: flex; flex-wrap: wrap; align-items: baseline; justify-content:
 
 ul { display: grid; gap: 0.45rem; margin: 0; padding: 0; list-style: none }
 .shelf { display: grid; grid-template-columns: 1fr auto 8.2rem; align-content: end; align-items: baseline; gap: 0.25rem 0.6rem; margin: 0; font-size: 0.88rem }
+.name { overflow-wrap: anywhere }
 .progress { color: var(--muted-foreground); font-variant-numeric: tabular-nums }
 .timing { text-align: end; font-variant-numeric: tabular-nums }
 

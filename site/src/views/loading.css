@@ -17,7 +17,7 @@ header p { max-width: 44rem; margin: 0; color: var(--muted-foreground); font-siz
 .clash { margin: 0.4rem 0 0; color: var(--off-color) }
 .overlap { margin: 0.2rem 0 0; color: var(--muted-foreground) }
 
-@media (max-width: 86rem) {
+@media (max-width: 78rem) {
   .stacking { grid-template-columns: 4rem minmax(0, 1fr) 5.2rem }
   .range { grid-column: 2 / -1 }
 }

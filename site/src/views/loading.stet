@@ -7,16 +7,14 @@ import ../rules/glazes { Glaze }
 import ../rules/script
 import ../rules/setup { Model }
 import ../rules/shelves { Shelf }
-import ../rules/unloading { Finish }
+import ../rules/unloading
 import ../session
+import ../studio
 import ./cutaway { Cutaway }
 import ./gauges
+import ./my_glazes { MyGlazes }
 import ./past_firings { PastFirings }
 import ./words
-
-fn hoped_for(glaze: Glaze) -> Finish {
-  Finish { fate: :mature, is_reduced: glaze.flame() != :oxidation, is_cracked: false }
-}
 
 pub view LoadingScreen() {
   <main class="screen loading">
@@ -24,7 +22,7 @@ pub view LoadingScreen() {
       <Cutaway
         load={session.setup.load}
         burners={burners.closed}
-        finishes={session.setup.load.map(hoped_for)}
+        finishes={session.setup.load.map(unloading.hoped_for)}
       />
       <figcaption>"A month’s work, as you hope to see it again."</figcaption>
     </figure>
@@ -46,6 +44,7 @@ pub view LoadingScreen() {
         </button>
         <button on.click={session.light(head_start: script.to_red_heat)}>"Skip to red heat"</button>
       </div>
+      <MyGlazes/>
       if not logbook.entries.is_empty() { <PastFirings/> }
     </div>
   </main>
@@ -80,7 +79,7 @@ view Stacking() {
           value={glaze.id()}
           on.change={session.choose_glaze(shelf, value)}
         >
-          for choice in glazes.built_in key choice.id() {
+          for choice in studio.glazes.choices() key choice.id() {
             <option value={choice.id()}>
               "{choice.label()}, {choice.range()}, {choice.flame().label.lower_ascii()}"
             </option>

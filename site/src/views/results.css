@@ -10,7 +10,7 @@ svg { width: 100%; border-radius: 0.5rem; background: linear-gradient(#51443b, #
 rect { fill: #d9c3a5 }
 
 .findings { display: grid; grid-template-columns: 1fr auto; align-items: baseline; gap: 0.2rem 0.6rem }
-h3 { margin: 0; font: 0.92rem var(--font-sans) }
+h3 { margin: 0; font: 0.92rem var(--font-sans); overflow-wrap: anywhere }
 .findings p { grid-column: 1 / -1; margin: 0; font-size: 0.8rem; line-height: 1.3 }
 .account { color: var(--muted-foreground) }
 .off-color { color: var(--off-color) }

@@ -5,6 +5,7 @@ p { min-height: 1.2em; margin: 0; color: var(--muted-foreground); font-size: 0.7
 
 svg, .plug { width: 100%; aspect-ratio: 240 / 66; border-radius: 0.5rem; background: #120d0b }
 .plug { display: grid; place-content: center; text-align: center; background: #2e241e; color: var(--muted-foreground); font-size: 0.82rem }
+.plug small { font-size: 0.72rem }
 
 .flare { opacity: 0.22; animation: flare 4s ease-in }
 .cone { fill: #f6e7cd; stroke: #3b1606; stroke-width: 0.7; stroke-linejoin: round }
