@@ -98,3 +98,12 @@ pub fn stack(tab: BrowserTab, name: Str, shelves: [Str] = ["Top", "Upper", "Lowe
   choice = choices.first_where(it => it.starts_with("{name},")) else panic("there's no such glaze")
   for shelf in shelves { tab.type("{shelf} glaze", choice) }
 }
+
+// Chooses My kiln, fills in its form, and presses Save.
+pub fn set_my_kiln(tab: BrowserTab, gap: Str, error: Str) {
+  tab.click("My kiln")
+  tab.click("Set my kiln")
+  tab.type("How many °C hotter the top is than the bottom", gap)
+  tab.type("How many °C high the thermometer reads", error)
+  tab.click("Save")
+}

@@ -24,8 +24,13 @@ pub var pauses_for_news = true
 // What's chosen for the next firing. It starts as the last one's.
 var chosen = Setup {}
 
-// The next firing has the potter's glazes as they're saved now, and not as they were when chosen.
-pub live setup = Setup { ..@chosen, load: studio.glazes.refresh(@chosen.load) }
+// The next firing has the potter's glazes and kiln as they're saved now, and not as they were when
+// chosen.
+pub live setup = Setup {
+  ..@chosen,
+  load: studio.glazes.refresh(@chosen.load),
+  my_kiln: studio.kiln,
+}
 
 var alarm = Alarm()
 

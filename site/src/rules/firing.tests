@@ -1,5 +1,5 @@
 import ./glazes { Fate }
-import ./setup { Model }
+import ./setup { Figures, Model }
 
 fn run(
   edit firing: Firing,
@@ -130,9 +130,27 @@ test "any firing gives advice throughout, cools and unloads" (seed: Int, whims: 
   expect cooled(firing).outcomes.all(outcome => outcome.heat >= outcome.heat_at_shutoff)
 }
 
+fn extreme_kilns() -> List<Setup> {
+  figures = [
+    Figures { gap: 80, error: 40 },
+    Figures { gap: 80, error: -40 },
+    Figures { gap: -80, error: 40 },
+    Figures { gap: -80, error: -40 },
+  ]
+  figures.map(my_kiln => Setup { model: :mine, my_kiln })
+}
+
+test "the head start cracks nothing in my kiln, however it's set" {
+  var firing = Firing(each(extreme_kilns()))
+  run(edit firing, 120, 30, 20)
+  run(edit firing, 120, 45, 32)
+  run(edit firing, 60, 60, 50)
+  expect cooled(firing).outcomes.all(outcome => not outcome.finish.is_cracked)
+}
+
 test "no steady start with the damper half open cracks a pot without a warning" {
   gas: burners.Percent = each(30..=45)
-  var firing = Firing(Setup { model: :hothead }), was_warned = false
+  var firing = Firing(each(extreme_kilns() + [Setup { model: :hothead }])), was_warned = false
   firing.adjust(Burners { gas, air: gas - 10, damper: 50 })
   for _ in 0..240 {
     firing.pass_minute()

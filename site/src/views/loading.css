@@ -5,11 +5,12 @@ figcaption { margin-top: 0.5rem; color: var(--muted-foreground); font: italic 1r
 h2 { margin: 0 0 0.5rem; font: 600 2.1rem/1.15 var(--font-heading) }
 header p { max-width: 44rem; margin: 0; color: var(--muted-foreground); font-size: 1.05rem }
 
-.kilns { display: grid; grid-template-columns: repeat(auto-fit, minmax(12rem, 1fr)); gap: 0.75rem }
+.kilns { display: grid; grid-template-columns: repeat(auto-fit, minmax(11rem, 1fr)); gap: 0.75rem }
 .kilns label { display: flex; align-items: start; gap: 0.6rem; cursor: pointer }
 .kilns label:has(:checked) { border-color: var(--primary); background: #2e2015 }
 .kilns input { flex: none; margin-top: 0.15rem }
 .kilns small { display: block; margin-top: 0.15rem; color: var(--muted-foreground); font-weight: 400 }
+.kilns .figures { color: var(--foreground) }
 
 .stacking { display: grid; grid-template-columns: 4rem 18rem 5.2rem 1fr; align-items: center; gap: 0.3rem 0.8rem; margin-top: 0.45rem }
 .range { grid-column: -2 }

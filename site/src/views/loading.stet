@@ -13,6 +13,7 @@ import ../studio
 import ./cutaway { Cutaway }
 import ./gauges
 import ./my_glazes { MyGlazes }
+import ./my_kiln
 import ./past_firings { PastFirings }
 import ./words
 
@@ -61,10 +62,17 @@ view Kilns() {
           checked={model == session.setup.model}
           on.change={session.choose_kiln(model)}
         />
-        <span><strong>{model.label}</strong><small>{model.reputation}</small></span>
+        <span>
+          <strong>{model.label}</strong>
+          <small>{model.reputation}</small>
+          if setup.figures_of(model, studio.kiln) is some(figures) {
+            <small class="figures {model.name}">{my_kiln.in_brief(figures)}</small>
+          }
+        </span>
       </label>
     }
   </div>
+  if session.setup.model == :mine { <my_kiln.Settings/> }
 }
 
 view Stacking() {
