@@ -12,11 +12,14 @@ import ./rules/notebook { Notebook }
 import ./rules/rehearsal { Rehearsal }
 import ./rules/script
 import ./session
+import ./studio
 import ./views/advice_card
 import ./views/controls
 import ./views/firing_screen { FiringScreen }
 import ./views/help { HelpButton }
 import ./views/loading { LoadingScreen }
+import ./views/my_glazes
+import ./views/my_kiln
 import ./views/past_firings
 import ./views/pots
 import ./views/results { ResultsScreen }
@@ -67,6 +70,13 @@ claim never uses session.start_over except [results.TryAgain, resume.reopen]
 
 // The truth is let out only for the results.
 claim never uses Firing.unload except [session.show_results]
+
+// The potter's glazes and kiln are changed only from their own forms and buttons, so opening a past
+// firing can't alter them. No glaze is deleted unless she has said yes.
+claim never uses studio.save_glaze except [my_glazes.GlazeForm]
+claim never uses studio.delete_glaze except [my_glazes.Listing]
+claim never uses studio.set_kiln except [my_kiln.KilnForm]
+claim before studio.delete_glaze(_) { dialog.confirm returned true }
 
 view Page() {
   // Each screen opens at its top, though the button that led to it may have been far down.

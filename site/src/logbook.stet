@@ -46,6 +46,8 @@ pub fn unload() {
 }
 
 pub fn reopen(entry: Entry) {
+  claim before session.open(opened) { opened == entry.script }
+
   session.open(entry.script)
   session.show_results()
 }

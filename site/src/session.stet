@@ -51,10 +51,17 @@ pub fn light(head_start: List<Step> = []) {
   @is_running = true
 }
 
-pub fn go_back_to(minute: Minutes) { open(@recording.until(minute)) }
+pub fn go_back_to(minute: Minutes) {
+  spec lit_with = (old @recording).setup
+  claim before on_screen.replace(opened) { opened.setup == lit_with }
+
+  open(@recording.until(minute))
+}
 
 // Brings back a firing where its script leaves off, with the clock stopped.
 pub fn open(opened: Script) {
+  claim before on_screen.replace(given) { given == opened }
+
   on_screen.replace(opened)
   (@chosen, @alarm, @stage) = (opened.setup, Alarm(), :firing)
   listen()

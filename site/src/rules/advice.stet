@@ -281,3 +281,22 @@ pub proof fn the_same_notes_give_the_same_advice(one: Notebook, other: Notebook,
   claim identical(one, other)
   claim advise(one, load) == advise(other, load)
 }
+
+// Only a glaze's cones count, so its flame and color never change the advice.
+pub proof fn color_never_changes_the_advice(notebook: Notebook, one: Load, other: Load) {
+  require every i in 0..4 {
+    one[i].from() == other[i].from() and one[i].to() == other[i].to()
+  }
+
+  claim advise(notebook, one) == advise(notebook, other)
+
+  prove every i in 0..4 {
+    one[i].wanted() == other[i].wanted() and one[i].inner() == other[i].inner()
+  }
+
+  spec forecasts = outlooks(notebook.estimate, one)
+  prove identical(forecasts, outlooks(notebook.estimate, other))
+  prove every wait: Int {
+    close_calls(forecasts, one, wait) == close_calls(forecasts, other, wait)
+  }
+}

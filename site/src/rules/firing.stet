@@ -264,6 +264,21 @@ pub fn Firing.unload(self) -> Unloading? {
     }
   }
 
+  // Each gives its true minutes of reduction, and has come out well exactly when it's mature,
+  // uncracked and not off color.
+  claim if result is some(found) {
+    every shelf: Shelf {
+      (outcome, glaze, ware) =
+        (found.outcomes[Int(shelf)], @setup.load[Int(shelf)], @kiln.ware(shelf))
+      is_off_color = (glaze.flame() == :reduction and ware.reduced_minutes < 45)
+        or (glaze.flame() == :oxidation and ware.reduced_minutes >= 45)
+      outcome.reduced_minutes == ware.reduced_minutes
+        and outcome.finish.is_off_color(glaze) == is_off_color
+        and outcome.finish.is_saleable(glaze)
+          == (glaze.fate(ware.heat) == :mature and ware.strained_minutes < 20 and not is_off_color)
+    }
+  }
+
   if not @is_cold() { return none }
   shutoff = try @shutoff
   then = shutoff.kiln

@@ -57,6 +57,9 @@ fn whole_degrees(celsius: F64) -> Int { celsius.round().to_int_clamped(0, 2000) 
 pub fn Kiln.open(edit self, spyhole: Spyhole, pack: [Cone]) -> Glimpse {
   claim result == cones.glimpse(@ware(spyhole.shelf).heat, pack)
   claim every shelf: Shelf { @ware(shelf).heat == old @ware(shelf).heat }
+  claim every shelf: Shelf {
+    @ware(shelf).reduced_minutes == old @ware(shelf).reduced_minutes
+  }
 
   edit ware = @wares[Int(spyhole.shelf)]
   ware.celsius = max(ware.celsius - spyhole_chill, room_celsius)
@@ -67,6 +70,14 @@ pub fn Kiln.pass_minute(edit self, burners: Burners) {
   // Each shelf gains the work of a minute at its own temperature, however the burners are set.
   claim every shelf: Shelf {
     @ware(shelf).heat == old @ware(shelf).heat + heatwork.minute_at(old @ware(shelf).degrees())
+  }
+
+  // A shelf gains a minute of reduction just if the flame is reducing or smoky, and it's truly at
+  // 900 °C.
+  claim every shelf: Shelf {
+    is_reduced = burners.atmosphere() is :reducing | :smoky and old @ware(shelf).degrees() >= 900
+    @ware(shelf).reduced_minutes
+      == old @ware(shelf).reduced_minutes + (if is_reduced { 1 } else { 0 })
   }
 
   @wares = [

@@ -18,19 +18,25 @@ pub type Refusal = no_name | long_name | name_taken(by: Text) | bad_range | no_r
 
 pub type Recipes { pub readonly all: List<Recipe> = [] }
   claim @all.size <= 20
-  claim every recipe in @all { 1 <= unicode.grapheme_count(recipe.name) <= 24 }
-
-  // No two glazes have the same name, and no two of hers have the same id.
-  claim every recipe in @all {
-    every glaze in glazes.built_in { not is_same_name(glaze.label(), recipe.name) }
-  }
 
   // allow(slow-guard): there are at most 20.
   claim every i in 0..@all.size {
-    every j in 0..@all.size {
-      i == j or (@all[i].id != @all[j].id and not is_same_name(@all[i].name, @all[j].name))
-    }
+    every j in 0..@all.size { i == j or @all[i].id != @all[j].id }
   }
+
+  // Names aren't judged again as they're read, so a later Unicode can't make them all unreadable.
+  claim every method {
+    if old @are_well_named() { @are_well_named() }
+  }
+
+// Each name has 1 to 24 characters, and is unlike that of any other glaze.
+spec fn Recipes.are_well_named(self) -> Bool {
+  every i in 0..@all.size {
+    1 <= unicode.grapheme_count(@all[i].name) <= 24
+      and (every glaze in glazes.built_in { not is_same_name(glaze.label(), @all[i].name) })
+      and every j in 0..@all.size { i == j or not is_same_name(@all[i].name, @all[j].name) }
+  }
+}
 
 pub Recipes is Json
 

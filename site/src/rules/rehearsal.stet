@@ -8,6 +8,10 @@ pub type Rehearsal { pub readonly recording: Script, pub readonly firing: Firing
   // The firing is always the replay of its recording.
   claim identical(@firing, script.replayed(@recording.setup, @recording.steps))
 
+  // It has the glazes and kiln that it was lit with, and so does its recording.
+  claim @firing.setup == @recording.setup
+  claim every method { @recording.setup == old @recording.setup }
+
   claim every method {
     every shelf: Shelf { @firing.true_heat(shelf) >= old @firing.true_heat(shelf) }
   }

@@ -85,6 +85,7 @@ pub spec fn replayed(setup: Setup, steps: [Step]) -> Firing {
 
 pub fn Script.replay(self) -> Firing {
   claim identical(result, replayed(@setup, @steps))
+  claim result.setup == @setup
 
   var firing = Firing(@setup)
   for step in @steps { perform(edit firing, step) }
@@ -109,6 +110,8 @@ pub fn Script.add(edit self, step: Step) {
 
 // The script as it stood when the clock reached this minute.
 pub fn Script.until(self, minute: Minutes) -> Script {
+  claim identical(result.setup, @setup)
+
   var steps = List<Step>(), left = minute
   for step in @steps {
     if left == 0 { break }

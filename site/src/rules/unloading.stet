@@ -25,6 +25,9 @@ pub fn Finish.shows_off_color(self, glaze: Glaze) -> Bool {
 }
 
 pub fn Finish.is_saleable(self, glaze: Glaze) -> Bool {
+  // A copper red that has stayed green is never said to have come out well.
+  claim if glaze == :copper_red and not @is_reduced { not result }
+
   @fate == :mature and not @is_cracked and not @is_off_color(glaze)
 }
 
