@@ -8,7 +8,7 @@ import ./firing { Firing }
 import ./glazes { Glaze, Load }
 import ./heatwork
 import ./script { Script }
-import ./setup { Model, Setup }
+import ./setup { Figures, Model, Setup }
 
 // The valves are left at a setting for some minutes. The last spell lasts until the shutoff.
 data Spell { burners: Burners, minutes: Int = 0 }
@@ -112,6 +112,24 @@ test "with any glazes and up to four moderate settings, 19 firings in 20 end wit
   expect errors.all(error => error <= 20.0)
 }
 
+test "with any of my glazes in any kiln of mine, 19 firings in 20 end within 11 °C" {
+  set_time_limit(120s)
+
+  ranges = glazes.every_range()
+  var rng = random.new(1), errors = List<F64>()
+  for _ in 0..1000 {
+    var setup = mine(rng.between(-80, 80), rng.between(-40, 40)), schedule = List<Spell>()
+    for edit glaze in setup.load { glaze = ranges[rng.below(ranges.size)] }
+    for _ in 0..rng.between(1, 4) { schedule.push(moderate_spell(edit rng)) }
+    ending = fire(setup, schedule)
+    if not ending.ran_out_of_gas { errors.push(ending.error()) }
+  }
+
+  expect errors.size >= 650
+  expect 2 * errors.count(error => error <= 5.0) >= errors.size
+  expect 20 * errors.count(error => error <= 11.0) >= 19 * errors.size
+}
+
 test "with the usual glazes, one shutoff in eight belies \"suits every shelf\", and most are warned of" {
   set_time_limit(120s)
 
@@ -138,6 +156,10 @@ test "with the usual glazes, one shutoff in eight belies \"suits every shelf\", 
 
 fn borrowed(seed: Int) -> Setup { Setup { model: :borrowed, seed } }
 
+fn mine(gap: setup.Gap, error: setup.Misreading) -> Setup {
+  Setup { model: :mine, my_kiln: Figures { gap, error } }
+}
+
 fn error_at_shutoff(setup: Setup, schedule: [Spell]) -> F64 {
   ending = fire(setup, schedule)
   if ending.ran_out_of_gas { panic("the console never said to shut off") }
@@ -146,6 +168,19 @@ fn error_at_shutoff(setup: Setup, schedule: [Spell]) -> F64 {
 
 test "one moderate setting can end 21 °C out" {
   expect error_at_shutoff(borrowed(458624), [spell(65, 55, 34)]).is_near(21.0, 0.5)
+}
+
+test "in my kiln at its extremes, one moderate setting can end 26 °C out" {
+  expect error_at_shutoff(mine(-80, -40), [spell(78, 47, 70)]).is_near(26.0, 0.5)
+}
+
+test "my own glazes in a very uneven kiln can end 62 °C out" {
+  load: Load = [
+    glazes.own(:eleven, :twelve), glazes.own(:six, :seven), glazes.own(:five, :six),
+    glazes.own(:five, :thirteen),
+  ]
+  schedule = [spell(66, 53, 69, minutes: 238), spell(77, 80, 65)]
+  expect error_at_shutoff(Setup { ..mine(-80, 11), load }, schedule).is_near(62.5, 0.5)
 }
 
 const clashing: Load = [:satin_white, :rutile_blue, :satin_white, :rutile_blue]

@@ -1,3 +1,4 @@
+import random
 import test_tabs { BrowserTab, css, open_tab, wait }
 
 import ../potter {
@@ -165,21 +166,37 @@ test "for every load, the suggested damper eases the clash in a real firing" {
 
   // Old Faithful fires evenly with its damper at 60.
   (damper, word) = each((55, "Closing"), (65, "Opening"))
-  (even, moved) = ([0.0; 4], ratings_with(damper))
+  moved = ratings_with(damper)
   for n in 0..glazes.built_in.size.pow(4) {
     var load = Setup {}.load
     for i in 0..4 {
       load[i] = glazes.built_in[n / glazes.built_in.size.pow(i) % glazes.built_in.size]
     }
 
-    given = advice.advise(Notebook(), load)
-    if given.plan.suits_all() { continue }
-    if remedy(given).contains(word) {
-      expect clash(load, moved) < clash(load, even)
-    } else {
-      // It doesn't keep quiet about a move that would save them all.
-      expect clash(load, moved) >= 0.0
-    }
+    expect_a_fair_remedy(load, word, moved)
+  }
+}
+
+test "so it does for loads of my own glazes" {
+  set_time_limit(120s)
+
+  (damper, word) = each((55, "Closing"), (65, "Opening"))
+  (moved, ranges) = (ratings_with(damper), glazes.every_range())
+  var rng = random.new(1), load = Setup {}.load
+  for _ in 0..5000 {
+    for edit glaze in load { glaze = ranges[rng.below(ranges.size)] }
+    expect_a_fair_remedy(load, word, moved)
+  }
+}
+
+fn expect_a_fair_remedy(load: Load, word: Str, moved: [F64]) {
+  given = advice.advise(Notebook(), load)
+  if given.plan.suits_all() { return }
+  if remedy(given).contains(word) {
+    expect clash(load, moved) < clash(load, [0.0; 4])
+  } else {
+    // It doesn't keep quiet about a move that would save them all.
+    expect clash(load, moved) >= 0.0
   }
 }
 
