@@ -14,17 +14,20 @@ tried only in Chromium. The kiln is a simplified one, and no guide to running a 
 
 ## Using it
 
-1. Pick a kiln and a glaze for each shelf. Light it, or skip the first five hours.
-2. Raise the gas and air as the climb slows. Opening the damper pulls heat down to the bottom.
+1. Pick a kiln and a glaze for each shelf, which can be your own. Light it, or skip the first five hours.
+2. Raise the gas and air as the climb slows. Opening the damper pulls heat down to the bottom. Watch
+   the tally of reduction, since color counts.
 3. Look at the cones when the console asks, about 14 times in all. Each look corrects its estimates.
 4. Hold or shut off as it advises, or as you see fit. The clock stops itself for new advice.
 5. Unload, and see each shelf's pots beside what was really going on. You can then go back to any
    minute before the shutoff and try something else.
 
 **Guide** on the page says more, and lists the keys. A reload keeps the firing, and the browser keeps
-a logbook of the last 30.
+your glazes, your kiln and a logbook of the last 30.
 
 ## The rules that it keeps
+
+These hold for your own glazes and kiln too.
 
 **Accumulated heat never decreases.** It's proved that nothing the potter does in a firing, and no
 passing of time, lowers a shelf's true heatwork. On the page it can fall only when the firing is
@@ -45,13 +48,14 @@ does cool, and slowly enough to do about a quarter of the work in a usual firing
 
 **Advice relies only on the thermometer and cones already inspected.** It's proved that the same
 notes and glazes always give the same estimates and advice, including the reminders and close calls.
-The console isn't even told how the valves are set. It's proved that the notes gain only each
-minute's reading, and at a look that spyhole's cones, whether the kiln is firing or cooling. Only
-the spyholes, the reminder and the keyboard can ask for a look, and no firing is run but the one on
-the screen. That each button and key asks for the right one is only tested. It's also proved that a
-glimpse never takes the estimate of the shelf that's seen further from the truth, and that it leaves
-the estimate on the same side of each end of the glaze's range as the truth. How close the estimates
-come is only tested, as the next section says.
+The console isn't even told how the valves are set, the tally, or your kiln's figures. It's also
+proved that loads with the same cone ranges get the same advice, whatever their flames. It's proved
+that the notes gain only each minute's reading, and at a look that spyhole's cones, whether the kiln
+is firing or cooling. Only the spyholes, the reminder and the keyboard can ask for a look, and no
+firing is run but the one on the screen. That each button and key asks for the right one is only
+tested. It's also proved that a glimpse never takes the estimate of the shelf that's seen further
+from the truth, and that it leaves the estimate on the same side of each end of the glaze's range as
+the truth. How close the estimates come is only tested, as the next section says.
 
 **If no shutoff time suits every shelf's estimate, it names the shelves that would suffer.** It's
 proved, of the advice that a firing gives the page, that the shelves it lists as underfired or
@@ -78,6 +82,23 @@ reads 1000 °C or more and it has gone an hour unseen, and that the advice asks 
 due. It's also proved that a request to look doesn't hide a stall. Only the warning that the pots are
 about to crack hides either.
 
+**A shelf comes out well exactly when it's mature, uncracked and not off color.** That's proved of
+each shelf at unloading, from its own glaze and its true heatwork, strain and minutes of reduction.
+It's proved which minutes count as reduction for a shelf, and which count for the tally. What makes a
+flame reducing, and which flame each built-in glaze needs, are only tested. So are the verdicts, the
+pots, and the counts in the headline and the logbook, including those of older firings.
+
+**A firing keeps the glazes and kiln that it was lit with.** Its recording holds a copy of them. It's
+proved that no step or cooling changes that copy, that going back keeps it, and that the logbook opens
+the recording that it holds. Only their own forms and buttons can change your saved glazes or kiln, and
+no glaze is deleted without a yes. Keeping the copy through a reload or another tab's changes is only
+tested, as is turning your kiln's figures into its behavior, for every value of each.
+
+**It keeps only glazes that are allowed.** It's proved that a glaze is saved exactly when it meets the
+rules under "My glazes" below, that a refusal changes nothing, and that no other glaze is lost. It's
+proved that refreshing a load gives each of your glazes as it's now saved, or the shelf's usual one if
+it's gone, and that a look shows just the cones that the load calls for. The forms are only tested.
+
 ### Where the proofs stop
 
 - They're about calls that return, and don't rule out a panic. Overflow, indexes and the ranges in a
@@ -86,7 +107,7 @@ about to crack hides either.
   that are added later, but a new function in `on_screen.stet` would need claims of its own.
 - No proof says what a view draws. Page tests read the figures and drawings back, and one makes drawn
   presses on both the page and a firing of its own, and compares them.
-- Everything else is only tested: the kiln's physics and its thermometer, cracking and glaze colors,
+- Everything else is only tested: the kiln's physics and its thermometer, what strains a pot,
   which of several equally good times is advised, what counts as a fast or a stalled climb,
   stopping the clock, and which way to move the damper. `site/src/rules/heatwork.tests` holds the
   heatwork curve to the usual charted temperatures for cone 10.
@@ -100,17 +121,21 @@ row leave out firings that run out of gas first, which is about a third of those
 
 | Firing | How far out they end |
 |-|-|
-| The usual glazes and one moderate setting, in any kiln | Within 25 °C in every firing tried. The worst that a search found was 21 °C |
-| Any glazes and up to four moderate settings, drawn at random | Half within 5 °C, and 19 in 20 within 9 °C |
+| The usual glazes and one moderate setting, in a built-in or borrowed kiln | Within 25 °C in every firing tried. The worst that a search found was 21 °C |
+| The same in your kiln | The worst that a search found was 26 °C, with both figures at their limits |
+| Any built-in glazes in a borrowed kiln, and up to four moderate settings, drawn at random | Half within 5 °C, and 19 in 20 within 9 °C |
 | The same, picked to mislead it | No useful bound: 55 °C on one setting, and 73 °C with the damper swung |
+| Your own glazes and kiln, and up to four moderate settings, drawn at random | Half within 5 °C, and 19 in 20 within 11 °C. The worst of 3,000 was 62 °C |
 | A kiln that stalls, and runs out of gas | In one with hourly looks, 58 °C, though the top shelf is within 5 °C. One that never reads 1000 °C is asked for no look, and can end over 100 °C out |
 
-No cone is bending below 1142 °C, from 1162 to 1202 °C, or above 1306 °C, so a look there says
-little. The console also takes any error that it sees to be a lasting one, and can't know that the
-damper has moved the heat until the next look. The tests are in `site/src/rules/accuracy.tests`.
+None of the usual seven cones is bending below 1142 °C, from 1162 to 1202 °C, or above 1306 °C, so a
+look there says little unless the load has added cone 5 or 13. The console also takes any error that it
+sees to be a lasting one, and can't know that the damper has moved the heat until the next look. The
+tests are in `site/src/rules/accuracy.tests`.
 
 **Close calls** were counted in 10,000 drawn firings of the usual glazes, in borrowed kilns with up to
-four moderate settings. The test repeats the first 1,000.
+four moderate settings. The test repeats the first 1,000. The advice says nothing of color, so a shelf
+that's only off color isn't counted as spoiled here.
 
 | Shutoffs that were said to suit every shelf | In all | Spoiled a shelf |
 |-|-|-|
@@ -168,6 +193,13 @@ So the warning came with a quarter of such shutoffs, and with 517 of the 545 tha
 - It suggests moving the damper only if the same move would ease every clash between shelves that
   can still be saved.
 - Shutting off closes the damper too, and is final. The gas runs out after 16 hours.
+- A name's characters are counted as they're seen, so an accented letter is one however it was typed.
+- A renamed glaze is still the same glaze. One that's deleted and added again is a new one.
+- Deleting a glaze asks first. If two tabs change one, the later save wins, so saving an edit brings back
+  a glaze that was deleted meanwhile.
+- An off-color pot is blotched, and one of your own glazes turns muddy. A mature shelf that's also
+  cracked is called "Cracked and off color".
+- The gauges make room for cone 5 or 13 only when the load has it.
 - Pots crack after 20 minutes of climbing over 300 °C an hour below 600 °C.
 
 ## The code
@@ -176,11 +208,14 @@ So the warning came with a quarter of such shutoffs, and with 517 of the 545 tha
 |-|-|
 | rules/kiln, burners, heatwork, cones | What really happens |
 | rules/notebook, estimate, shutoff, advice, alarm | What the console knows and advises |
+| rules/glazes, recipes, setup | What can be loaded, and in which kiln |
 | rules/firing, script, rehearsal, unloading | One firing, its record and its result |
-| on_screen, session, resume, logbook, keys | The page's state |
+| on_screen, session, resume, logbook, studio, keys | The page's state |
 | app | The page, and the claims about which handlers may do what |
 | views/ | The screens and drawings, each with its own styles |
 
-The page uses Stet's look, icons, dialogs, shortcuts and, for the logbook, its data table. The shelves
-are a plain list of gauges and not a data table, since their order is the kiln's own and there's
-nothing to sort or filter. Stet has no part for charts, so those are drawn here.
+The page uses Stet's look, icons, dialogs, shortcuts and, for the logbook and your glazes, its data
+table. The shelves are a plain list of gauges and not a data table, since their order is the kiln's own
+and there's nothing to sort or filter. A glaze is picked from a plain select and not a combobox, since
+there are at most 27 and a phone has its own picker. Its cones are two selects and not a range slider,
+which couldn't show a refused range. Stet has no part for charts, so those are drawn here.

@@ -8,6 +8,7 @@ import ../rules/burners
 import ../rules/glazes
 import ../rules/kiln
 import ../rules/notebook
+import ../rules/recipes
 import ../rules/unloading
 import ../session
 
@@ -50,9 +51,11 @@ view Guide() {
       "There’s gas for {burners.longest_burn / 60} hours."
     </li>
     <li>
-      <strong>"Reduce for color. "</strong>
-      "{unloading.minutes_to_color} minutes of a reducing flame, above {kiln.coloring_celsius} °C, "
-      "turns celadon green and copper red."
+      <strong>"Mind the color. "</strong>
+      "{unloading.minutes_to_color} minutes of a reducing or smoky flame, at {kiln.coloring_celsius} °C or more, "
+      "turn celadon green and copper red, and spoil a glaze that needs oxidation. "
+      "A shelf that’s off color hasn’t come out well. The advice ignores color, so watch the tally "
+      "by the valves. That goes by the thermometer, so any shelf may have had more or less."
     </li>
     <li>
       <strong>"Trust the cones. "</strong>
@@ -79,6 +82,17 @@ view Guide() {
       "since its estimate could be out by that much."
     </li>
   </ol>
+  <h3>"Your own glazes and kiln"</h3>
+  <p>
+    "When loading, you can keep up to {recipes.most_recipes} glazes of your own. "
+    "The spyholes gain cone 5, 7 or 13 if a range in the load begins or ends there."
+  </p>
+  <p>
+    "Choose My kiln to set how much hotter its top is than its bottom, and how high its thermometer "
+    "reads. That’s what you’d find at 9:00, if you skipped to red heat and touched nothing. "
+    "The console isn’t told, so it still needs the cones."
+  </p>
+  <p>"A firing keeps the glazes and kiln that it was lit with, whatever you change later."</p>
   <p class="muted">
     "This is a simplified kiln for practicing judgment, and no guide to running a real one safely."
   </p>
