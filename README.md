@@ -167,7 +167,15 @@ So the warning came with a quarter of such shutoffs, and with 517 of the 545 tha
   firings that were saved before color counted. Satin white takes either flame, and the other six
   built-in glazes need reduction. A load that needs both flames is pointed out, but may be lit.
 - **The tally** beside the valves counts the minutes that began with a reducing or smoky flame and a
-  reading of 900 °C or more. Color never changes the advice, or stops the clock.
+  reading of 900 °C or more. Color never changes the advice, or stops the clock. It says "all four
+  shelves" when they have the same need. In a window of 1366 by 768, all of it shows with the valves and
+  the clock, without scrolling.
+- **"Shut off" asks first,** unless the advice is "Shut off now" and all four shelves should come out
+  well. The question lists the shelves from the top down, each with its glaze and the verdict to expect
+  once the kiln has cooled. It says how many should come out well, which is the number that it lists as
+  plain "Mature". It calls the shutoff early only when the console advises going on. It fits a phone.
+  Nothing is asked when the gas runs out.
+- **Asking changes nothing** but to stop the clock, which stays stopped after "Keep firing" or Escape.
 - **My glazes.** The browser keeps up to 20. Each has a name of 1 to 24 characters once trimmed, unlike
   any other glaze's whatever the case, a first cone and a higher last one from 5 to 13, a flame and a
   color. Anything else is refused with a reason, and the typing is kept. Both spyholes gain cone 5, 7
@@ -193,6 +201,9 @@ So the warning came with a quarter of such shutoffs, and with 517 of the 545 tha
 - It suggests moving the damper only if the same move would ease every clash between shelves that
   can still be saved.
 - Shutting off closes the damper too, and is final. The gas runs out after 16 hours.
+- The question before a shutoff knows no more than the console does, or it would be a free look at
+  every shelf. So the unloading can differ from it, and it says so. It takes heatwork from the estimates,
+  with the advice's allowance for cooling, color from the tally, and cracks from the thermometer's climb.
 - A name's characters are counted as they're seen, so an accented letter is one however it was typed.
 - A renamed glaze is still the same glaze. One that's deleted and added again is a new one.
 - Deleting a glaze asks first. If two tabs change one, the later save wins, so saving an edit brings back
