@@ -61,10 +61,10 @@ pub fn color_needs(load: Load) -> Text {
   }
 
   if not oxidized.is_empty() {
-    needs.push("{shelves.in_words(oxidized)} must stay under {unloading.minutes_to_color}")
+    needs.push("{named_or_all(oxidized)} must stay under {unloading.minutes_to_color}")
   }
 
-  if needs.is_empty() { return "Every shelf takes either flame." }
+  if needs.is_empty() { return "All four shelves take either flame." }
   "For color, {needs.join(", and ")}."
 }
 
@@ -78,7 +78,11 @@ pub fn flame_clash(load: Load) -> Text? {
 }
 
 fn in_need(named: [Shelf]) -> Text {
-  "{shelves.in_words(named)} {if named.size == 1 { "needs" } else { "need" }}"
+  "{named_or_all(named)} {if named.size == 1 { "needs" } else { "need" }}"
+}
+
+fn named_or_all(named: [Shelf]) -> Text {
+  if named.size == Shelf.all.size { "all four shelves" } else { shelves.in_words(named) }
 }
 
 // Names the shelves that only just suit.

@@ -61,3 +61,12 @@ test verdict {
   Finish { fate: :mature, is_reduced: false, is_cracked: true }, :satin_white => "Cracked"
   Finish { fate: :underfired, is_reduced: false, is_cracked: false }, :shino  => "Underfired"
 }
+
+test "the tally says \"all four shelves\" just when they have the same need" {
+  clear = glazes.own(:eight, :twelve, :oxidation)
+  expect color_needs([:shino, :celadon, :tenmoku, :shino]) == "For color, all four shelves need 45."
+  expect color_needs([clear; 4]) == "For color, all four shelves must stay under 45."
+  expect color_needs([:satin_white; 4]) == "All four shelves take either flame."
+  expect color_needs([clear, clear, clear, :satin_white])
+    == "For color, the top, upper and lower shelves must stay under 45."
+}
