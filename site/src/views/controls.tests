@@ -1,6 +1,6 @@
-import test_tabs { open_tab, wait }
+import test_tabs { BrowserTab, css, open_tab, wait }
 
-import ../potter { pass_until, red_hot, set, skip_ahead, text, time, unload }
+import ../potter { add_glaze, pass_until, red_hot, set, skip_ahead, stack, text, time, unload }
 
 with test_tabs
 
@@ -38,4 +38,32 @@ test "the clock runs on as the tally passes 45" {
   tab.click("Run")
   wait(5050ms)
   expect time(tab) == "5:50" and text(tab, ".tally .minutes") == "50 min"
+}
+
+fn expect_in_view(tab: BrowserTab, height: F64) {
+  for part in [".timekeeper", ".valves", ".tally"] {
+    box = tab.bounding_box(css(part))
+    expect box.y >= 0.0 and box.y + box.height <= height
+  }
+}
+
+// The browser's own bars can leave as little as 620 of the 768.
+test "in a window of 1366 by 768, the clock, the valves and the tally show without scrolling" {
+  set_time_limit(120s)
+
+  (tab, height) = (open_tab("/"), each(768, 620))
+  tab.resize(1366, height)
+  skip_ahead(tab)
+  expect time(tab) == "5:00" and text(tab, ".needs") == "For color, all four shelves need 45."
+  expect_in_view(tab, F64(height))
+
+  // This load and this flame take the most words.
+  unload(tab)
+  tab.click("Load another kiln")
+  add_glaze(tab, "Clear", "eight", "twelve", "oxidation")
+  stack(tab, "Clear", shelves: ["Lower", "Bottom"])
+  skip_ahead(tab)
+  for _ in 0..3 { tab.press("g") }
+  expect text(tab, ".atmosphere strong") == "Reducing"
+  expect_in_view(tab, F64(height))
 }

@@ -1,5 +1,13 @@
 .kiln { display: grid; gap: 0.75rem }
-.picture { position: relative }
+
+/* In a short window the drawing shrinks, to leave 22rem for the clock, the valves and the tally.
+   It's 470 wide for every 535 high. */
+.picture {
+  --widest: max(14rem, (100dvh - 22rem) * 470 / 535);
+  position: relative;
+  padding-inline-start: max(0rem, 100% - var(--widest));
+}
+
 .dial { position: absolute; inset: 0 auto auto 0 }
 
 .evidence { display: grid; grid-template-columns: minmax(0, 1fr) 15.5rem; gap: 0.75rem }
