@@ -7,6 +7,7 @@ import ./glazes
 import ./heatwork { Heat }
 import ./kiln { Kiln, Ware, coloring_celsius }
 import ./notebook { Notebook }
+import ./preview { Preview }
 import ./setup { Setup }
 import ./shelves { Shelf, Spyhole }
 import ./unloading { Outcome, Unloading }
@@ -129,6 +130,8 @@ pub fn Firing.advice(self) -> Advice? {
   if not @is_lit() { return none }
   advice.advise(@notebook, @setup.load)
 }
+
+pub fn Firing.preview(self) -> Preview { preview.foresee(@notebook, @setup.load, @tally) }
 
 pub fn Firing.adjust(edit self, burners: Burners) {
   claim identical(self, (old self).adjusted(burners))

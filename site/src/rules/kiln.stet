@@ -1,4 +1,4 @@
-// What really happens inside the kiln. Nothing that estimates or advises imports this file.
+// What really happens inside the kiln. Nothing that estimates or advises is given a Kiln.
 import ./burners { Burners }
 import ./cones { Cone, Glimpse }
 import ./heatwork { Heat }

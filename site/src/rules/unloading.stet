@@ -6,7 +6,7 @@ import ./shelves { Shelf }
 
 // These are how many minutes of reduction color a glaze, and how many of strain crack a pot.
 pub const minutes_to_color = 45
-const minutes_to_crack = 20
+pub const minutes_to_crack = 20
 
 // What the firing did to a shelf's pots. Whether that's the right color is up to their glaze.
 pub data Finish { fate: Fate, is_reduced: Bool, is_cracked: Bool }
