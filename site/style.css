@@ -35,6 +35,8 @@ dialog p { overflow-wrap: anywhere }
 .underfired { color: var(--underfired) }
 .mature { color: var(--mature) }
 .overfired { color: var(--overfired) }
+.off-color { color: var(--off-color) }
+.cracked { color: var(--overfired) }
 
 /* A chart's key. */
 .key { font-size: 0.74rem; white-space: nowrap }

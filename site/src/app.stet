@@ -23,6 +23,7 @@ import ./views/my_kiln
 import ./views/past_firings
 import ./views/pots
 import ./views/results { ResultsScreen }
+import ./views/shutting_off
 import ./views/spyholes
 
 // Whatever handler it starts from, only a minute or a look writes in the notebook, and only a look
@@ -65,7 +66,7 @@ claim never uses on_screen.perform except [
 claim never uses session.look except [spyholes.Peephole, advice_card.Remind, keys.press]
 
 // Neither shutting off nor leaving a firing can be undone from the console, so each has one button.
-claim never uses session.shut_off except [advice_card.Lit]
+claim never uses session.shut_off except [shutting_off.ShutOffButton]
 claim never uses session.start_over except [results.TryAgain, resume.reopen]
 
 // The truth is let out only for the results.

@@ -1,6 +1,6 @@
 // What the console expects at unloading, if the gas goes off now. It's given the notebook, the load
 // and the tally, and never the kiln, so it tells the potter nothing that only a look should.
-import ./advice
+import ./advice { Advice }
 import ./glazes { Glaze, Load }
 import ./kiln { fragile_below_celsius, safe_degrees_an_hour }
 import ./notebook { Notebook }
@@ -14,6 +14,11 @@ pub data Preview { prospects: [Prospect; 4] }
 
 pub fn Preview.saleable(self) -> Int {
   @prospects.count(prospect => prospect.finish.is_saleable(prospect.glaze))
+}
+
+// A kiln can't be relit, so one press shuts it off only when there's nothing to regret.
+pub fn Preview.calls_for_a_question(self, given: Advice) -> Bool {
+  given.action != :shut_off or @saleable() < Shelf.all.size
 }
 
 pub fn foresee(notebook: Notebook, load: Load, tally: Int) -> Preview {

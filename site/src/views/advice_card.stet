@@ -1,6 +1,5 @@
 // The console's advice, in words.
 import icons { Icon }
-import widgets/dialog
 
 import ../logbook
 import ../rules/advice { Action, Advice, Reminder }
@@ -10,6 +9,7 @@ import ../rules/notebook { Notebook }
 import ../rules/shelves { Shelf }
 import ../rules/shutoff
 import ../session
+import ./shutting_off { ShutOffButton }
 import ./words
 
 pub view AdviceCard() {
@@ -27,10 +27,7 @@ view Lit(given: Advice) {
       <h2>{headline(given)}</h2>
       <p class="reason">{reason(given, @notebook.climb())}</p>
     </div>
-    <button class.primary={given.action == :shut_off} on.click={await shut_off(given)}>
-      <Icon name={icons.power}/>
-      "Shut off"
-    </button>
+    <ShutOffButton is_advised={given.action == :shut_off}/>
   </header>
   <div class="notices" aria-live="polite">
     if not given.plan.suits_all() {
@@ -55,23 +52,6 @@ view Lit(given: Advice) {
       </p>
     }
   </div>
-}
-
-// A kiln can't be relit, so going against the advice takes a second click.
-fn shut_off(given: Advice) {
-  if given.action != :shut_off {
-    session.pause()
-    is_sure = await dialog.confirm(
-      "Shut off early?",
-      detail: "The console advises going on, and the kiln can’t be relit.",
-      accept: "Shut off anyway",
-      decline: "Keep firing",
-      is_destructive: true,
-    )
-    if not is_sure { return }
-  }
-
-  session.shut_off()
 }
 
 view Remind(reminder: Reminder) {

@@ -28,7 +28,9 @@ test "the advice goes from climbing to holding to shutting off" with test_tabs {
     == "That suits every shelf, counting the cooling, with 12 min to spare."
   expect tab.count(css(".conflict")) == 0
 
+  // It asks first, since nothing has been reduced.
   tab.click("Shut off")
+  tab.click("Shut off anyway")
   expect text(tab, ".advice h2") == "Cooling" and text(tab, ".basis") == "Shut off at 8:50"
   expect tab.is_disabled("Gas") and text(tab, ".opening") == "0% | 0% | 0%"
 }
@@ -65,6 +67,7 @@ test "the estimates go on rising after the shutoff" with test_tabs {
   warm_up(tab)
   pass(tab, 170)
   tab.click("Shut off")
+  tab.click("Shut off anyway")
   expect text(tab, ".top .progress") == "1266 °C · cone 9.4"
   pass(tab, 60)
   expect text(tab, ".top .progress").ends_with("cone 9.7")

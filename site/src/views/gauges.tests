@@ -42,6 +42,7 @@ test "a shelf whose last cone is seen to be down is called overfired" with test_
   warm_up(tab)
   pass(tab, 220)
   tab.click("Shut off")
+  tab.click("Shut off anyway")
 
   // By now the kiln is too cool for the minute of the look to add anything.
   pass(tab, 360)

@@ -13,8 +13,6 @@ rect { fill: #d9c3a5 }
 h3 { margin: 0; font: 0.92rem var(--font-sans); overflow-wrap: anywhere }
 .findings p { grid-column: 1 / -1; margin: 0; font-size: 0.8rem; line-height: 1.3 }
 .account { color: var(--muted-foreground) }
-.off-color { color: var(--off-color) }
-.cracked { color: var(--overfired) }
 
 @media (max-width: 60rem) {
   .desk { order: -1 }

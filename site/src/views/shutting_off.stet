@@ -1,0 +1,96 @@
+// The button that turns the gas off, and the question that it asks first.
+import icons { Icon }
+import widgets/dialog
+
+import ../rules/preview { Preview }
+import ../session
+import ./words
+
+pub view ShutOffButton(is_advised: Bool) {
+  var is_asking = false
+
+  fn press() {
+    given = session.advice else return
+    if session.current.preview().calls_for_a_question(given) {
+      session.pause()
+      @is_asking = true
+    } else {
+      session.shut_off()
+    }
+  }
+
+  fn answer(is_sure: Bool) {
+    @is_asking = false
+    if is_sure { session.shut_off() }
+  }
+
+  <button class="shut-off" class.primary={is_advised} on.click={press()}>
+    <Icon name={icons.power}/>
+    "Shut off"
+  </button>
+  if @is_asking {
+    <Question
+      expected={session.current.preview()}
+      is_early={not is_advised}
+      on.answer={answer(value)}
+    />
+  }
+}
+
+view Question(expected: Preview, is_early: Bool, on.answer: Bool) {
+  live title = if is_early { "Shut off early?" } else { "Shut off the gas?" }
+
+  <dialog.AlertDialog
+    aria-label={@title}
+    aria-describedby="what-to-expect"
+    on.close={on.answer(false)}
+  >
+    <div class="question">
+      <h2>{@title}</h2>
+      <div id="what-to-expect">
+        <p class="stakes muted">
+          if is_early {
+            "The console advises going on, and the kiln can’t be relit."
+          } else {
+            "The kiln can’t be relit."
+          }
+        </p>
+        <h3 class="eyebrow">"What to expect at unloading"</h3>
+        <ul>
+          for prospect in expected.prospects {
+            (finish, glaze) = (prospect.finish, prospect.glaze)
+            <li>
+              <span class="stacked">
+                <strong>{prospect.shelf.label}</strong>" "<span class="glaze">{glaze.label()}</span>
+              </span>
+              <strong
+                class="expected {finish.fate.name}"
+                class.cracked={finish.is_cracked}
+                class.off-color={finish.shows_off_color(glaze)}
+              >
+                {words.verdict(finish, glaze)}
+              </strong>
+            </li>
+          }
+        </ul>
+        <p class="count">{count_in_words(expected.saleable())}</p>
+        <p class="caveat muted">
+          "This counts the cooling. It goes by the thermometer, the tally and any cones that you’ve seen, "
+          "so the unloading may differ."
+        </p>
+      </div>
+      <footer>
+        <button autofocus on.click={on.answer(false)}>"Keep firing"</button>
+        <button class="danger" on.click={on.answer(true)}>"Shut off anyway"</button>
+      </footer>
+    </div>
+  </dialog.AlertDialog>
+}
+
+table count_in_words(saleable: Int) -> Str {
+  0    => "None should come out well."
+  1    => "One shelf should come out well."
+  2    => "Two shelves should come out well."
+  3    => "Three shelves should come out well."
+  else => "All four should come out well."
+}

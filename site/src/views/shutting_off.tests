@@ -1,0 +1,138 @@
+import test_tabs { BrowserTab, css, open_tab, wait }
+
+import ../potter {
+  add_glaze, lit_kiln, pass_until, red_hot, set, skip_ahead, stack, text, time, verdicts,
+}
+
+with test_tabs
+
+const off_color = "Mature but off color"
+
+// Gas 66 and air 50 from 5:00, and then air 58.
+fn reduce(tab: BrowserTab, until: Str = "5:45") {
+  set(tab, 66, 50)
+  pass_until(tab, until)
+  set(tab, 66, 58)
+}
+
+fn press_at(tab: BrowserTab, clock: Str) {
+  pass_until(tab, clock)
+  tab.click("Shut off")
+}
+
+fn is_asking(tab: BrowserTab) -> Bool { tab.count(css(".question")) == 1 }
+
+fn listed(tab: BrowserTab) -> List<Text> { tab.texts(css(".expected")) }
+
+fn all_four(verdict: Str) -> List<Text> { List<Text>.filled(4, verdict) }
+
+fn expect_early(tab: BrowserTab, is_early: Bool) {
+  said = text(tab, ".question")
+  expect is_asking(tab) and said.contains("the kiln can’t be relit") == is_early
+  expect said.contains("early") == is_early and said.contains("advises going on") == is_early
+}
+
+// Answers yes, and gives the unloading's verdicts.
+fn go_ahead(tab: BrowserTab) -> List<Text> {
+  tab.click("Shut off anyway")
+  tab.click("Let it cool, and unload")
+  verdicts(tab)
+}
+
+test "a potter who forgot to reduce is told so, though the advice is to shut off" {
+  tab = red_hot("Old Faithful")
+  pass_until(tab, "9:43")
+  expect text(tab, ".advice h2") == "Shut off now"
+  tab.click("Shut off")
+  expect tab.texts(css(".stacked"))
+    == ["Top Tenmoku", "Upper Copper red", "Lower Celadon", "Bottom Shino"]
+  expect listed(tab) == all_four(off_color)
+  expect text(tab, ".count") == "None should come out well."
+  expect_early(tab, false)
+  expect go_ahead(tab) == all_four(off_color)
+  expect tab.is_visible("Old Faithful · Shut off at 9:43")
+}
+
+test "one press shuts off when that's advised, and all four should come out well" {
+  tab = red_hot("Old Faithful")
+  reduce(tab)
+  press_at(tab, "8:50")
+  expect not is_asking(tab) and text(tab, ".basis") == "Shut off at 8:50"
+  tab.click("Let it cool, and unload")
+  expect tab.is_visible("All four shelves came out well")
+}
+
+test "a tally of 44 is asked about" {
+  tab = red_hot("Old Faithful")
+  reduce(tab, until: "5:44")
+  press_at(tab, "8:50")
+  expect text(tab, ".tally .minutes") == "44 min" and listed(tab) == all_four(off_color)
+}
+
+test "a firing that's kept going ends just as if nothing had been asked" {
+  (asked, unasked) = (red_hot("Old Faithful"), open_tab("/", browser: "other"))
+  skip_ahead(unasked)
+  reduce(asked)
+  pass_until(asked, "8:00")
+  before = asked.stored(:session, "bookmark")
+  for uses_escape in [false, true] {
+    asked.click("Shut off")
+    expect_early(asked, true)
+    expect listed(asked) == all_four("Underfired")
+    expect text(asked, ".count") == "None should come out well."
+    if uses_escape { asked.press("escape") } else { asked.click("Keep firing") }
+    wait(3s)
+    expect not is_asking(asked) and time(asked) == "8:00" and asked.is_visible("Run")
+    expect text(asked, ".opening") == "66% | 58% | 50%"
+      and text(asked, ".tally .minutes") == "45 min"
+    expect before is not none and asked.stored(:session, "bookmark") == before
+  }
+
+  reduce(unasked)
+  for tab in [asked, unasked] {
+    press_at(tab, "8:50")
+    tab.click("Let it cool, and unload")
+  }
+
+  expect verdicts(asked) == all_four("Mature") and text(asked, "main") == text(unasked, "main")
+}
+
+test "it counts the cooling, and asks during a hold though all four should come out well" {
+  tab = open_tab("/")
+  stack(tab, "Shino", shelves: ["Upper", "Lower"])
+  skip_ahead(tab)
+  reduce(tab)
+  pass_until(tab, "8:36")
+  expect text(tab, ".advice h2").starts_with("Hold")
+    and text(tab, ".top .progress").contains("cone 8.")
+  tab.click("Shut off")
+  expect_early(tab, true)
+  expect listed(tab) == all_four("Mature")
+  expect text(tab, ".count") == "All four should come out well."
+  expect go_ahead(tab) == all_four("Mature")
+}
+
+test "each shelf is judged by its own glaze" {
+  tab = open_tab("/")
+  add_glaze(tab, "Clear", "eight", "twelve", "oxidation")
+  stack(tab, "Satin white", shelves: ["Top"])
+  stack(tab, "Celadon", shelves: ["Upper"])
+  stack(tab, "Clear", shelves: ["Lower"])
+  stack(tab, "Rutile blue", shelves: ["Bottom"])
+  skip_ahead(tab)
+  reduce(tab)
+  press_at(tab, "8:50")
+  mixed: List<Text> = ["Overfired", "Mature", off_color, "Underfired"]
+  expect listed(tab) == mixed and text(tab, ".count") == "One shelf should come out well."
+  expect go_ahead(tab) == mixed and tab.is_visible("One shelf of four came out well")
+}
+
+test "a hard start is expected to have cracked the pots, and a gentle one isn't" {
+  (is_hard, verdict) = each((true, "Cracked"), (false, "Underfired"))
+  tab = lit_kiln()
+  if is_hard { set(tab, 100, 100) }
+  press_at(tab, "1:00")
+  expect listed(tab) == all_four(verdict)
+  expect text(tab, ".count") == "None should come out well."
+  expect go_ahead(tab) == all_four(verdict)
+}
