@@ -8,7 +8,16 @@ import ./rules/glazes { Pick }
 import ./rules/shelves { Spyhole }
 import ./views/words
 
-type Press = one_minute | ten_minutes | look(Spyhole) | valves(Burners) | fast | guide | reload
+type Press =
+  | one_minute
+  | ten_minutes
+  | look(Spyhole)
+  | valves(Burners)
+  | fast
+  | guide
+  | reload
+  | ask
+
 type Presses = List<Press> where it.size <= 12
 
 // A bookmark, as resume.stet saves it.
@@ -40,7 +49,21 @@ fn press_on_both(tab: BrowserTab, edit model: Firing, press: Press) {
       tab.click("Close")
     }
     :reload => tab.reload()
+    :ask => ask_and_keep_firing(tab, model)
   }
+}
+
+// It leaves the button alone if one press would shut off.
+fn ask_and_keep_firing(tab: BrowserTab, model: Firing) {
+  verdicts = model.preview().prospects.map(it => copy words.verdict(it.finish, it.glaze))
+  well = verdicts.count(verdict => verdict == "Mature")
+  is_advised = model.advice()?.action == :shut_off
+  if is_advised and well == 4 { return }
+  tab.click("Shut off")
+  expect tab.texts(css(".expected")) == verdicts
+  expect text(tab, ".count").starts_with(["None", "One", "Two", "Three", "All four"][well])
+  expect text(tab, ".question").contains("early") == not is_advised
+  tab.click("Keep firing")
 }
 
 fn expect_console(tab: BrowserTab, model: Firing) {

@@ -136,3 +136,83 @@ test "a hard start is expected to have cracked the pots, and a gentle one isn't"
   expect text(tab, ".count") == "None should come out well."
   expect go_ahead(tab) == all_four(verdict)
 }
+
+test "the question gives away nothing that the cones haven't shown" {
+  tab = red_hot("Hothead")
+  reduce(tab)
+  press_at(tab, "9:15")
+  expect listed(tab) == all_four("Mature")
+  expect go_ahead(tab) == ["Overfired", "Overfired", "Mature", "Mature"]
+}
+
+test "the question stops the clock, and neither keys nor a stray click get past it" {
+  set_time_limit(120s)
+
+  tab = red_hot("Old Faithful")
+  tab.click("Pause for new advice")
+  pass_until(tab, "9:43")
+  tab.click("Run")
+  tab.click("Shut off")
+  before = tab.stored(:session, "bookmark")
+  expect tab.is_focused("Keep firing")
+
+  // This is on the page behind the question.
+  box = tab.bounding_box(css("dialog[open]"))
+  tab.point_at(css("dialog[open]"), -20.0, box.height / 2.0)
+  tab.pointer_down()
+  tab.pointer_up()
+  for key in ["p", "n", "t", "g"] { tab.press(key) }
+  wait(2s)
+  expect_early(tab, false)
+  tab.press("escape")
+  wait(2s)
+  expect not is_asking(tab) and tab.is_visible("Run") and not tab.is_disabled("Gas")
+  expect before is not none and tab.stored(:session, "bookmark") == before
+}
+
+test "a reload drops the question, and leaves the gas on" {
+  tab = red_hot("Old Faithful")
+  tab.click("Shut off")
+  expect is_asking(tab)
+  tab.reload()
+  expect not is_asking(tab) and time(tab) == "5:00" and text(tab, ".advice h2") == "Keep climbing"
+}
+
+test "nothing is asked when the gas runs out" {
+  tab = lit_kiln()
+  press_at(tab, "15:59")
+  tab.click("Keep firing")
+  tab.click("+1 min")
+  expect not is_asking(tab) and text(tab, ".basis") == "The gas ran out at 16:00"
+}
+
+test "the whole question fits a phone, with the longest names and verdicts" {
+  set_time_limit(120s)
+
+  (tab, name) = (open_tab("/"), "W".repeat(24))
+  (width, height) = each((390, 664), (360, 740))
+  tab.resize(width, height)
+  add_glaze(tab, name, "eight", "twelve", "reduction")
+  stack(tab, name)
+  potter.light(tab)
+  for _ in 0..18 {
+    for key in ["g", "a"] { tab.press(key) }
+  }
+
+  press_at(tab, "6:30")
+  expect listed(tab) == all_four("Cracked and off color")
+  expect not tab.overflows_horizontally(css("dialog[open]"))
+  (frame, inside) = (tab.bounding_box(css("dialog[open]")), tab.bounding_box(css(".question")))
+  expect frame.x >= 0.0 and frame.x + frame.width <= F64(width)
+  expect frame.y >= 0.0 and frame.y + frame.height <= F64(height)
+  expect inside.y >= frame.y and inside.y + inside.height <= frame.y + frame.height
+  tab.click("Keep firing")
+  tab.click("Shut off")
+  tab.click("Shut off anyway")
+  expect text(tab, ".basis") == "Shut off at 6:30"
+}
+
+test count_in_words {
+  2 => "Two shelves should come out well."
+  3 => "Three shelves should come out well."
+}
