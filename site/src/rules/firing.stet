@@ -131,7 +131,12 @@ pub fn Firing.advice(self) -> Advice? {
   advice.advise(@notebook, @setup.load)
 }
 
-pub fn Firing.preview(self) -> Preview { preview.foresee(@notebook, @setup.load, @tally) }
+pub fn Firing.preview(self) -> Preview {
+  // It's made from what the console knows, and not from the kiln.
+  claim result == preview.foresee(@notebook, @setup.load, @tally)
+
+  preview.foresee(@notebook, @setup.load, @tally)
+}
 
 pub fn Firing.adjust(edit self, burners: Burners) {
   claim identical(self, (old self).adjusted(burners))

@@ -18,10 +18,24 @@ pub fn Preview.saleable(self) -> Int {
 
 // A kiln can't be relit, so one press shuts it off only when there's nothing to regret.
 pub fn Preview.calls_for_a_question(self, given: Advice) -> Bool {
+  spec is_all_well = every prospect in @prospects { prospect.finish.is_saleable(prospect.glaze) }
+  claim result == not (given.action == :shut_off and is_all_well)
+
   given.action != :shut_off or @saleable() < Shelf.all.size
 }
 
 pub fn foresee(notebook: Notebook, load: Load, tally: Int) -> Preview {
+  // Each shelf has its own glaze, and the fate that the advice expects of shutting off now, which
+  // counts the cooling. Its color goes by the tally, and its cracks by the readings.
+  claim every shelf: Shelf {
+    found = result.prospects[Int(shelf)]
+    found.shelf == shelf
+      and found.glaze == load[Int(shelf)]
+      and found.finish.fate == advice.expected(notebook, load, shelf, 0)
+      and found.finish.is_reduced == (tally >= 45)
+      and found.finish.is_cracked == (strained_minutes(notebook.readings()) >= 20)
+  }
+
   is_reduced = tally >= unloading.minutes_to_color
   is_cracked = strained_minutes(notebook.readings()) >= unloading.minutes_to_crack
   Preview {
@@ -62,4 +76,33 @@ fn strained_minutes(readings: [Int]) -> Int {
   }
 
   strained
+}
+
+// Two kilns that have shown the console the same get the same question, whatever is inside them.
+pub proof fn the_same_notes_give_the_same_preview(
+  one: Notebook,
+  other: Notebook,
+  load: Load,
+  tally: Int,
+) {
+  require one.notes == other.notes
+
+  claim foresee(one, load, tally) == foresee(other, load, tally)
+
+  advice.the_same_notes_give_the_same_advice(one, other, load)
+}
+
+// One press never ends a firing in which the console can see that a shelf would be lost, whether to
+// its heatwork or to the wrong flame.
+pub proof fn no_loss_goes_unasked(notebook: Notebook, load: Load, tally: Int, given: Advice) {
+  require not foresee(notebook, load, tally).calls_for_a_question(given)
+
+  claim every shelf: Shelf { advice.expected(notebook, load, shelf, 0) == :mature }
+  claim every glaze in load {
+    if glaze.flame() == :reduction { tally >= 45 }
+  }
+
+  claim every glaze in load {
+    if glaze.flame() == :oxidation { tally < 45 }
+  }
 }

@@ -2,6 +2,7 @@
 import icons { Icon }
 import widgets/dialog
 
+import ../on_screen
 import ../rules/preview { Preview }
 import ../session
 import ./words
@@ -10,6 +11,15 @@ pub view ShutOffButton(is_advised: Bool) {
   var is_asking = false
 
   fn press() {
+    claim before session.shut_off() { last Preview.calls_for_a_question returned false }
+
+    // Asking stops the clock, and leaves the firing and its recording alone.
+    claim if Preview.calls_for_a_question returned true {
+      @is_asking
+        and not session.is_running
+        and identical(on_screen.rehearsal, old on_screen.rehearsal)
+    }
+
     given = session.advice else return
     if session.current.preview().calls_for_a_question(given) {
       session.pause()
@@ -20,6 +30,11 @@ pub view ShutOffButton(is_advised: Bool) {
   }
 
   fn answer(is_sure: Bool) {
+    claim if not is_sure {
+      session.is_running == old session.is_running
+        and identical(on_screen.rehearsal, old on_screen.rehearsal)
+    }
+
     @is_asking = false
     if is_sure { session.shut_off() }
   }

@@ -4,6 +4,7 @@ import ../rules/burners
 import ../rules/cones { Cone }
 import ../rules/glazes { Fate, Glaze, Load }
 import ../rules/heatwork { Heat }
+import ../rules/preview { Preview }
 import ../rules/shelves { Shelf }
 import ../rules/shutoff { Plan }
 import ../rules/unloading { Finish }
@@ -38,6 +39,11 @@ pub fn verdict(finish: Finish, glaze: Glaze) -> Str {
     :mature => "Mature"
     :overfired => "Overfired"
   }
+}
+
+pub proof fn the_count_is_of_plain_mature_shelves(expected: Preview) {
+  claim expected.saleable()
+    == expected.prospects.count(prospect => verdict(prospect.finish, prospect.glaze) == "Mature")
 }
 
 // Names the shelves that a plan gives up.
