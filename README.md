@@ -18,7 +18,8 @@ tried only in Chromium. The kiln is a simplified one, and no guide to running a 
 2. Raise the gas and air as the climb slows. Opening the damper pulls heat down to the bottom. Watch
    the tally of reduction, since color counts.
 3. Look at the cones when the console asks, about 14 times in all. Each look corrects its estimates.
-4. Hold or shut off as it advises, or as you see fit. The clock stops itself for new advice.
+4. Hold or shut off as it advises, or as you see fit. The clock stops itself for new advice. If a
+   shutoff is early, or would cost you a shelf, it first says what to expect and asks.
 5. Unload, and see each shelf's pots beside what was really going on. You can then go back to any
    minute before the shutoff and try something else.
 
@@ -87,6 +88,18 @@ each shelf at unloading, from its own glaze and its true heatwork, strain and mi
 It's proved which minutes count as reduction for a shelf, and which count for the tally. What makes a
 flame reducing, and which flame each built-in glaze needs, are only tested. So are the verdicts, the
 pots, and the counts in the headline and the logbook, including those of older firings.
+
+**It says what to expect before you shut off.** It's proved that the question is made from the notes,
+the glazes and the tally alone. Each shelf is given its own glaze, the fate that the advice forecasts for
+shutting off now, and the color that the tally implies. It's proved that the count is the number of
+shelves whose verdict is plain "Mature", and that one press shuts off only if that's the advice and all
+four should come out well. That one press does so then is only tested. So are the question's wording,
+and finding cracks from the thermometer, which is right for at least 19 shelves in 20 over 500 brisk
+starts. The question is no surer than the estimates and the tally, so the unloading can differ.
+
+**Asking changes nothing.** It's proved that asking stops the clock, and that neither asking nor
+answering no changes the firing or its recording, or starts the clock. That "Keep firing" and Escape
+answer no, and that no key reaches the kiln meanwhile, are only tested.
 
 **A firing keeps the glazes and kiln that it was lit with.** Its recording holds a copy of them. It's
 proved that no step or cooling changes that copy, that going back keeps it, and that the logbook opens
@@ -218,7 +231,7 @@ So the warning came with a quarter of such shutoffs, and with 517 of the 545 tha
 | In site/src | |
 |-|-|
 | rules/kiln, burners, heatwork, cones | What really happens |
-| rules/notebook, estimate, shutoff, advice, alarm | What the console knows and advises |
+| rules/notebook, estimate, shutoff, advice, alarm, preview | What the console knows and advises |
 | rules/glazes, recipes, setup | What can be loaded, and in which kiln |
 | rules/firing, script, rehearsal, unloading | One firing, its record and its result |
 | on_screen, session, resume, logbook, studio, keys | The page's state |
@@ -226,7 +239,8 @@ So the warning came with a quarter of such shutoffs, and with 517 of the 545 tha
 | views/ | The screens and drawings, each with its own styles |
 
 The page uses Stet's look, icons, dialogs, shortcuts and, for the logbook and your glazes, its data
-table. The shelves are a plain list of gauges and not a data table, since their order is the kiln's own
-and there's nothing to sort or filter. A glaze is picked from a plain select and not a combobox, since
-there are at most 27 and a phone has its own picker. Its cones are two selects and not a range slider,
-which couldn't show a refused range. Stet has no part for charts, so those are drawn here.
+table. The shelves, in the gauges and in the question before a shutoff, are a plain list and not a data
+table, since their order is the kiln's own and there's nothing to sort or filter. A glaze is picked from
+a plain select and not a combobox, since there are at most 27 and a phone has its own picker. Its cones
+are two selects and not a range slider, which couldn't show a refused range. Stet has no part for
+charts, so those are drawn here.

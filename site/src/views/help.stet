@@ -81,6 +81,14 @@ view Guide() {
       "less than {glazes.close_call_degrees} °C inside its glaze’s range, "
       "since its estimate could be out by that much."
     </li>
+    <li>
+      <strong>"Know what you’ll get. "</strong>
+      "The kiln can’t be relit, so “Shut off” stops the clock and asks first. It lists what to expect "
+      "of each shelf once it has cooled, and how many should come out well. That goes by the "
+      "thermometer, the tally and the cones that you’ve seen, so the unloading may differ. "
+      "“Keep firing” or Escape changes nothing, and leaves the clock stopped. "
+      "It doesn’t ask if the advice is to shut off and all four should come out well."
+    </li>
   </ol>
   <h3>"Your own glazes and kiln"</h3>
   <p>
