@@ -88,8 +88,6 @@ pub proof fn the_same_notes_give_the_same_preview(
   require one.notes == other.notes
 
   claim foresee(one, load, tally) == foresee(other, load, tally)
-
-  advice.the_same_notes_give_the_same_advice(one, other, load)
 }
 
 // One press never ends a firing in which the console can see that a shelf would be lost, whether to
