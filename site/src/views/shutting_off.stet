@@ -11,6 +11,12 @@ pub view ShutOffButton(is_advised: Bool) {
   var is_asking = false
 
   fn press() {
+    // It shuts off at once only if the firing on the screen calls for no question.
+    spec firing = (old on_screen.rehearsal).firing
+    claim before Preview.calls_for_a_question(expected, advised) {
+      expected == firing.preview() and firing.advice() == advised
+    }
+
     claim before session.shut_off() { last Preview.calls_for_a_question returned false }
 
     // Asking stops the clock, and leaves the firing and its recording alone.
