@@ -28,102 +28,126 @@ your glazes, your kiln and a logbook of the last 30.
 
 ## The rules that it keeps
 
-These hold for your own glazes and kiln too.
+These hold for your own glazes and kiln too. A rule is proved unless it's called tested, and
+[Where the proofs stop](#where-the-proofs-stop) applies to them all.
 
-**Accumulated heat never decreases.** It's proved that nothing the potter does in a firing, and no
-passing of time, lowers a shelf's true heatwork. On the page it can fall only when the firing is
-replaced: by lighting another, going back, opening one from the logbook, or a reload. No key, timer
-or control on the console can do that or abandon the firing, and no key or timer can shut off early.
-It's also proved that the firing on the screen is always the replay of its recording. Cutting a
-recording short at the right minute to go back, and saving and loading it, are only tested.
+A shelf's *estimate* is the heatwork that the console thinks it has had. Its *forecast* is where it
+would end if the present temperature were held until the shutoff, with ten minutes' work added for
+cooling. The rules about advice go by these, and either can be wrong. How wrong is only
+[tested](#how-close-the-estimates-come).
 
-The console's *estimate* is another matter. It's proved that only a look can lower it, which a look
-may do for the two middle shelves as well as the one that's seen, but never for the far end.
+**Accumulated heat never decreases.**
 
-**It keeps building during early cooling.** It's proved that each minute adds to every shelf that's
-at 700 °C or more, by an amount that depends only on its temperature, whether or not the gas is on.
-The estimate is proved to do the same, for each shelf that the console *thinks* is that hot. It's
-also proved that the kiln can be unloaded only when the gas is off and every shelf is too cool to
-gain, and that each shelf is judged on its own glaze and all of its true heatwork. That a closed kiln
-does cool, and slowly enough to do about a quarter of the work in a usual firing, is only tested.
+- Nothing that you do in a firing, and no passing of time, lowers a shelf's true heatwork.
+- It can fall on the page only when the firing is replaced: by lighting another, going back, opening
+  one from the logbook, or a reload. Nothing on the console does that, or abandons the firing.
+- An estimate can fall, but only at a look. That may lower the shelf that's seen and the two middle
+  ones, but never the far end.
 
-**Advice relies only on the thermometer and cones already inspected.** It's proved that the same
-notes and glazes always give the same estimates and advice, including the reminders and close calls.
-The console isn't even told how the valves are set, the tally, or your kiln's figures. It's also
-proved that loads with the same cone ranges get the same advice, whatever their flames. It's proved
-that the notes gain only each minute's reading, and at a look that spyhole's cones, whether the kiln
-is firing or cooling. Only the spyholes, the reminder and the keyboard can ask for a look, and no
-firing is run but the one on the screen. That each button and key asks for the right one is only
-tested. It's also proved that a glimpse never takes the estimate of the shelf that's seen further
-from the truth, and that it leaves the estimate on the same side of each end of the glaze's range as
-the truth. How close the estimates come is only tested, as the next section says.
+**It keeps building during early cooling.**
 
-**If no shutoff time suits every shelf's estimate, it names the shelves that would suffer.** It's
-proved, of the advice that a firing gives the page, that the shelves it lists as underfired or
-overfired are exactly those that its forecast puts outside their glaze's range at the advised time,
-and that no other time would spoil fewer. So it gives none up while some time suits them all. In the
-last hour of gas, only the times that the gas reaches count, and it's proved never to advise a hold
-that outlasts the gas. It's also proved to say "shut off" when every shelf is already forecast to be
-overfired. The forecast supposes that the present temperature is held, in whole minutes, and allows
-ten minutes' work for cooling. Whether it comes true is only tested. So is the sentence that names
-the shelves, for all 81 mixes of fates.
+- Each minute adds to every shelf that's at 700 °C or more, whether or not the gas is on. The amount
+  depends only on its temperature. An estimate builds in the same way, from the temperature that the
+  console believes.
+- You can unload only when the gas is off and every shelf is too cool to gain.
+- Only tested: that a closed kiln does cool, and does about a quarter of a usual firing's work meanwhile.
 
-**It doesn't have a finished load reheated.** Suppose that no shelf is forecast to be underfired by
-shutting off now, and the thermometer is 20 °C or more below its highest reading. It's proved that
-the advice is then never to climb, and that it's to shut off if the time that it would aim for is
-over an hour away, whatever gas is left.
+**Advice relies only on the thermometer and cones already inspected.**
 
-**It names exactly the close calls.** It's proved that when the advice is to hold or shut off, and
-suits every shelf, it lists just the shelves whose forecast at that time is less than 4 °C inside an
-end of their range, each under the right risk. At any other time it lists none. Turning those 4 °C
-into heatwork is only tested, for every glaze, and so is the sentence, for all 81 mixes of risks.
+- The console's *notes* gain only each minute's reading and, at a look, that spyhole's cones.
+- The same notes and cone ranges always give the same estimates and advice, including reminders and
+  close calls. So the advice ignores the valves, the tally, your kiln's figures and the glazes' flames.
+- Only the spyholes, the reminder and the keyboard can ask for a look. No hidden copy of the firing
+  is run to peek at.
+- A look shows just the cones that the load calls for. At that instant, the shelf's estimate moves no
+  further from the truth, and agrees with it on whether the shelf is underfired, mature or overfired.
+  That needn't last, even for the minute that the look takes, and it says nothing of the other shelves.
 
-**It asks for a look every hour.** It's proved that a spyhole is due whenever the thermometer
-reads 1000 °C or more and it has gone an hour unseen, and that the advice asks for just those that are
-due. It's also proved that a request to look doesn't hide a stall. Only the warning that the pots are
-about to crack hides either.
+**If no shutoff time suits every shelf's estimate, it names the shelves that would suffer.**
 
-**A shelf comes out well exactly when it's mature, uncracked and not off color.** That's proved of
-each shelf at unloading, from its own glaze and its true heatwork, strain and minutes of reduction.
-It's proved which minutes count as reduction for a shelf, and which count for the tally. What makes a
-flame reducing, and which flame each built-in glaze needs, are only tested. So are the verdicts, the
-pots, and the counts in the headline and the logbook, including those of older firings.
+- It names exactly the shelves that are forecast to be underfired or overfired at the advised time.
+- No other minute is forecast to spoil fewer, so it gives none up while some time suits them all.
+  "Suits" is about heatwork alone, and not color or cracks.
+- It never advises a hold that outlasts the gas. In the last hour of gas, only the times that the gas
+  reaches count. Before that hour, it may pick a time beyond the gas, and then advises climbing.
+- It says to shut off when every shelf is already forecast to be overfired.
 
-**It says what to expect before you shut off.** It's proved that the question is made from the notes,
-the glazes and the tally alone. Each shelf is given its own glaze, the fate that the advice forecasts for
-shutting off now, and the color that the tally implies. It's proved that the count is the number of
-shelves whose verdict is plain "Mature", and that one press shuts off only if that's the advice and all
-four should come out well. That one press does so then is only tested. So are the question's wording,
-and finding cracks from the thermometer, which is right for at least 19 shelves in 20 over 500 brisk
-starts. The question is no surer than the estimates and the tally, so the unloading can differ.
+**It doesn't have a finished load reheated.**
 
-**Asking changes nothing.** It's proved that asking stops the clock, and that neither asking nor
-answering no changes the firing or its recording, or starts the clock. That "Keep firing" and Escape
-answer no, and that no key reaches the kiln meanwhile, are only tested.
+- Suppose that no shelf is forecast to be underfired by shutting off now, and the thermometer is 20 °C
+  or more below its highest reading. The advice is then never to climb. It's to shut off, if the time
+  that it would aim for is over an hour away.
+- A load with an underfired shelf isn't finished, even if the advice has given that shelf up.
 
-**A firing keeps the glazes and kiln that it was lit with.** Its recording holds a copy of them. It's
-proved that no step or cooling changes that copy, that going back keeps it, and that the logbook opens
-the recording that it holds. Only their own forms and buttons can change your saved glazes or kiln, and
-no glaze is deleted without a yes. Keeping the copy through a reload or another tab's changes is only
-tested, as is turning your kiln's figures into its behavior, for every value of each.
+**It names exactly the close calls.**
 
-**It keeps only glazes that are allowed.** It's proved that a glaze is saved exactly when it meets the
-rules under "My glazes" below, that a refusal changes nothing, and that no other glaze is lost. It's
-proved that refreshing a load gives each of your glazes as it's now saved, or the shelf's usual one if
-it's gone, and that a look shows just the cones that the load calls for. The forms are only tested.
+- When the advice is to hold or shut off, and suits every shelf, it names just the shelves that are
+  forecast to end less than 4 °C inside their range, each under the right risk. Otherwise it names none.
+- Only tested: turning those 4 °C into heatwork, for every glaze.
+
+**It asks for a look every hour.**
+
+- While the thermometer reads 1000 °C or more, it asks for any spyhole that has gone an hour unseen.
+  The first hour starts at the first such reading.
+- A request to look doesn't hide the warning of a stalled climb. Only the warning that the pots are
+  about to crack hides either.
+
+**A shelf comes out well exactly when it's mature, uncracked and not off color.**
+
+- Each is judged on its own glaze, and on all of its true heatwork, strain and minutes of reduction.
+- A minute of a reducing or smoky flame counts for a shelf when that shelf is truly at 900 °C or more.
+  It counts for the tally when the thermometer reads that. So a tally of 45 can leave a shelf short.
+- Only tested: the verdicts and counts in the results and the logbook, including older firings'.
+
+**It says what to expect before you shut off.**
+
+- The question is made from the notes, the glazes and the tally alone. Each shelf has its own glaze,
+  its forecast for shutting off now, and the color that the tally implies.
+- Its count is the number of shelves that it lists as plain "Mature".
+- One press shuts off only if that's the advice, and the console expects all four to come out well.
+  They may not, since it can be wrong about heatwork, color and cracks. [REVIEWS.md](REVIEWS.md) has examples.
+- Only tested: that one press is enough then, and finding cracks from the thermometer. That was right
+  for at least 19 shelves in 20, over 500 brisk starts.
+
+**Asking changes nothing.**
+
+- Asking stops the clock. Neither asking nor answering no changes the firing, or starts the clock.
+- Only tested: that no key reaches the kiln while it's asking.
+
+**A firing keeps the glazes and kiln that it was lit with.**
+
+- The firing on the screen is always the replay of its recording, which holds a copy of them. Nothing
+  in the firing changes that copy, going back keeps it, and the logbook opens the recording that it holds.
+- Only their own forms and buttons can change your saved glazes or kiln, and no glaze is deleted
+  without a yes.
+- Only tested: that going back lands on the right minute, and that your kiln behaves as its figures say,
+  for every value of each.
+
+**It keeps only glazes that are allowed.**
+
+- A glaze is accepted exactly when it meets the rules under "My glazes" below. A refusal changes
+  nothing, and saving or deleting one glaze leaves the others alone.
+- Bringing a load up to date gives each of your glazes as it's now saved, or the shelf's usual one if
+  it's gone.
 
 ### Where the proofs stop
 
-- They're about calls that return, and don't rule out a panic. Overflow, indexes and the ranges in a
-  saved script are checked at run time.
+- **What the page shows** is only tested. Page tests read the figures and drawings back, and the
+  sentences for shelves that would suffer, and for close calls, are each tried for all 81 mixes.
+- **What each button, key and form does** is only tested. For example, it's proved that only the code
+  behind "Shut off" can end a firing early, but not that "Keep firing" and Escape answer no. One test
+  makes random presses on both the page and a firing of its own, and compares them.
+- **Saving in the browser** is only tested, including reloads, the logbook and other tabs. If its
+  storage is full, the page says so, and a reload loses the change.
+- **The kiln and the glazes** are only tested: the physics, the thermometer, what makes a flame reducing,
+  what strains a pot, which cones and flame each built-in glaze needs, and the heatwork that a range
+  stands for. `site/src/rules/heatwork.tests` holds that to the usual charted temperatures for cone 10.
+- **The rest of the advice** is only tested: which of several equally good times it picks, what counts
+  as a fast or a stalled climb, when it stops the clock, and which way to move the damper.
+- The proofs don't rule out a panic. Overflow, indexes and the ranges in a saved recording are checked
+  as the page runs.
 - Those about the page rest on Stet's experimental model of vars and handlers. They cover handlers
   that are added later, but a new function in `on_screen.stet` would need claims of its own.
-- No proof says what a view draws. Page tests read the figures and drawings back, and one makes drawn
-  presses on both the page and a firing of its own, and compares them.
-- Everything else is only tested: the kiln's physics and its thermometer, what strains a pot,
-  which of several equally good times is advised, what counts as a fast or a stalled climb,
-  stopping the clock, and which way to move the damper. `site/src/rules/heatwork.tests` holds the
-  heatwork curve to the usual charted temperatures for cone 10.
 
 ## How close the estimates come
 
