@@ -46,3 +46,59 @@ In the first four, one press shuts off with no question, and shelves are lost.
 7. **Two glazes can seem to have one name.** "Wood ash" typed with two spaces is accepted, and is then shown
    with one, like the built-in glaze. A name that's only a zero-width space is accepted, and is shown blank.
    Should those be refused?
+
+## 2027-01-09, a second review, of 8fa6891
+
+**One small bug was found,** and three more cases for the owner. This review looked where the first didn't.
+
+### What was tried
+
+All but the last were on the built site in Chromium. Touch screens were Chromium's emulation, and not a phone.
+
+- **Upgrading:** logbooks and unfinished firings saved by 69825be and 827d4cd, and a tab of the old build
+  left open. It can't overwrite a newer logbook, and says that it couldn't save.
+- **The browser:** plain HTTP, blocked storage and a light color scheme.
+- **Input:** double clicks and taps on the buttons between screens, in 12 window sizes, dragging a valve
+  while the clock runs, swiping, Caps Lock, and keys as the gas runs out.
+- **Full tables:** scrolling through 30 firings at four widths, and sorting those and 20 glazes before
+  opening, editing or deleting one. Names with markup, Hebrew, emoji or ß. A firing of 1,500 looks.
+- **The advice from one minute to the next:** when it stops the clock, following its damper suggestions,
+  and 261 firings at a steady setting, to see whether it keeps to "Shut off now".
+
+### The bug
+
+**On a phone, the clock's bar hides the firing log's times.**
+
+- Input: on a touch screen of 390 by 844, skip to red heat, and scroll to the very bottom.
+- Right answer: the times under the log (0:00, 2:00 and so on) can be read, as they can at 412 wide. Nothing
+  else on the chart says when a spell of reduction or a look was.
+- What it did: the bar covers all but the tips of the digits, and the page scrolls no further. The times
+  run from 702 to 718 pixels down, and the bar starts at 707. It's the same at 375, 360 and 320 wide.
+
+### For the owner to decide
+
+These go on from the seven above, with the same kiln, load and damper unless they say otherwise.
+
+8. **"Shut off now" can last one minute, between two long holds, and cost a shelf.** In the Hothead, skip to
+   red heat, use 66/50, and then 68/60 from 5:45. Take every look. The last is at 8:24, and then it says:
+
+   | At | Advice | Would be underfired |
+   |-|-|-|
+   | 8:28 | Hold for 32 minutes | Bottom |
+   | 8:29 | Shut off now | Lower and bottom |
+   | 8:30 | Hold for 27 minutes | Bottom |
+
+   The clock stops at 8:29. Shutting off then matures two shelves, and going on to 8:42 matures three. Each
+   answer keeps README.md's rules, including that a tie takes the earlier time. Of the 261 firings, 111 were
+   told to shut off and give up a shelf. In 26 of those the advice was taken back within five minutes with
+   no look, and in 9 of the 26 a later shutoff saved another shelf. Should it go on holding while a shelf is
+   missed by only a minute?
+9. **A second warning of cracks may not stop the clock.** Light it from cold at 45/32. The clock stops at 0:01
+   with "Ease off the gas". Use 30/20, and the warning goes at 0:04. At 0:10, use 45/32 again and press Run.
+   The warning is back at 0:12, but the clock runs on, though "Pause for new advice" is on. All four shelves
+   crack within three seconds at the usual speed. Turning it up at 0:20 instead does stop the clock. A warning
+   counts as new only after 15 minutes without it, which README.md doesn't say. Should this one always stop it?
+10. **Scrolling on a phone can turn a valve.** On a touch screen of 390 by 664, the valves are in the middle
+    of the screen, and the advice is below the fold. Skip to red heat, and use 66/50. At 5:10, swipe straight up
+    from three quarters of the way along the Air slider. The page scrolls, and the air jumps to 78, so the tally
+    is still 10 at 5:45. A bare slider does the same in Chromium. Should a valve ignore a swipe that scrolls?
