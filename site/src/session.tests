@@ -1,6 +1,6 @@
-import test_tabs { open_tab, wait }
+import test_tabs { BrowserTab, open_tab, wait }
 
-import ./potter { lit_kiln, set, text, time, unload, warm_up }
+import ./potter { lit_kiln, pass_until, set, text, time, unload, warm_up }
 
 with test_tabs
 
@@ -75,4 +75,52 @@ test "the clock stops for the last hour of gas, even if a shelf had been given u
   wait(5s)
   expect time(tab) == "15:00"
     and text(tab, ".reason").ends_with("the gas runs out first, in 60 min.")
+}
+
+// Presses Run, and says where the clock has got to after this many minutes' worth of waiting.
+fn run(tab: BrowserTab, minutes: Int) -> Text {
+  tab.click("Run")
+  wait(100ms * minutes + 50ms)
+  time(tab)
+}
+
+fn is_warning(tab: BrowserTab) -> Bool { text(tab, ".reminder").starts_with("Ease off the gas.") }
+
+test "the clock stops for a warning of cracks that returns" {
+  (turned_up_at, warned_at) = each(("0:10", "0:12"), ("0:05", "0:07"))
+  tab = lit_kiln()
+  set(tab, 45, 32)
+  expect run(tab, 30) == "0:01" and is_warning(tab)
+  set(tab, 30, 20)
+  pass_until(tab, turned_up_at)
+  expect not is_warning(tab)
+  set(tab, 45, 32)
+  expect run(tab, 30) == warned_at and is_warning(tab)
+}
+
+test "it stops for no warning of cracks when it isn't to pause for new advice" {
+  tab = lit_kiln()
+  tab.click("Pause for new advice")
+  set(tab, 45, 32)
+  expect run(tab, 1) == "0:01" and is_warning(tab)
+  set(tab, 30, 20)
+  wait(each(400ms, 900ms))
+  expect not is_warning(tab)
+  set(tab, 45, 32)
+  wait(3s)
+  expect is_warning(tab) and tab.is_visible("Pause")
+}
+
+test "it runs on through a warning of cracks that wavers for a minute" {
+  tab = lit_kiln()
+  set(tab, 41, 30)
+  expect run(tab, 30) == "0:01"
+  expect run(tab, 41) == "0:42" and is_warning(tab)
+  for is_back in [false, true, false, true] {
+    wait(100ms)
+    expect is_warning(tab) == is_back
+  }
+
+  wait(1400ms)
+  expect time(tab) == "1:00" and tab.is_visible("Pause")
 }
