@@ -93,12 +93,22 @@ pub fn shut_off() {
 }
 
 fn perform(step: Step) {
+  claim after on_screen.perform(_) returned _ { listen called }
+
   on_screen.perform(step)
   listen()
 }
 
 // The alarm hears every minute, even while the clock is stopped, so that old news can't ring it.
 fn listen() {
+  spec firing = (old on_screen.rehearsal).firing
+  claim if firing.is_lit() { Alarm.rings called }
+  claim before Alarm.rings(_, heard, minute) {
+    firing.advice() == heard and minute == firing.minute
+  }
+
+  claim if @pauses_for_news and Alarm.rings returned true { not @is_running }
+
   given = @advice else return
   if @alarm.rings(given, on_screen.rehearsal.firing.minute) and @pauses_for_news { pause() }
 }

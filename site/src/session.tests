@@ -1,4 +1,4 @@
-import test_tabs { BrowserTab, open_tab, wait }
+import test_tabs { BrowserTab, open_tab, role, wait }
 
 import ./potter { lit_kiln, pass_until, set, text, time, unload, warm_up }
 
@@ -123,4 +123,32 @@ test "it runs on through a warning of cracks that wavers for a minute" {
 
   wait(1400ms)
   expect time(tab) == "1:00" and tab.is_visible("Pause")
+}
+
+table Setting | gas: Int | air: Int {
+  gentle      | 30       | 20
+  wavering    | 41       | 30
+  brisk       | 45       | 32
+  fierce      | 66       | 58
+}
+
+type Spell = Int where 1 <= it <= 6
+type Spells = List<(Setting, Spell)> where it.size <= 4
+
+test "however the gas is worked, the clock never runs past a new warning of cracks" (
+  spells: Spells,
+) {
+  set_time_limit(120s)
+
+  tab = lit_kiln()
+  var minutes_without = 2
+  for (setting, minutes) in spells {
+    set(tab, setting.gas, setting.air)
+    for _ in 0..minutes {
+      _ = run(tab, 1)
+      if is_warning(tab) and minutes_without >= 2 { expect tab.is_visible("Run") }
+      minutes_without = if is_warning(tab) { 0 } else { minutes_without + 1 }
+      if tab.is_visible(role(:button, "Pause")) { tab.click("Pause") }
+    }
+  }
 }

@@ -31,16 +31,26 @@ pub fn Alarm.new() -> Alarm { Alarm { last_heard: Map() } }
 
 // Takes each minute's advice in turn, and says whether there's news in it.
 pub fn Alarm.rings(edit self, advice: Advice, minute: Int) -> Bool {
-  var is_news = false
-  for cue in cues(advice) {
-    if @last_heard.get(cue) is some(last) {
-      is_news = is_news or minute - last >= cue.quiet_minutes
-    } else {
-      is_news = true
-    }
+  // It remembers the last minute at which the potter was warned of cracks.
+  spec is_warned = advice.reminders.has(:too_fast)
+  spec last_warned = (old @last_heard).get(:too_fast)
+  claim @last_heard.get(:too_fast) == if is_warned { some(minute) } else { last_warned }
+
+  // That warning always rings, unless it was given in one of the last two minutes.
+  claim if is_warned and not (last_warned is some(last) and last >= minute - 2) { result }
+
+  heard = cues(advice)
+  is_news = heard.any(cue => @is_news(cue, minute))
+  for i, cue in heard {
+    invariant @last_heard.get(:too_fast) == if heard[..i].has(:too_fast) { some(minute) } else { last_warned }
 
     @last_heard[cue] = minute
   }
 
   is_news
+}
+
+fn Alarm.is_news(self, cue: Cue, minute: Int) -> Bool {
+  last = @last_heard.get(cue) else return true
+  minute - last >= cue.quiet_minutes
 }

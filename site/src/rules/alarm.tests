@@ -33,3 +33,16 @@ test "a stall rings while a look is being asked for, and not again once it's tak
 
   expect not alarm.rings(saying(:climb, reminders: [:stalled]), 50)
 }
+
+// It hears a minute's advice again whenever a valve is turned.
+test "a warning of cracks rings just when it wasn't given in the last two minutes" (
+  warnings: List<Bool>,
+) {
+  var alarm = Alarm()
+  for minute, is_warned in warnings {
+    given = saying(:climb, reminders: if is_warned { [:too_fast] } else { [] })
+    is_new = is_warned and not warnings[max(minute - 2, 0)..minute].has(true)
+    expect alarm.rings(given, minute) == is_new
+    expect not alarm.rings(given, minute)
+  }
+}
