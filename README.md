@@ -92,6 +92,13 @@ cooling. The rules about advice go by these, and either can be wrong. How wrong 
 - A request to look doesn't hide the warning of a stalled climb. Only the warning that the pots are
   about to crack hides either.
 
+**The clock never runs past a new warning of cracks,** while "Pause for new advice" is on.
+
+- The alarm hears the advice after every step. It rings for "Ease off the gas" unless it heard that in
+  one of the last two minutes, and a ring stops the clock.
+- Only tested: that a running clock takes one minute at a time, and none once it's stopped, and that a
+  warning that's gone for just one minute doesn't stop it.
+
 **A shelf comes out well exactly when it's mature, uncracked and not off color.**
 
 - Each is judged on its own glaze, and on all of its true heatwork, strain and minutes of reduction.
@@ -143,7 +150,7 @@ cooling. The rules about advice go by these, and either can be wrong. How wrong 
   what strains a pot, which cones and flame each built-in glaze needs, and the heatwork that a range
   stands for. `site/src/rules/heatwork.tests` holds that to the usual charted temperatures for cone 10.
 - **The rest of the advice** is only tested: which of several equally good times it picks, what counts
-  as a fast or a stalled climb, when it stops the clock, and which way to move the damper.
+  as a fast or a stalled climb, what else stops the clock, and which way to move the damper.
 - The proofs don't rule out a panic. Overflow, indexes and the ranges in a saved recording are checked
   as the page runs.
 - Those about the page rest on Stet's experimental model of vars and handlers. They cover handlers
@@ -195,7 +202,8 @@ So the warning came with a quarter of such shutoffs, and with 517 of the 545 tha
   A request to look doesn't hide the warning of a stalled climb.
 - "Never decreases" is about the true heat. A look may correct an estimate downward.
 - "No shutoff time suits" supposes that the present temperature is held.
-- Cracking stays, and its warning hides the other reminders.
+- Cracking stays, and its warning hides the other reminders. That warning is new advice whenever it
+  returns after two or more minutes in a row without it. A gap of one minute is only a wavering reading.
 - A cooled kiln that's within an hour of its aim, or past it, gets the usual advice. So it can still
   be told of hours to spare, though never of more than the gas would last.
 - **Color counts.** A shelf is reduced by 45 minutes of a reducing or smoky flame while it's truly at
@@ -229,6 +237,8 @@ So the warning came with a quarter of such shutoffs, and with 517 of the 545 tha
 
 - Only the top and bottom shelves have spyholes, so the two between are always inferred.
 - A look takes a minute, and chills that shelf by 3 °C.
+- "+10 min" always takes all ten, whatever advice comes meanwhile. After a reload or going back, any
+  advice that isn't on the screen counts as new.
 - The advised time is a third of the way through those that suit, to leave room for error. When
   shelves must suffer, it spoils the fewest, and in a tie takes the earlier time.
 - If the hold would be over an hour, the advice is to keep climbing. So it is if the gas would run

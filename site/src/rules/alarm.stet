@@ -1,13 +1,14 @@
 // Decides when the advice has changed enough to stop the clock for.
 import ./advice { Advice }
 
-// A cue is news again only once it has been gone for `quiet_minutes`. Otherwise a reading that
-// wavers by a degree would stop the clock over and over.
+// A cue is news again only when `quiet_minutes` have passed since it was last heard, so 3 means
+// after two minutes without it. Otherwise a reading that wavers by a degree would stop the clock
+// over and over.
 table Cue  | quiet_minutes: Int {
   hold     | 30
   shut_off | 2
   conflict | 30
-  too_fast | 15
+  too_fast | 3
   stalled  | 30
   look     | 2
   low_gas  | 30
@@ -42,7 +43,8 @@ pub fn Alarm.rings(edit self, advice: Advice, minute: Int) -> Bool {
   heard = cues(advice)
   is_news = heard.any(cue => @is_news(cue, minute))
   for i, cue in heard {
-    invariant @last_heard.get(:too_fast) == if heard[..i].has(:too_fast) { some(minute) } else { last_warned }
+    invariant @last_heard.get(:too_fast)
+      == if heard[..i].has(:too_fast) { some(minute) } else { last_warned }
 
     @last_heard[cue] = minute
   }
