@@ -1,5 +1,5 @@
 // Steps that the page tests share.
-import test_tabs { BrowserTab, css, open_tab, role }
+import test_tabs { BrowserTab, css, open_blank_tab, open_tab, role }
 
 // The usual load in the usual kiln, with the clock stopped at 0:00.
 pub fn lit_kiln() -> BrowserTab {
@@ -13,6 +13,15 @@ pub fn red_hot(kiln: Str) -> BrowserTab {
   tab = open_tab("/")
   tab.click(kiln)
   skip_ahead(tab)
+  tab
+}
+
+// The first screen, on a touch screen of this size.
+pub fn phone(width: Int, height: Int) -> BrowserTab {
+  tab = open_blank_tab()
+  tab.add_touch_screen()
+  tab.resize(width, height)
+  tab.visit("/")
   tab
 }
 

@@ -67,3 +67,54 @@ test "in a window of 1366 by 768, the clock, the valves and the tally show witho
   expect text(tab, ".atmosphere strong") == "Reducing"
   expect_in_view(tab, F64(height))
 }
+
+// On a phone, where the valves are in the middle of the screen and the advice is below it.
+fn reducing_at_ten_past_five() -> BrowserTab {
+  tab = potter.phone(390, 664)
+  skip_ahead(tab)
+  set(tab, 66, 50)
+  pass_until(tab, "5:10")
+  tab
+}
+
+// Puts a finger three quarters of the way along a slider, and moves it to each of these offsets
+// from there in turn.
+fn stroke(tab: BrowserTab, slider: Str, path: [(F64, F64)]) {
+  start = tab.bounding_box(slider)
+  (x, y) = (0.75 * start.width, start.height / 2.0)
+  tab.finger_down(slider, x, y)
+  for (right, down) in path {
+    tab.finger_move(slider, x + right, y + down + start.y - tab.bounding_box(slider).y)
+  }
+}
+
+test "a swipe up from a valve scrolls the page, and leaves the valve alone" {
+  set_time_limit(120s)
+
+  (valve, is_running) = (each("Gas", "Air", "Damper"), each(false, true))
+  tab = reducing_at_ten_past_five()
+  before = tab.bounding_box(valve).y
+  if is_running { tab.click("Run") }
+  stroke(tab, valve, [(0.0, -150.0)])
+  wait(1s)
+  tab.finger_up()
+  if is_running { tab.click("Pause") }
+  expect tab.bounding_box(valve).y < before - 100.0
+  expect text(tab, ".opening") == "66% | 50% | 50%"
+  expect ["Gas", "Air", "Damper"].map(it => tab.value(it)) == ["66", "50", "50"]
+  pass_until(tab, "5:45")
+  expect text(tab, ".tally .minutes") == "45 min"
+}
+
+test "a tap sets a valve, and so does a sideways drag, as it goes" {
+  set_time_limit(120s)
+
+  tab = reducing_at_ten_past_five()
+  stroke(tab, "Air", [])
+  tab.finger_up()
+  expect text(tab, ".opening") == "66% | 77% | 50%"
+  stroke(tab, "Air", [(tab.bounding_box("Air").width / 4.0, 0.0)])
+  expect text(tab, ".opening") == "66% | 100% | 50%"
+  tab.finger_up()
+  expect text(tab, ".opening") == "66% | 100% | 50%"
+}
