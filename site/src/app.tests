@@ -1,3 +1,4 @@
+import random
 import test_tabs { css, open_tab, wait }
 
 import ./potter { lit_kiln, pass, set, text, time, warm_up }
@@ -94,6 +95,37 @@ test "on a phone, a firing opens at the top of the page, with the clock in reach
   expect tab.bounding_box(css(".masthead")).y == 0.0
   clock = tab.bounding_box(css(".timekeeper"))
   expect (clock.y + clock.height).is_near(740.0, 1.0) and clock.width <= 360.0
+}
+
+// Each swipe may wander sideways at first, and then slants up or down, whichever way there's room
+// to scroll. The bookmark has the firing's recording, so it would show even a turn that was put
+// back.
+test "a swipe that scrolls changes nothing, whichever control it starts on" {
+  set_time_limit(4m)
+
+  tab = potter.phone(390, 664)
+  potter.skip_ahead(tab)
+  if each(true, false) { potter.unload(tab) }
+  (shown, saved) = (text(tab, "main"), tab.stored(:session, "bookmark"))
+  controls = css("main input, main button")
+  var rng = random.new(1)
+  for i in 0..tab.count(controls) {
+    for _ in 0..6 {
+      potter.scroll(tab, tab.bounding_boxes(controls)[i].y - 300.0)
+      (box, top) = (tab.bounding_boxes(controls)[i], potter.scrolled(tab))
+      down = F64(rng.between(40, 150)) * (if top > 300.0 { 1.0 } else { -1.0 })
+      path = [(F64(rng.between(-12, 12)), 0.0), (down * (rng.float() - 0.5) * 0.6, down)]
+      potter.stroke(
+        tab,
+        box.x + box.width * (0.2 + 0.6 * rng.float()),
+        box.y + box.height / 2.0,
+        path,
+      )
+      tab.finger_up()
+      expect potter.scrolled(tab) != top
+      expect text(tab, "main") == shown and tab.stored(:session, "bookmark") == saved
+    }
+  }
 }
 
 test "random clicking never breaks the page" {

@@ -116,3 +116,14 @@ pub fn set_my_kiln(tab: BrowserTab, gap: Str, error: Str) {
   tab.type("How many °C high the thermometer reads", error)
   tab.click("Save")
 }
+
+// Puts a finger on this point of the screen, and moves it to each of these offsets from there in
+// turn. It's left down.
+pub fn stroke(tab: BrowserTab, x: F64, y: F64, path: [(F64, F64)]) {
+  tab.finger_down(css("body"), x, y + scrolled(tab))
+  for (right, down) in path { tab.finger_move(css("body"), x + right, y + down + scrolled(tab)) }
+}
+
+pub fn scrolled(tab: BrowserTab) -> F64 { -tab.bounding_box(css("body")).y }
+
+pub fn scroll(tab: BrowserTab, down: F64) { tab.scroll_by(css("body"), 0.0, down) }

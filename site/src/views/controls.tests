@@ -77,15 +77,10 @@ fn reducing_at_ten_past_five() -> BrowserTab {
   tab
 }
 
-// Puts a finger three quarters of the way along a slider, and moves it to each of these offsets
-// from there in turn.
-fn stroke(tab: BrowserTab, slider: Str, path: [(F64, F64)]) {
-  start = tab.bounding_box(slider)
-  (x, y) = (0.75 * start.width, start.height / 2.0)
-  tab.finger_down(slider, x, y)
-  for (right, down) in path {
-    tab.finger_move(slider, x + right, y + down + start.y - tab.bounding_box(slider).y)
-  }
+// It starts three quarters of the way along the valve.
+fn stroke(tab: BrowserTab, valve: Str, path: [(F64, F64)]) {
+  box = tab.bounding_box(valve)
+  potter.stroke(tab, box.x + 0.75 * box.width, box.y + box.height / 2.0, path)
 }
 
 test "a swipe up from a valve scrolls the page, and leaves the valve alone" {
