@@ -121,6 +121,12 @@ cooling. The rules about advice go by these, and either can be wrong. How wrong 
 - Asking stops the clock. Neither asking nor answering no changes the firing, or starts the clock.
 - Only tested: that no key reaches the kiln while it's asking.
 
+**Scrolling never changes a firing.**
+
+- Only tested, with Chromium's emulation of a finger and not on a phone. Drawn swipes start on every
+  slider and button of the console and the results.
+- Only tried by hand: a finger that stops a gliding page, since a test's page doesn't glide.
+
 **A firing keeps the glazes and kiln that it was lit with.**
 
 - The firing on the screen is always the replay of its recording, which holds a copy of them. Nothing
@@ -221,6 +227,8 @@ So the warning came with a quarter of such shutoffs, and with 517 of the 545 tha
   plain "Mature". It calls the shutoff early only when the console advises going on. It fits a phone.
   Nothing is asked when the gas runs out.
 - **Asking changes nothing** but to stop the clock, which stays stopped after "Keep firing" or Escape.
+- **A swipe that scrolls the page** leaves the valves alone, even while the clock runs. A tap or a sideways
+  drag sets one.
 - **My glazes.** The browser keeps up to 20. Each has a name of 1 to 24 characters once trimmed, unlike
   any other glaze's whatever the case, a first cone and a higher last one from 5 to 13, a flame and a
   color. Anything else is refused with a reason, and the typing is kept. Both spyholes gain cone 5, 7
@@ -251,6 +259,8 @@ So the warning came with a quarter of such shutoffs, and with 517 of the 545 tha
 - The question before a shutoff knows no more than the console does, or it would be a free look at
   every shelf. So the unloading can differ from it, and it says so. It takes heatwork from the estimates,
   with the advice's allowance for cooling, color from the tally, and cracks from the thermometer's climb.
+- A finger sets a slider when it lifts, or once it has gone 20 pixels sideways. One that lands to stop a
+  gliding page isn't a tap. The slider for going back works in the same way.
 - A name's characters are counted as they're seen, so an accented letter is one however it was typed.
 - A renamed glaze is still the same glaze. One that's deleted and added again is a new one.
 - Deleting a glaze asks first. If two tabs change one, the later save wins, so saving an edit brings back

@@ -121,7 +121,9 @@ pub fn set_my_kiln(tab: BrowserTab, gap: Str, error: Str) {
 // turn. It's left down.
 pub fn stroke(tab: BrowserTab, x: F64, y: F64, path: [(F64, F64)]) {
   tab.finger_down(css("body"), x, y + scrolled(tab))
-  for (right, down) in path { tab.finger_move(css("body"), x + right, y + down + scrolled(tab)) }
+  for (right, down) in path {
+    tab.finger_move(css("body"), x + right, y + down + scrolled(tab))
+  }
 }
 
 pub fn scrolled(tab: BrowserTab) -> F64 { -tab.bounding_box(css("body")).y }

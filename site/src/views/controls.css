@@ -4,7 +4,7 @@
 
 .valves { display: grid; gap: 0.1rem; margin: 0; padding: 0; border: 0 }
 .valve, .atmosphere { display: grid; grid-template-columns: 4.8rem 1fr 2.6rem; align-items: center; gap: 0.2rem 0.5rem }
-.valve input { width: 100%; height: 1.75rem; min-height: 0; margin: 0 }
+.valve :global(input) { width: 100%; height: 1.75rem; min-height: 0; margin: 0 }
 .opening { text-align: end; font-family: var(--font-figures) }
 
 .atmosphere { margin-top: 0.3rem }

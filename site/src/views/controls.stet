@@ -4,6 +4,7 @@ import icons { Icon }
 import ../rules/burners { Burners, Percent }
 import ../rules/kiln
 import ../session { Speed }
+import ./slider { Slider }
 import ./words
 
 pub view Thermometer() {
@@ -56,7 +57,7 @@ pub view Tally() {
 view Valve(name: Str, open: Percent, on.turn: Percent) {
   <div class="valve">
     <span>{name}</span>
-    <input type="range" aria-label={name} min="0" max="100" value={open} on.input={on.turn(value)}/>
+    <Slider aria-label={name} max="100" at={open} on.slide={on.turn(value)}/>
     <span class="opening">"{open}%"</span>
   </div>
 }

@@ -113,3 +113,38 @@ test "a tap sets a valve, and so does a sideways drag, as it goes" {
   tab.finger_up()
   expect text(tab, ".opening") == "66% | 100% | 50%"
 }
+
+test "a short drag sets a valve as it ends, and a touch that's interrupted doesn't" {
+  set_time_limit(120s)
+
+  tab = reducing_at_ten_past_five()
+  stroke(tab, "Air", [])
+  tab.cancel_touch()
+  expect text(tab, ".opening") == "66% | 50% | 50%" and tab.value("Air") == "50"
+  stroke(tab, "Air", [(18.0, 0.0)])
+  tab.finger_up()
+  expect text(tab, ".opening") == "66% | 87% | 50%"
+}
+
+test "after a swipe, the keys, the mouse and a tap all still work the valve" {
+  set_time_limit(120s)
+
+  tab = reducing_at_ten_past_five()
+  stroke(tab, "Air", [(0.0, -100.0)])
+  expect tab.value("Air") == "50"
+  tab.finger_up()
+  tab.press_in("Air", "right")
+  expect text(tab, ".opening") == "66% | 51% | 50%"
+
+  // The mouse turns it as soon as it's pressed, and goes on doing so however it strays.
+  width = tab.bounding_box("Air").width
+  tab.point_at("Air", 0.75 * width, 10.0)
+  tab.pointer_down()
+  expect text(tab, ".opening") == "66% | 77% | 50%"
+  tab.point_at("Air", 0.5 * width, -100.0)
+  expect text(tab, ".opening") == "66% | 50% | 50%"
+  tab.pointer_up()
+  stroke(tab, "Air", [])
+  tab.finger_up()
+  expect text(tab, ".opening") == "66% | 77% | 50%"
+}

@@ -1,5 +1,5 @@
 .again { display: grid; gap: 0.5rem }
-.again input { width: 100% }
+.again :global(input) { width: 100% }
 
 header h2 { margin: 0.1rem 0 0.5rem; outline: 0; font: 600 1.8rem/1.2 var(--font-heading) }
 ul { display: grid; gap: 0.45rem; margin: 0; padding: 0; list-style: none }

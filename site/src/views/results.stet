@@ -9,6 +9,7 @@ import ./cutaway { Cutaway }
 import ./gauges
 import ./hindsight { Hindsight }
 import ./pots
+import ./slider { Slider }
 import ./words
 
 pub view ResultsScreen(found: Unloading) {
@@ -45,13 +46,12 @@ view TryAgain(shut_off_at: Int) {
 
   <div class="again panel">
     <h2 class="eyebrow">"What if you’d done it differently?"</h2>
-    <input
-      type="range"
+    <Slider
       aria-label="Time to go back to"
       aria-valuetext={words.clock(@minute)}
-      min="0"
       max={min(shut_off_at, burners.longest_burn - 1)}
-      value={edit @minute}
+      at={@minute}
+      on.slide={@minute = value}
     />
     <div class="row">
       <button class="primary" on.click={session.go_back_to(@minute)}>
