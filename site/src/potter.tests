@@ -1,5 +1,5 @@
 // Steps that the page tests share.
-import test_tabs { BrowserTab, css, open_blank_tab, open_tab, role }
+import test_tabs { BrowserTab, css, open_blank_tab, open_tab, role, wait }
 
 // The usual load in the usual kiln, with the clock stopped at 0:00.
 pub fn lit_kiln() -> BrowserTab {
@@ -39,6 +39,13 @@ pub fn set(tab: BrowserTab, gas: Int, air: Int, damper: Int = 50) {
 pub fn pass(tab: BrowserTab, minutes: Int) {
   for _ in 0..minutes / 10 { tab.click("+10 min") }
   for _ in 0..minutes % 10 { tab.click("+1 min") }
+}
+
+// Presses Run, and says where the clock has got to after this many minutes' worth of waiting.
+pub fn run(tab: BrowserTab, minutes: Int) -> Text {
+  tab.click("Run")
+  wait(100ms * minutes + 50ms)
+  time(tab)
 }
 
 // Lets the clock reach a time such as "8:26".

@@ -1,6 +1,6 @@
 import test_tabs { BrowserTab, open_tab, role, wait }
 
-import ./potter { lit_kiln, pass_until, set, text, time, unload, warm_up }
+import ./potter { lit_kiln, pass_until, run, set, text, time, unload, warm_up }
 
 with test_tabs
 
@@ -75,13 +75,6 @@ test "the clock stops for the last hour of gas, even if a shelf had been given u
   wait(5s)
   expect time(tab) == "15:00"
     and text(tab, ".reason").ends_with("the gas runs out first, in 60 min.")
-}
-
-// Presses Run, and says where the clock has got to after this many minutes' worth of waiting.
-fn run(tab: BrowserTab, minutes: Int) -> Text {
-  tab.click("Run")
-  wait(100ms * minutes + 50ms)
-  time(tab)
 }
 
 fn is_warning(tab: BrowserTab) -> Bool { text(tab, ".reminder").starts_with("Ease off the gas.") }

@@ -2,7 +2,7 @@ import random
 import test_tabs { BrowserTab, css, open_tab, wait }
 
 import ../potter {
-  light, lit_kiln, pass, pass_until, red_hot, set, text, time, unload, verdicts, warm_up,
+  light, lit_kiln, pass, pass_until, red_hot, run, set, text, time, unload, verdicts, warm_up,
 }
 import ../rules/burners { Burners, Percent }
 import ../rules/glazes { Glaze, Load }
@@ -408,4 +408,48 @@ test "the clock stops for an hourly look" with test_tabs {
   tab.click("Run")
   wait(20s)
   expect time(tab) == "6:23" and asked_for(tab) == "top and bottom"
+}
+
+fn says_cracked(tab: BrowserTab) -> Bool {
+  text(tab, ".advice").contains("The pots have probably cracked")
+}
+
+fn says_safe(tab: BrowserTab) -> Bool { text(tab, ".advice").contains("safe") }
+
+test "the advice says that the pots have probably cracked, and stops the clock once for it"
+    with test_tabs {
+  tab = lit_kiln()
+  set(tab, 66, 58)
+  expect run(tab, 30) == "0:01"
+  expect run(tab, 18) == "0:19" and not says_cracked(tab)
+  wait(5s)
+  expect time(tab) == "0:20" and says_cracked(tab)
+  expect text(tab, ".reminder").starts_with("Ease off the gas.")
+  expect run(tab, 70) == "1:30" and tab.is_visible("Pause")
+  expect says_cracked(tab) and not says_safe(tab)
+  tab.reload()
+  expect time(tab) == "1:30" and says_cracked(tab) and not says_safe(tab)
+  expect run(tab, 10) == "1:40"
+  tab.click("Pause")
+  pass_until(tab, "6:40")
+  expect text(tab, ".advice h2") == "Shut off now" and says_cracked(tab)
+  expect text(tab, ".reason").starts_with("That suits every shelf")
+}
+
+test "easing off a minute sooner saves the pots, and the advice says which it was" with test_tabs {
+  set_time_limit(120s)
+
+  (eased_at, is_cracked, verdict) = each((19, false, "Underfired"), (20, true, "Cracked"))
+  tab = lit_kiln()
+  set(tab, 66, 58)
+  for minute in 1..=240 {
+    pass(tab, 1)
+    expect says_cracked(tab) == (is_cracked and minute >= 20)
+    if minute == eased_at { set(tab, 30, 20) }
+    if minute == 120 { set(tab, 45, 32) }
+  }
+
+  expect text(tab, ".advice").contains("The pots are safe now") == not is_cracked
+  unload(tab)
+  expect verdicts(tab) == List<Text>.filled(4, verdict)
 }
