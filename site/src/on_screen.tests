@@ -24,6 +24,13 @@ type Presses = List<Press> where it.size <= 12
 data Saved { script: Script, screen: Text }
 Saved is Json
 
+fn reopened(script: Script) -> BrowserTab {
+  tab = open_tab("/")
+  tab.store(:session, "bookmark", json.encode(Saved { script, screen: "firing" }))
+  tab.reload()
+  tab
+}
+
 // Does the same on the page and to a firing that the page has never touched.
 fn press_on_both(tab: BrowserTab, edit model: Firing, press: Press) {
   match press {
@@ -93,9 +100,7 @@ test "whatever is pressed, the page shows the firing that those presses make" (
 
   steps = script.to_red_heat + [:adjust(Burners { gas: 66, air: 58, damper: 50 }), :wait(190)]
   start = Script { setup: Setup { model: :borrowed, seed, load: glazes.picked(picks) }, steps }
-  tab = open_tab("/")
-  tab.store(:session, "bookmark", json.encode(Saved { script: start, screen: "firing" }))
-  tab.reload()
+  tab = reopened(start)
   var model = start.replay()
   for press in presses {
     press_on_both(tab, edit model, press)
@@ -110,4 +115,29 @@ test "whatever is pressed, the page shows the firing that those presses make" (
     == found.outcomes.map(it => "{words.verdict(it.finish, it.glaze)} · {words.cone(it.heat)}")
   saved = json.decode<Saved>(tab.stored(:session, "bookmark") else "")
   expect saved.script.replay() == model
+}
+
+// These can crack the pots or not, and can end where the tip would call them safe. None is long
+// enough for one press to shut off.
+type Gas = Int where 25 <= it <= 65
+type Spell = Int where 1 <= it <= 120
+
+test "whatever the start, the advice speaks of cracks just when the question lists them" (
+  seed: Int,
+  spells: [(Gas, Spell); 3],
+) with test_tabs {
+  set_time_limit(120s)
+
+  var start = Script { setup: Setup { model: :borrowed, seed } }
+  for (gas, minutes) in spells {
+    start.add(:adjust(Burners { gas, air: gas - 10, damper: 50 }))
+    start.add(:wait(minutes))
+  }
+
+  tab = reopened(start)
+  said = text(tab, ".advice")
+  tab.click("Shut off")
+  is_listed = text(tab, ".expected").contains("Cracked")
+  expect said.contains("The pots have probably cracked") == is_listed
+  if is_listed { expect not said.contains("safe") }
 }
