@@ -96,8 +96,15 @@ cooling. The rules about advice go by these, and either can be wrong. How wrong 
 
 - The alarm hears the advice after every step. It rings for "Ease off the gas" unless it heard that in
   one of the last two minutes, and a ring stops the clock.
+- It rings too the first time that it hears that the pots have probably cracked.
 - Only tested: that a running clock takes one minute at a time, and none once it's stopped, and that a
   warning that's gone for just one minute doesn't stop it.
+
+**The advice says that the pots have probably cracked exactly when the question would list them so.**
+
+- That holds whenever the gas is on. Both go by the same count of minutes in which the thermometer
+  climbed too fast.
+- Only tested: that count, that it stops the clock just once, and that the pots aren't then called safe.
 
 **A shelf comes out well exactly when it's mature, uncracked and not off color.**
 
@@ -210,6 +217,9 @@ So the warning came with a quarter of such shutoffs, and with 517 of the 545 tha
 - "No shutoff time suits" supposes that the present temperature is held.
 - Cracking stays, and its warning hides the other reminders. That warning is new advice whenever it
   returns after two or more minutes in a row without it. A gap of one minute is only a wavering reading.
+- **Pots that have probably cracked.** The advice says so from the minute that the question would list
+  "Cracked" until the shutoff. That shows beside any reminder, and it then never calls the pots safe.
+  It's new advice once, and doesn't change the headline, the advised time or the shelves named.
 - A cooled kiln that's within an hour of its aim, or past it, gets the usual advice. So it can still
   be told of hours to spare, though never of more than the gas would last.
 - **Color counts.** A shelf is reduced by 45 minutes of a reducing or smoky flame while it's truly at
@@ -275,7 +285,7 @@ So the warning came with a quarter of such shutoffs, and with 517 of the 545 tha
 | In site/src | |
 |-|-|
 | rules/kiln, burners, heatwork, cones | What really happens |
-| rules/notebook, estimate, shutoff, advice, alarm, preview | What the console knows and advises |
+| rules/notebook, estimate, shutoff, cracks, advice, alarm, preview | What the console knows and advises |
 | rules/glazes, recipes, setup | What can be loaded, and in which kiln |
 | rules/firing, script, rehearsal, unloading | One firing, its record and its result |
 | on_screen, session, resume, logbook, studio, keys | The page's state |

@@ -45,8 +45,13 @@ test "the clock stops itself for new advice, but only once" {
   wait(5s)
   expect time(tab) == "0:01" and text(tab, ".reminder").starts_with("Ease off")
   tab.click("Run")
+  wait(5s)
+
+  // The warning has stood all along, and the next news is that the pots have cracked.
+  expect time(tab) == "0:20" and tab.count(css(".cracks")) == 1
+  tab.click("Run")
   wait(2050ms)
-  expect time(tab) == "0:21"
+  expect time(tab) == "0:40" and text(tab, ".reminder").starts_with("Ease off")
 }
 
 test "a fast clock doesn't run past the shutoff" {

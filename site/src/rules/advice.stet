@@ -1,6 +1,7 @@
 // What the console tells the potter. It's given the notebook and the load, and never the kiln or
 // its settings.
 import ./burners
+import ./cracks
 import ./estimate { Estimate }
 import ./glazes { Fate, Glaze, Load }
 import ./heatwork
@@ -36,6 +37,8 @@ pub data Advice {
   gas_left: Size,
   // The shutoff has been brought forward, since the load is done and the kiln has cooled.
   is_for_cooled_kiln: Bool = false,
+  // The pots have probably cracked. The rest of the advice takes no account of that.
+  is_cracked: Bool = false,
 }
 
 // At this temperature, the gas will run out within the hour, before every shelf is ready.
@@ -182,6 +185,9 @@ pub fn advise(notebook: Notebook, load: Load) -> Advice {
     result.reminders.has(:stalled) == (result.action == :climb and has_stalled(notebook))
   }
 
+  // It says that the pots have cracked after 20 minutes of strain, whatever else it says.
+  claim result.is_cracked == (cracks.strained_minutes(notebook.readings()) >= 20)
+
   // It never keeps the gas on when every shelf is already thought to be overfired.
   claim if every shelf: Shelf { expected(notebook, load, shelf, 0) == :overfired } {
     result.action == :shut_off
@@ -224,6 +230,7 @@ pub fn advise(notebook: Notebook, load: Load) -> Advice {
     reminders: reminders(notebook, action),
     gas_left,
     is_for_cooled_kiln,
+    is_cracked: cracks.are_likely(notebook),
   }
 }
 

@@ -9,6 +9,7 @@ table Cue  | quiet_minutes: Int {
   shut_off | 2
   conflict | 30
   too_fast | 3
+  cracked  | 30
   stalled  | 30
   look     | 2
   low_gas  | 30
@@ -20,6 +21,7 @@ fn cues(advice: Advice) -> List<Cue> {
     :shut_off => advice.action == :shut_off
     :conflict => not advice.plan.suits_all()
     :too_fast => advice.reminders.has(:too_fast)
+    :cracked => advice.is_cracked
     :stalled => advice.reminders.has(:stalled)
     :look => not advice.looks().is_empty()
     :low_gas => advice.is_short_of_gas()
@@ -39,6 +41,9 @@ pub fn Alarm.rings(edit self, advice: Advice, minute: Int) -> Bool {
 
   // That warning always rings, unless it was given in one of the last two minutes.
   claim if is_warned and not (last_warned is some(last) and last >= minute - 2) { result }
+
+  // So does the first word that the pots have cracked.
+  claim if advice.is_cracked and not (old @last_heard).has(:cracked) { result }
 
   heard = cues(advice)
   is_news = heard.any(cue => @is_news(cue, minute))

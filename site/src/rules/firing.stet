@@ -138,6 +138,13 @@ pub fn Firing.preview(self) -> Preview {
   preview.foresee(@notebook, @setup.load, @tally)
 }
 
+// While the gas is on, the question has no news of cracks that the advice has kept back.
+pub proof fn the_advice_and_the_question_agree_on_cracks(firing: Firing) {
+  claim if firing.advice() is some(given) {
+    every prospect in firing.preview().prospects { prospect.finish.is_cracked == given.is_cracked }
+  }
+}
+
 pub fn Firing.adjust(edit self, burners: Burners) {
   claim identical(self, (old self).adjusted(burners))
 

@@ -1,8 +1,8 @@
 // What the console expects at unloading, if the gas goes off now. It's given the notebook, the load
 // and the tally, and never the kiln, so it tells the potter nothing that only a look should.
 import ./advice { Advice }
+import ./cracks
 import ./glazes { Glaze, Load }
-import ./kiln { fragile_below_celsius, safe_degrees_an_hour }
 import ./notebook { Notebook }
 import ./shelves { Shelf }
 import ./unloading { Finish }
@@ -33,11 +33,11 @@ pub fn foresee(notebook: Notebook, load: Load, tally: Int) -> Preview {
       and found.glaze == load[Int(shelf)]
       and found.finish.fate == advice.expected(notebook, load, shelf, 0)
       and found.finish.is_reduced == (tally >= 45)
-      and found.finish.is_cracked == (strained_minutes(notebook.readings()) >= 20)
+      and found.finish.is_cracked == (cracks.strained_minutes(notebook.readings()) >= 20)
   }
 
   is_reduced = tally >= unloading.minutes_to_color
-  is_cracked = strained_minutes(notebook.readings()) >= unloading.minutes_to_crack
+  is_cracked = cracks.are_likely(notebook)
   Preview {
     prospects: [
       prospect(notebook, load, :top, is_reduced, is_cracked),
@@ -58,24 +58,6 @@ fn prospect(
   glaze = load[Int(shelf)]
   fate = glaze.fate(advice.outlook(notebook.estimate, shelf, glaze).heat)
   Prospect { shelf, glaze, finish: Finish { fate, is_reduced, is_cracked } }
-}
-
-// How long the thermometer has shown raw clay climbing too fast.
-fn strained_minutes(readings: [Int]) -> Int {
-  var strained = 0
-  for minute in 1..readings.size {
-    if readings[minute - 1] >= fragile_below_celsius { continue }
-
-    // Readings are whole degrees, so a minute that seems to be just at the limit could be on either
-    // side of it. The last five settle that.
-    is_at_limit = (readings[minute] - readings[minute - 1]) * 60 == safe_degrees_an_hour
-    span = if is_at_limit { min(5, minute) } else { 1 }
-    if (readings[minute] - readings[minute - span]) * 60 > safe_degrees_an_hour * span {
-      strained += 1
-    }
-  }
-
-  strained
 }
 
 // Two kilns that have shown the console the same get the same question, whatever is inside them.

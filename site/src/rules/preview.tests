@@ -23,17 +23,6 @@ fn reduced_until(setup: Setup, minute: Int) -> Firing {
   Script { setup, steps }.replay()
 }
 
-test strained_minutes {
-  [20]                     => 0
-  [20, 25, 30, 35]         => 0
-  [20, 26, 32, 36]         => 2
-  [20, 26, 31, 36, 41, 46] => 5
-  [20, 40, 44, 48]         => 1
-  [590, 599, 608, 617]     => 2
-  [594, 600, 606]          => 1
-  [650, 590, 596]          => 1
-}
-
 test "it counts the heatwork that cooling will add" {
   firing = reduced_until(Setup { load: [:tenmoku, :shino, :shino, :shino] }, 8 * 60 + 36)
   expect Glaze.tenmoku.fate(firing.notebook.estimate.heat(:top)) == :underfired

@@ -14,7 +14,7 @@ p { margin: 0 }
 .tip { background: #ffffff0a; color: var(--muted-foreground) }
 .reminder { background: #ffb4541c; color: #ffd9a3 }
 .close-call { background: #f2d95c1a; color: #f4e6a1 }
-.conflict { background: #ff8a7520; color: #ffc2b6 }
+.conflict, .cracks { background: #ff8a7520; color: #ffc2b6 }
 
 @media (max-width: 36rem) {
   header { flex-direction: column; gap: 0.5rem }

@@ -2,7 +2,7 @@
 import icons { Icon }
 
 import ../logbook
-import ../rules/advice { Action, Advice, Reminder }
+import ../rules/advice { Advice, Reminder }
 import ../rules/heatwork
 import ../rules/kiln
 import ../rules/notebook { Notebook }
@@ -30,6 +30,15 @@ view Lit(given: Advice) {
     <ShutOffButton is_advised={given.action == :shut_off}/>
   </header>
   <div class="notices" aria-live="polite">
+    if given.is_cracked {
+      <p class="notice cracks">
+        <Icon name={icons.triangle_alert}/>
+        <span>
+          "The pots have probably cracked, from climbing too fast while the clay was raw. "
+          "The advice on when to shut off is only about heatwork."
+        </span>
+      </p>
+    }
     if not given.plan.suits_all() {
       <p class="notice conflict">
         <Icon name={icons.triangle_alert}/>
@@ -45,7 +54,7 @@ view Lit(given: Advice) {
     for i, reminder in given.reminders key i { <Remind reminder={reminder}/> }
     if given.reminders.is_empty()
         and given.plan.suits_all()
-        and tip(given.action, @notebook.estimate.reading) is some(said) {
+        and tip(given, @notebook.estimate.reading) is some(said) {
       <p class="notice tip">
         <Icon name={icons.lightbulb}/>
         <span>{said}</span>
@@ -102,9 +111,9 @@ view Cooling() {
 }
 
 // What an old hand would say at this stage of a firing.
-fn tip(action: Action, reading: Int) -> Text? {
-  if action == :shut_off { return "The pots will gain a little more as the kiln cools." }
-  if action == :hold {
+fn tip(given: Advice, reading: Int) -> Text? {
+  if given.action == :shut_off { return "The pots will gain a little more as the kiln cools." }
+  if given.action == :hold {
     return "To hold, trim the gas and the air until the thermometer is level."
   }
 
@@ -112,7 +121,10 @@ fn tip(action: Action, reading: Int) -> Text? {
     return "Go gently while the clay is raw. Add a little gas and air as the climb slows."
   }
 
-  if reading < kiln.coloring_celsius { return "The pots are safe now, so you can turn up the gas." }
+  if reading < kiln.coloring_celsius and not given.is_cracked {
+    return "The pots are safe now, so you can turn up the gas."
+  }
+
   none
 }
 
