@@ -18,3 +18,15 @@ test "the log draws the readings, a spell of reduction and a look" with test_tab
   expect tab.attribute(css("rect.spell"), "width") == "5"
   expect tab.texts(css(".hour")) == ["0:00", "2:00", "4:00", "6:00", "8:00", "10:00"]
 }
+
+test "on a phone, the whole log and its times can be scrolled clear of the clock" with test_tabs {
+  set_time_limit(120s)
+
+  tab = potter.phone(each(320, 360, 375, 390, 412), 844)
+  potter.skip_ahead(tab)
+  potter.scroll(tab, 9999.0)
+  clock = tab.bounding_box(css(".timekeeper"))
+  for box in tab.bounding_boxes(css(`[aria-label="Firing log"], .hour`)) {
+    expect box.y >= 0.0 and box.y + box.height <= clock.y
+  }
+}
