@@ -102,6 +102,25 @@ test "on a phone, a firing opens at the top of the page, with the clock in reach
   expect (clock.y + clock.height).is_near(740.0, 1.0) and clock.width <= 360.0
 }
 
+// The bar is fixed at the foot of any window up to 1120 wide, and its rows wrap differently in
+// each.
+test "at any width from 320, everything can be scrolled clear of the clock, which shows whole" {
+  set_time_limit(4m)
+
+  (is_touch, height) = (each(true, false), each(844, 360))
+  tab = if is_touch { potter.phone(320, height) } else { open_tab("/") }
+  potter.skip_ahead(tab)
+  for width in 320..=1120 by 20 {
+    tab.resize(width, height)
+    potter.scroll(tab, 9999.0)
+    (screen, clock) = (tab.bounding_box(css("main")), tab.bounding_box(css(".timekeeper")))
+    expect screen.y + screen.height <= clock.y
+    for part in tab.bounding_boxes(css(".timekeeper > *")) {
+      expect part.y >= clock.y and part.y + part.height <= F64(height)
+    }
+  }
+}
+
 // Each swipe may wander sideways at first, and then slants up or down, whichever way there's room
 // to scroll. The bookmark has the firing's recording, so it would show even a turn that was put
 // back.
