@@ -239,6 +239,7 @@ So the warning came with a quarter of such shutoffs, and with 517 of the 545 tha
 - **Asking changes nothing** but to stop the clock, which stays stopped after "Keep firing" or Escape.
 - **A swipe that scrolls the page** leaves the valves alone, even while the clock runs. A tap or a sideways
   drag sets one.
+- On any screen from 320 wide, everything can be scrolled clear of the clock's bar.
 - **My glazes.** The browser keeps up to 20. Each has a name of 1 to 24 characters once trimmed, unlike
   any other glaze's whatever the case, a first cone and a higher last one from 5 to 13, a flame and a
   color. Anything else is refused with a reason, and the typing is kept. Both spyholes gain cone 5, 7

@@ -46,8 +46,13 @@ dialog p { overflow-wrap: anywhere }
 
 /* This leaves room for the clock, which moves to the foot of a small window. */
 @media (max-width: 70rem) {
-  .page { padding: 0 0.75rem 7rem }
-  html { scroll-padding-bottom: 7rem }
+  html { --clock-room: 7rem; scroll-padding-bottom: var(--clock-room) }
+  .page { padding: 0 0.75rem var(--clock-room) }
+}
+
+/* On a phone, it can take three rows. */
+@media (max-width: 36rem) {
+  html { --clock-room: 9.5rem }
 }
 
 @media (max-width: 60rem) {

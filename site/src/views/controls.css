@@ -36,8 +36,9 @@
 .segmented button { text-transform: capitalize }
 .auto-pause { margin-inline-start: 0.3rem; font-size: 0.85rem; font-weight: 400 }
 
-/* On a small screen the page scrolls, so the clock stays under the thumb. */
+/* On a small screen the page scrolls, so the clock stays under the thumb. It never grows past the
+   room that the page leaves for it, so under very large text it scrolls instead. */
 @media (max-width: 70rem) {
-  .timekeeper { position: fixed; inset: auto 0 0; z-index: 1; justify-content: center; gap: 0.4rem; padding: 0.5rem; border-top: 1px solid var(--rule); background: var(--panel) }
+  .timekeeper { position: fixed; inset: auto 0 0; z-index: 1; max-height: var(--clock-room); overflow-y: auto; justify-content: center; gap: 0.4rem; padding: 0.5rem; border-top: 1px solid var(--rule); background: var(--panel) }
   .reading { font-size: 1.7rem }
 }
