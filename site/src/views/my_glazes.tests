@@ -121,3 +121,81 @@ test "a name of 24 wide letters fits a phone, on every screen" {
     }
   }
 }
+
+test "a name that only spaces or invisible characters set apart is refused, and keeps its typing" {
+  (name, why) = each(
+    ("Wood  ash", "There’s already a glaze called Wood ash."),
+    ("Copper\u{a0}red", "There’s already a glaze called Copper red."),
+    ("shino\u{200b}", "There’s already a glaze called Shino."),
+    ("\u{200b}", "Give the glaze a name."),
+    ("blue   ash", "There’s already a glaze called Blue ash."),
+  )
+  tab = open_tab("/")
+  add_glaze(tab, "Woodash", "five", "six", "either")
+  add_glaze(tab, "Blue ash", "five", "six", "either")
+  add_glaze(tab, name, "five", "six", "either")
+  expect text(tab, "form .alert") == why and tab.value("Name") == name
+  tab.click("Cancel")
+  expect tab.texts(css(".my-glazes .name")) == ["Woodash", "Blue ash"]
+}
+
+// This is what the page saved before it refused such names.
+const two_spaces = `{"id":"6a3bb0b6","name":"Wood  ash","from":"eight","to":"twelve",`
+  + `"flame":"reduction","color":"#3a6ea5"}`
+
+const unseen = `{"id":"6710f3b8","name":"\u200b","from":"five","to":"six",`
+  + `"flame":"either","color":"#3a6ea5"}`
+
+const clear = `{"id":"020cb5d4","name":"Clear","from":"nine","to":"eleven",`
+  + `"flame":"either","color":"#3a6ea5"}`
+
+const firing_of_both = `{"entries":[{"number":1,"script":{"setup":{"model":"faithful",`
+  + `"seed":775145,"load":[{"mine":`
+  + two_spaces
+  + `},"copper_red","celadon",{"mine":`
+  + unseen
+  + `}],"my_kiln":{"gap":0,"error":0}},"steps":[{"wait":120},`
+  + `{"adjust":{"gas":45,"air":32,"damper":50}},{"wait":120},`
+  + `{"adjust":{"gas":60,"air":50,"damper":50}},{"wait":60},`
+  + `{"adjust":{"gas":66,"air":50,"damper":50}},{"wait":45},`
+  + `{"adjust":{"gas":66,"air":58,"damper":50}},{"wait":180},"shut_off",{"wait":1138}]},`
+  + `"shut_off_at":525,"finishes":[{"fate":"mature","is_reduced":true,"is_cracked":false},`
+  + `{"fate":"mature","is_reduced":true,"is_cracked":false},`
+  + `{"fate":"mature","is_reduced":true,"is_cracked":false},`
+  + `{"fate":"overfired","is_reduced":true,"is_cracked":false}]}]}`
+
+fn open_with_old_names() -> BrowserTab {
+  tab = open_tab("/")
+  tab.store(:local, "glazes", `{"all":[` + [two_spaces, unseen, clear].join(",") + `]}`)
+  tab.store(:local, "logbook", firing_of_both)
+  tab.reload()
+  expect tab.texts(css(".my-glazes .name")) == ["Wood ash", "\u{200b}", "Clear"]
+  tab
+}
+
+test "glazes that were saved under such names can be fired, and their firing opens as it was" {
+  tab = open_with_old_names()
+  tab.type("Upper glaze", "6a3bb0b6")
+  tab.type("Lower glaze", "6710f3b8")
+  potter.light(tab)
+  potter.unload(tab)
+  expect tab.texts(css(".outcome h3"))[1..3]
+    == ["Upper Wood ash, cone 8–12", "Lower \u{200b}, cone 5–6"]
+  tab.click("Load another kiln")
+  tab.click("Firing 1")
+  expect tab.texts(css(".verdict"))
+    == ["Mature · cone 9.5", "Mature · cone 9.3", "Mature · cone 9.0", "Overfired · cone 8.6"]
+}
+
+test "each can be renamed or deleted while the other is still there" {
+  (one, other) = each(("Wood ash", "\u{200b}"), ("\u{200b}", "Wood ash"))
+  tab = open_with_old_names()
+  if each(true, false) {
+    tab.click("Edit {one}")
+    fill_glaze(tab, "Oak", "eight", "twelve", "reduction")
+    expect tab.texts(css(".my-glazes .name")).sorted() == ["Clear", "Oak", other]
+  } else {
+    delete_glaze(tab, one)
+    expect tab.texts(css(".my-glazes .name")).sorted() == ["Clear", other]
+  }
+}
