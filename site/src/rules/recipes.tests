@@ -61,3 +61,51 @@ test "a load follows an edit, and a deleted glaze gives way even if its name is 
   expect recipes.refresh([one, two, :satin_white, two])
     == [:mine(recipes.all[0]), :copper_red, :satin_white, :shino]
 }
+
+// Each piece of a name is a character as it's typed, and what the potter sees of it.
+table Piece          | typed: Str  | seen: Str {
+  a                  | "a"         | "a"
+  capital_a          | "A"         | "a"
+  b                  | "b"         | "b"
+  space              | " "         | " "
+  tab                | "\t"        | " "
+  no_break_space     | "\u{a0}"    | " "
+  thin_space         | "\u{2009}"  | " "
+  line_separator     | "\u{2028}"  | " "
+  braille_blank      | "\u{2800}"  | " "
+  ideographic_space  | "\u{3000}"  | " "
+  control            | "\u{1}"     | ""
+  soft_hyphen        | "\u{ad}"    | ""
+  zero_width_space   | "\u{200b}"  | ""
+  zero_width_joiner  | "\u{200d}"  | ""
+  left_to_right_mark | "\u{200e}"  | ""
+  word_joiner        | "\u{2060}"  | ""
+  hangul_filler      | "\u{3164}"  | ""
+  variation_selector | "\u{fe0f}"  | ""
+  byte_order_mark    | "\u{feff}"  | ""
+  annotation_anchor  | "\u{fff9}"  | ""
+  object_replacement | "\u{fffc}"  | ""
+  tag                | "\u{e0061}" | ""
+}
+
+type Pieces = List<Piece> where it.size <= 12
+
+test "a name is refused just when it's seen as nothing, or as another's" (pieces: Pieces) {
+  (before, after) = each(("", ""), ("a", "b"))
+  typed = before + pieces.map(piece => piece.typed).join("") + after
+  seen = (before + pieces.map(piece => piece.seen).join("") + after).words().list().join(" ")
+  var recipes = Recipes()
+  if seen.is_empty() {
+    expect recipes.save(draft(typed)) fails Refusal.no_name
+    return
+  }
+
+  recipes.save(draft(typed, id: "1"))
+  for other in [seen, seen.replace(" ", ""), "a", "ab", "a b"] {
+    if other == seen {
+      expect recipes.save(draft(other)) fails Refusal.name_taken(_)
+    } else {
+      expect recipes.save(draft(other)) succeeds
+    }
+  }
+}
