@@ -147,6 +147,7 @@ cooling. The rules about advice go by these, and either can be wrong. How wrong 
 
 - A glaze is accepted exactly when it meets the rules under "My glazes" below. A refusal changes
   nothing, and saving or deleting one glaze leaves the others alone.
+- Only tested: which names count as the same or as empty, and that older glazes with such names still work.
 - Bringing a load up to date gives each of your glazes as it's now saved, or the shelf's usual one if
   it's gone.
 
@@ -244,6 +245,10 @@ So the warning came with a quarter of such shutoffs, and with 517 of the 545 tha
   any other glaze's whatever the case, a first cone and a higher last one from 5 to 13, a flame and a
   color. Anything else is refused with a reason, and the typing is kept. Both spyholes gain cone 5, 7
   or 13 whenever it begins or ends a range in the load.
+- **Names are compared** without their invisible characters, and with any run of spaces, of any kind,
+  counted as one. A name with nothing else in it is refused as empty. Letters that merely look alike,
+  such as a Latin and a Cyrillic "a", aren't caught. Glazes and firings that were already saved under
+  such names still open and work.
 - **My kiln** is set by two whole numbers, which the browser keeps: how many °C hotter the top is than
   the bottom (−80 to 80), and how many °C high the thermometer reads (−40 to 40). They're what the
   unloading reports if you skip to red heat, touch nothing and shut off at 9:00.
@@ -272,7 +277,9 @@ So the warning came with a quarter of such shutoffs, and with 517 of the 545 tha
   with the advice's allowance for cooling, color from the tally, and cracks from the thermometer's climb.
 - A finger sets a slider when it lifts, or once it has gone 20 pixels sideways. One that lands to stop a
   gliding page isn't a tap. The slider for going back works in the same way.
-- A name's characters are counted as they're seen, so an accented letter is one however it was typed.
+- An accented letter counts as one character, however it was typed. A name is kept as it was typed, but
+  for trimming, so its extra spaces and invisible characters can count toward the 24.
+- An older glaze whose name is now taken or empty needs a new one before an edit to it can be saved.
 - A renamed glaze is still the same glaze. One that's deleted and added again is a new one.
 - Deleting a glaze asks first. If two tabs change one, the later save wins, so saving an edit brings back
   a glaze that was deleted meanwhile.

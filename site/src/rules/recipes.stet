@@ -24,15 +24,17 @@ pub type Recipes { pub readonly all: List<Recipe> = [] }
     every j in 0..@all.size { i == j or @all[i].id != @all[j].id }
   }
 
-  // Names aren't judged again as they're read, so a later Unicode can't make them all unreadable.
+  // Names aren't judged again as they're read, so a stricter rule or a later Unicode can't make
+  // them all unreadable.
   claim every method {
     if old @are_well_named() { @are_well_named() }
   }
 
-// Each name has 1 to 24 characters, and is unlike that of any other glaze.
+// Each name has 1 to 24 characters, isn't blank, and is unlike that of any other glaze.
 spec fn Recipes.are_well_named(self) -> Bool {
   every i in 0..@all.size {
     1 <= unicode.grapheme_count(@all[i].name) <= 24
+      and not as_seen(@all[i].name).is_empty()
       and (every glaze in glazes.built_in { not is_same_name(glaze.label(), @all[i].name) })
       and every j in 0..@all.size { i == j or not is_same_name(@all[i].name, @all[j].name) }
   }
@@ -42,7 +44,33 @@ pub Recipes is Json
 
 pub fn Recipes.new() -> Recipes { Recipes {} }
 
-fn is_same_name(one: Str, other: Str) -> Bool { unicode.name_key(one) == unicode.name_key(other) }
+fn is_same_name(one: Str, other: Str) -> Bool {
+  unicode.name_key(as_seen(one)) == unicode.name_key(as_seen(other))
+}
+
+// The name without its invisible characters, and with one plain space between its words.
+fn as_seen(name: Str) -> Text {
+  var seen = ""
+  for character in name.chars {
+    if character.is_space() or character == blank_braille {
+      seen.push(' ')
+    } else if not is_invisible(character) {
+      seen.push_char(character)
+    }
+  }
+
+  unicode.words(seen).join(" ")
+}
+
+// Unicode doesn't call this a space, but it's drawn as one.
+const blank_braille: Char = '\u{2800}'
+
+// Unicode's list leaves out the controls, and the marks for annotations and embedded objects.
+fn is_invisible(character: Char) -> Bool {
+  unicode.is_default_ignorable(character)
+    or unicode.category(character) == :control
+    or character is '\u{fff9}'..='\u{fffc}'
+}
 
 pub fn Recipes.find(self, id: Str) -> Recipe? { @all.first_where(recipe => recipe.id == id) }
 
@@ -62,6 +90,7 @@ pub fn Recipes.save(edit self, draft: Draft) {
   spec has_room = old @all.size < 20 or any other in old @all { other.id == draft.id }
   claim succeeds
     == (1 <= unicode.grapheme_count(trimmed) <= 24
+      and not as_seen(trimmed).is_empty()
       and is_unique
       and 5 <= draft.from.number < draft.to.number <= 13
       and has_room)
@@ -81,7 +110,7 @@ pub fn Recipes.save(edit self, draft: Draft) {
 
   name = unicode.trim(draft.name)
   length = unicode.grapheme_count(name)
-  if length < 1 { fail Refusal.no_name }
+  if length < 1 or as_seen(name).is_empty() { fail Refusal.no_name }
   if length > longest_name { fail Refusal.long_name }
   if glazes.built_in.first_where(glaze => is_same_name(glaze.label(), name)) is some(glaze) {
     fail Refusal.name_taken(glaze.label())
