@@ -63,6 +63,9 @@ claim never uses on_screen.perform except [
   session.shut_off,
 ]
 
+// They all go by way of the one that has the alarm listen, so no step's advice goes unheard.
+claim never uses on_screen.perform except [session.perform]
+
 claim never uses session.look except [spyholes.Peephole, advice_card.Remind, keys.press]
 
 // Neither shutting off nor leaving a firing can be undone from the console, so each has one button.
