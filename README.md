@@ -97,8 +97,8 @@ cooling. The rules about advice go by these, and either can be wrong. How wrong 
 - The alarm hears the advice after every step. It rings for "Ease off the gas" unless it heard that in
   one of the last two minutes, and a ring stops the clock.
 - It rings too the first time that it hears that the pots have probably cracked.
-- Only tested: that a running clock takes one minute at a time, and none once it's stopped, and that a
-  warning that's gone for just one minute doesn't stop it.
+- Only tested: that a running clock takes one minute at a time, and none once it's stopped, that going
+  back starts the alarm afresh, and that a warning that's gone for just one minute doesn't ring it.
 
 **The advice says that the pots have probably cracked exactly when the question would list them so.**
 
@@ -119,7 +119,7 @@ cooling. The rules about advice go by these, and either can be wrong. How wrong 
   its forecast for shutting off now, and the color that the tally implies.
 - Its count is the number of shelves that it lists as plain "Mature".
 - One press shuts off only if that's the advice, and the console expects all four to come out well.
-  They may not, since it can be wrong about heatwork, color and cracks. [REVIEWS.md](REVIEWS.md) has examples.
+  They may not, since it can be wrong about heatwork, color and cracks. See [Limits](#limits).
 - Only tested: that one press is enough then, and finding cracks from the thermometer. That was right
   for at least 19 shelves in 20, over 500 brisk starts.
 
@@ -201,6 +201,23 @@ that's only off color isn't counted as spoiled here.
 | Without one | 3,515 | 28 |
 
 So the warning came with a quarter of such shutoffs, and with 517 of the 545 that spoiled a shelf.
+
+## Limits
+
+The owner has chosen to leave these as they are. [REVIEWS.md](REVIEWS.md) has the steps for each, as
+its cases 1 to 4, 6 and 8.
+
+- A tally of only just 45 can leave every shelf off color, if they were cooler than the thermometer
+  read, and one press still shuts off without asking.
+- A climb that stays near 300 °C an hour can crack pots without the advice or the question saying that
+  they've cracked, even after a long warning.
+- A close call doesn't make "Shut off" ask first, so one press can lose the shelf that it names.
+- A look that's due doesn't make it ask either, so one press can lose shelves that the cones would have
+  shown to be at risk.
+- A cooled kiln can be told to keep climbing for a shelf that the advice has already given up, though
+  reheating would gain none.
+- "Shut off now" can last a single minute between two long holds, and obeying it can lose a shelf that
+  a later shutoff would have saved.
 
 ## What the owner has decided
 

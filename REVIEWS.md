@@ -1,5 +1,8 @@
 # Reviews
 
+These describe the page as it was when each was written. The bug and cases 5, 7, 9 and 10 have since
+been mended. The owner has left the other cases as they are, and README.md gives them as limits.
+
 ## 2027-01-09, of 185ce3e
 
 **No bug was found.** The cases further down follow from documented choices, but could cost a potter.

@@ -43,12 +43,17 @@ view Guide() {
     <li>
       <strong>"Start gently. "</strong>
       "Raw clay cracks if it climbs over {kiln.safe_degrees_an_hour} °C an hour for long, "
-      "until it’s past {kiln.fragile_below_celsius} °C."
+      "until it’s past {kiln.fragile_below_celsius} °C. With “Pause for new advice” on, the clock stops "
+      "for that warning, and again whenever it returns after two minutes or more without it. "
+      "After {unloading.minutes_to_crack} minutes of such a climb, the advice says that the pots have "
+      "probably cracked, and goes on saying so until the shutoff. That goes by the thermometer, "
+      "so it can miss cracks from a climb that’s just at the limit."
     </li>
     <li>
       <strong>"Raise gas and air together. "</strong>
       "A neutral flame heats best. The damper draws in air too, so when you open it, turn the air down. "
-      "There’s gas for {burners.longest_burn / 60} hours."
+      "There’s gas for {burners.longest_burn / 60} hours. "
+      "On a touch screen, tap a valve or drag it sideways. A swipe that scrolls leaves it alone."
     </li>
     <li>
       <strong>"Mind the color. "</strong>
@@ -93,6 +98,7 @@ view Guide() {
   <h3>"Your own glazes and kiln"</h3>
   <p>
     "When loading, you can keep up to {recipes.most_recipes} glazes of your own. "
+    "Each needs a name of its own, and capitals, extra spaces or invisible characters don’t make one. "
     "The spyholes gain cone 5, 7 or 13 if a range in the load begins or ends there."
   </p>
   <p>
