@@ -97,6 +97,7 @@ cooling. The rules about advice go by these, and either can be wrong. How wrong 
 - The alarm hears the advice after every step. It rings for "Ease off the gas" unless it heard that in
   one of the last two minutes, and a ring stops the clock.
 - It rings too the first time that it hears that the pots have probably cracked.
+- That's about the running clock. "+10 min" always takes all ten, whatever advice comes meanwhile.
 - Only tested: that a running clock takes one minute at a time, and none once it's stopped, that going
   back starts the alarm afresh, and that a warning that's gone for just one minute doesn't ring it.
 
@@ -278,8 +279,7 @@ its cases 1 to 4, 6 and 8.
 
 - Only the top and bottom shelves have spyholes, so the two between are always inferred.
 - A look takes a minute, and chills that shelf by 3 °C.
-- "+10 min" always takes all ten, whatever advice comes meanwhile. After a reload or going back, any
-  advice that isn't on the screen counts as new.
+- After a reload or going back, any advice that isn't on the screen counts as new.
 - The advised time is a third of the way through those that suit, to leave room for error. When
   shelves must suffer, it spoils the fewest, and in a tie takes the earlier time.
 - If the hold would be over an hour, the advice is to keep climbing. So it is if the gas would run

@@ -43,8 +43,9 @@ view Guide() {
     <li>
       <strong>"Start gently. "</strong>
       "Raw clay cracks if it climbs over {kiln.safe_degrees_an_hour} °C an hour for long, "
-      "until it’s past {kiln.fragile_below_celsius} °C. With “Pause for new advice” on, the clock stops "
-      "for that warning, and again whenever it returns after two minutes or more without it. "
+      "until it’s past {kiln.fragile_below_celsius} °C. The console warns you to ease off. "
+      "With “Pause for new advice” on, that stops the clock, "
+      "and does so again whenever it returns after two minutes or more without it. "
       "After {unloading.minutes_to_crack} minutes of such a climb, the advice says that the pots have "
       "probably cracked, and goes on saying so until the shutoff. That goes by the thermometer, "
       "so it can miss cracks from a climb that’s just at the limit."
@@ -98,7 +99,7 @@ view Guide() {
   <h3>"Your own glazes and kiln"</h3>
   <p>
     "When loading, you can keep up to {recipes.most_recipes} glazes of your own. "
-    "Each needs a name of its own, and capitals, extra spaces or invisible characters don’t make one. "
+    "No two can share a name, whatever its capitals, extra spaces or invisible characters. "
     "The spyholes gain cone 5, 7 or 13 if a range in the load begins or ends there."
   </p>
   <p>
