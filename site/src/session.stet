@@ -110,7 +110,10 @@ fn listen() {
   claim if @pauses_for_news and Alarm.rings returned true { not @is_running }
 
   given = @advice else return
-  if @alarm.rings(given, on_screen.rehearsal.firing.minute) and @pauses_for_news { pause() }
+  if @alarm.rings(given, on_screen.rehearsal.firing.minute) and @pauses_for_news {
+    pause()
+    prove not @is_running
+  }
 }
 
 pub fn show_results() {
