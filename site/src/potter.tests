@@ -1,6 +1,8 @@
 // Steps that the page tests share.
 import test_tabs { BrowserTab, css, open_blank_tab, open_tab, role, wait }
 
+pub const off_color = "Mature but off color"
+
 // The usual load in the usual kiln, with the clock stopped at 0:00.
 pub fn lit_kiln() -> BrowserTab {
   tab = open_tab("/")
@@ -53,6 +55,18 @@ pub fn pass_until(tab: BrowserTab, clock: Str) {
   pass(tab, minute_of(clock) - minute_of(time(tab)))
 }
 
+// Takes the look that's offered, or else lets a minute pass.
+pub fn go_on(tab: BrowserTab) {
+  tab.click(if tab.is_visible("Look now") { "Look now" } else { "+1 min" })
+}
+
+// Takes every look, until that time or the advice to shut off.
+pub fn follow_advice(tab: BrowserTab, until: Str = "16:00") {
+  while minute_of(time(tab)) < minute_of(until) and text(tab, ".advice h2") != "Shut off now" {
+    go_on(tab)
+  }
+}
+
 fn minute_of(clock: Str) -> Int {
   (hours, minutes) = clock.cut(':')
   60 * (hours.to_int() else panic("no hours")) + (minutes?.to_int() else panic("no minutes"))
@@ -73,6 +87,16 @@ pub fn skip_ahead(tab: BrowserTab) {
   tab.click("Skip to red heat")
   tab.click("Pause")
 }
+
+// A reducing flame until that time, and then a neutral one. From 5:00, the default gives a tally of
+// 45.
+pub fn reduce(tab: BrowserTab, until: Str = "5:45") {
+  set(tab, 66, 50)
+  pass_until(tab, until)
+  set(tab, 66, 58)
+}
+
+pub fn all_four(verdict: Str) -> List<Text> { List<Text>.filled(4, verdict) }
 
 // Each shelf's verdict, without its cone.
 pub fn verdicts(tab: BrowserTab) -> List<Text> {

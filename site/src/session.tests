@@ -1,6 +1,6 @@
 import test_tabs { BrowserTab, open_tab, role, wait }
 
-import ./potter { lit_kiln, pass_until, run, set, text, time, unload, warm_up }
+import ./potter { all_four, lit_kiln, off_color, pass_until, run, set, text, time, unload, warm_up }
 
 with test_tabs
 
@@ -29,7 +29,7 @@ test "going back restores that minute, and a better shutoff matures the load" {
   // What was learned later, from the cones or the unloading, is no longer known.
   expect text(tab, ".basis") == "Advice from the thermometer alone"
   unload(tab)
-  expect potter.verdicts(tab) == List.filled(4, "Mature but off color")
+  expect potter.verdicts(tab) == all_four(off_color)
 }
 
 test "after going back, the clock stops for the same advice again" {

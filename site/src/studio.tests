@@ -2,12 +2,12 @@
 import test_tabs { BrowserTab, css, open_tab }
 
 import ./potter {
-  add_glaze, fill_glaze, light, pass_until, set, skip_ahead, stack, text, time, unload, verdicts,
+  add_glaze, all_four, fill_glaze, follow_advice, light, off_color, pass_until, set, skip_ahead,
+  stack, text, time, unload, verdicts,
 }
 
 with test_tabs
 
-const off_color = "Mature but off color"
 const with_five = "Cones 4, 5, 6, 8, 9, 10, 11, 12"
 
 test "a load that wants both flames can be lit, and each shelf is colored by its own minutes" {
@@ -54,17 +54,9 @@ fn floating_blue_at_red_heat() -> BrowserTab {
   tab
 }
 
-// Goes a minute at a time, and takes each look that's offered, until then or the advice to shut
-// off.
-fn watch_until(tab: BrowserTab, clock: Str) {
-  while time(tab) != clock and text(tab, ".advice h2") != "Shut off now" {
-    tab.click(if tab.is_visible("Look now") { "Look now" } else { "+1 min" })
-  }
-}
-
 fn expect_floating_blue_to_end_well(tab: BrowserTab) {
   // The top falls due at 7:53, and the bottom during the minute of that look.
-  watch_until(tab, "7:53")
+  follow_advice(tab, until: "7:53")
   tab.click("Look now")
   tab.click("Look now")
   expect text(tab, ".peephole p") == "7:53 · 5 down | 7:54 · 4 down, 5 at 5 o’clock"
@@ -72,7 +64,7 @@ fn expect_floating_blue_to_end_well(tab: BrowserTab) {
     expect text(tab, ".peephole.{spyhole} text") == "4 | 5 | 6 | 8 | 9 | 10 | 11 | 12"
   }
 
-  watch_until(tab, "16:00")
+  follow_advice(tab)
   expect time(tab) == "7:58"
   unload(tab)
   expect tab.is_visible("All four shelves came out well")
@@ -85,7 +77,7 @@ test "a glaze that needs oxidation is spoiled by reduction" {
   set(tab, 60, 50)
   pass_until(tab, "8:00")
   unload(tab)
-  expect verdicts(tab) == [off_color, off_color, off_color, off_color]
+  expect verdicts(tab) == all_four(off_color)
   expect text(tab, ".outcome.top p").starts_with("Muddy, from too much reduction. 45 minutes")
   expect tab.count(css(".outcome .pot.mine.off-color")) == 16
 }
@@ -139,7 +131,7 @@ test "a deletion in another tab doesn't reach a firing, even after a reload" {
   set_time_limit(4m)
 
   tab = floating_blue_at_red_heat()
-  watch_until(tab, "7:00")
+  follow_advice(tab, until: "7:00")
   before = text(tab, "main")
   potter.delete_glaze(open_tab("/"), "Floating blue")
   expect text(tab, "main") == before

@@ -2,7 +2,8 @@ import random
 import test_tabs { BrowserTab, css, open_tab, wait }
 
 import ../potter {
-  light, lit_kiln, pass, pass_until, red_hot, run, set, text, time, unload, verdicts, warm_up,
+  all_four, follow_advice, go_on, light, lit_kiln, off_color, pass, pass_until, red_hot, run, set,
+  text, time, unload, verdicts, warm_up,
 }
 import ../rules/burners { Burners, Percent }
 import ../rules/glazes { Glaze, Load }
@@ -316,17 +317,12 @@ fn asked_for(tab: BrowserTab) -> Text {
   rest.cut_text(" cones").0
 }
 
-// Takes the look that's offered, or else lets a minute pass.
-fn go_on(tab: BrowserTab) {
-  tab.click(if tab.is_visible("Look now") { "Look now" } else { "+1 min" })
-}
-
 test "the hothead's close calls are named both ways, and one of them comes true" with test_tabs {
   set_time_limit(120s)
 
   tab = red_hot("Hothead")
   set(tab, 67, 53, damper: 60)
-  while text(tab, ".advice h2") != "Shut off now" { go_on(tab) }
+  follow_advice(tab)
 
   // The lower shelf is 4.3 °C inside its range.
   expect time(tab) == "8:53"
@@ -335,8 +331,6 @@ test "the hothead's close calls are named both ways, and one of them comes true"
   unload(tab)
   expect verdicts(tab) == [off_color, "Overfired", off_color, off_color]
 }
-
-const off_color = "Mature but off color"
 
 test "a well watched firing in Old Faithful has no close call" with test_tabs {
   set_time_limit(120s)
@@ -352,7 +346,7 @@ test "a well watched firing in Old Faithful has no close call" with test_tabs {
 
   expect time(tab) == "8:46"
   unload(tab)
-  expect verdicts(tab) == [off_color, off_color, off_color, off_color]
+  expect verdicts(tab) == all_four(off_color)
 }
 
 // It first reads 1000 °C at 6:31, and never gets hot enough for the estimates to call for a look.
@@ -451,5 +445,5 @@ test "easing off a minute sooner saves the pots, and the advice says which it wa
 
   expect text(tab, ".advice").contains("The pots are safe now") == not is_cracked
   unload(tab)
-  expect verdicts(tab) == List<Text>.filled(4, verdict)
+  expect verdicts(tab) == all_four(verdict)
 }

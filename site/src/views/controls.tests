@@ -1,15 +1,15 @@
 import test_tabs { BrowserTab, css, open_tab, wait }
 
-import ../potter { add_glaze, pass_until, red_hot, set, skip_ahead, stack, text, time, unload }
+import ../potter {
+  add_glaze, pass_until, red_hot, reduce, set, skip_ahead, stack, text, time, unload,
+}
 
 with test_tabs
 
 test "the tally counts only a reducing or smoky flame, and goes back with the firing" {
   tab = red_hot("Old Faithful")
   expect text(tab, ".tally .minutes") == "0 min"
-  set(tab, 66, 50)
-  pass_until(tab, "5:45")
-  set(tab, 66, 58)
+  reduce(tab)
   pass_until(tab, "6:00")
   expect text(tab, ".tally .minutes") == "45 min"
 

@@ -1,13 +1,13 @@
 import test_tabs { css, open_tab }
 
 import ../potter {
-  lit_kiln, pass, pass_until, red_hot, set, skip_ahead, text, unload, verdicts, warm_up,
+  all_four, lit_kiln, off_color, pass, pass_until, red_hot, reduce, set, skip_ahead, text, unload,
+  verdicts, warm_up,
 }
 
 with test_tabs
 
 const nothing_to_sell = "Nothing to sell. It’s as well this was a rehearsal."
-const off_color = "Mature but off color"
 
 test "each shelf is reported by its true heatwork, beside the estimate" {
   tab = lit_kiln()
@@ -102,7 +102,7 @@ test "mature pots that were never reduced haven't come out well, here or in the 
   pass_until(tab, "9:43")
   expect text(tab, ".tally .minutes") == "0 min"
   unload(tab)
-  expect tab.is_visible(nothing_to_sell) and verdicts(tab) == List<Text>.filled(4, off_color)
+  expect tab.is_visible(nothing_to_sell) and verdicts(tab) == all_four(off_color)
   expect tab.texts(css(".outcome .reduction")) == List.filled(4, "0 minutes of reduction.")
   expect tab.count(css(".outcome .blotches")) == 16 and tab.count(css(".kiln .blotches")) == 16
   tab.click("Load another kiln")
@@ -121,13 +121,10 @@ test "satin white comes out well without reduction" {
 
 test "45 minutes of reduction color the load, and 44 don't" {
   tab = red_hot("Old Faithful")
-  set(tab, 66, 50)
-  pass_until(tab, "5:45")
-  set(tab, 66, 58)
+  reduce(tab)
   pass_until(tab, "8:50")
   unload(tab)
-  expect tab.is_visible("All four shelves came out well")
-    and verdicts(tab) == List.filled(4, "Mature")
+  expect tab.is_visible("All four shelves came out well") and verdicts(tab) == all_four("Mature")
   expect tab.texts(css(".outcome .reduction")) == List.filled(4, "45 minutes of reduction.")
 
   tab.type("Time to go back to", "344")
@@ -135,6 +132,6 @@ test "45 minutes of reduction color the load, and 44 don't" {
   set(tab, 66, 58)
   pass_until(tab, "8:50")
   unload(tab)
-  expect tab.is_visible(nothing_to_sell) and verdicts(tab) == List<Text>.filled(4, off_color)
+  expect tab.is_visible(nothing_to_sell) and verdicts(tab) == all_four(off_color)
   expect tab.texts(css(".outcome .reduction")) == List.filled(4, "44 minutes of reduction.")
 }

@@ -1,19 +1,11 @@
 import test_tabs { BrowserTab, css, open_tab, wait }
 
 import ../potter {
-  add_glaze, lit_kiln, pass_until, red_hot, set, skip_ahead, stack, text, time, verdicts,
+  add_glaze, all_four, lit_kiln, off_color, pass_until, red_hot, reduce, set, skip_ahead, stack,
+  text, time, verdicts,
 }
 
 with test_tabs
-
-const off_color = "Mature but off color"
-
-// Gas 66 and air 50 from 5:00, and then air 58.
-fn reduce(tab: BrowserTab, until: Str = "5:45") {
-  set(tab, 66, 50)
-  pass_until(tab, until)
-  set(tab, 66, 58)
-}
 
 fn press_at(tab: BrowserTab, clock: Str) {
   pass_until(tab, clock)
@@ -23,8 +15,6 @@ fn press_at(tab: BrowserTab, clock: Str) {
 fn is_asking(tab: BrowserTab) -> Bool { tab.count(css(".question")) == 1 }
 
 fn listed(tab: BrowserTab) -> List<Text> { tab.texts(css(".expected")) }
-
-fn all_four(verdict: Str) -> List<Text> { List<Text>.filled(4, verdict) }
 
 fn expect_early(tab: BrowserTab, is_early: Bool) {
   said = text(tab, ".question")
