@@ -2,8 +2,8 @@ import random
 import test_tabs { BrowserTab, css, open_tab, wait }
 
 import ../potter {
-  all_four, follow_advice, go_on, light, lit_kiln, off_color, pass, pass_until, red_hot, run, set,
-  text, time, unload, verdicts, warm_up,
+  all_four, follow_advice, go_on, light, lit_kiln, off_color, pass, pass_until, red_hot, reduce,
+  run, set, text, time, unload, verdicts, warm_up,
 }
 import ../rules/burners { Burners, Percent }
 import ../rules/glazes { Glaze, Load }
@@ -34,6 +34,25 @@ test "the advice goes from climbing to holding to shutting off" with test_tabs {
   tab.click("Shut off anyway")
   expect text(tab, ".advice h2") == "Cooling" and text(tab, ".basis") == "Shut off at 8:50"
   expect tab.is_disabled("Gas") and text(tab, ".opening") == "0% | 0% | 0%"
+}
+
+test "it says how to hold, and what the pots gain as the kiln cools" with test_tabs {
+  set_time_limit(120s)
+
+  tab = red_hot("Old Faithful")
+  reduce(tab)
+  follow_advice(tab, until: "8:30")
+  expect time(tab) == "8:30" and text(tab, ".advice h2") == "Hold for 58 minutes"
+  expect text(tab, ".tip") == "To hold, trim the gas and the air until the thermometer is level."
+  follow_advice(tab)
+  expect time(tab) == "9:00" and text(tab, ".advice h2") == "Shut off now"
+  expect text(tab, ".tip") == "The pots will gain a little more as the kiln cools."
+  tab.click("Shut off")
+  expect text(tab, ".reason")
+    == "The pots go on gathering heat while the kiln is hot, most of it in the first half hour."
+  pass_until(tab, "15:00")
+  expect text(tab, ".reading") == "639 °C"
+  expect text(tab, ".reason") == "The pots have had all the heat that they’re going to get."
 }
 
 test "a missed shutoff names the shelves that it has cost" with test_tabs {

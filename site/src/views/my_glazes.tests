@@ -199,3 +199,22 @@ test "each can be renamed or deleted while the other is still there" {
     expect tab.texts(css(".my-glazes .name")).sorted() == ["Clear", other]
   }
 }
+
+test "an older glaze whose name is now taken needs a new one before an edit is saved" {
+  tab = open_with_old_names()
+  tab.click("Edit Wood ash")
+  tab.type("Last cone", "eleven")
+  tab.click("Save")
+  expect text(tab, "form .alert") == "There’s already a glaze called Wood ash."
+  tab.type("Name", "Oak ash")
+  tab.click("Save")
+  expect listed(tab).contains("Oak ash | cone 8–11 | Reduction")
+}
+
+test "a letter that only looks like another makes a new name, and extra spaces count toward 24" {
+  (tab, with_cyrillic_a) = (open_tab("/"), "Wood \u{430}sh")
+  add_glaze(tab, with_cyrillic_a, "five", "six", "either")
+  expect tab.texts(css(".my-glazes .name")) == [with_cyrillic_a]
+  add_glaze(tab, "a{" ".repeat(23)}b", "five", "six", "either")
+  expect text(tab, "form .alert") == "A name can have at most 24 characters."
+}
