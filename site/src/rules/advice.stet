@@ -2,15 +2,12 @@
 // its settings.
 import ./burners
 import ./cracks
-import ./estimate { Estimate }
-import ./glazes { Fate, Glaze, Load }
+import ./forecast { expected, expected_losses }
+import ./glazes { Load }
 import ./heatwork
 import ./notebook { Notebook, highest_in }
 import ./shelves { Shelf, Spyhole }
 import ./shutoff { Outlook, Plan }
-
-// A closed kiln cools so slowly that it does about this many more minutes' work at its peak.
-const cooling_minutes = 10
 
 // Beyond this, holding would waste gas, and it's better to go hotter.
 const longest_hold = 60
@@ -51,44 +48,6 @@ pub fn Advice.looks(self) -> List<Spyhole> {
   }
 
   []
-}
-
-pub fn outlook(estimate: Estimate, shelf: Shelf, glaze: Glaze) -> Outlook {
-  // The claims on `advise` rest on this forecast, so it has its own. It starts from the shelf's own
-  // estimate and glaze, and allows ten minutes' work for cooling.
-  claim result.wanted == glaze.wanted()
-  claim result.heat == estimate.heat(shelf) + 10 * heatwork.minute_at(estimate.degrees(shelf))
-  claim result.gain == max(heatwork.minute_at(estimate.degrees(shelf)), 1)
-
-  // A kiln that's too cool to gain anything counts as gaining a trace, so that its wait is merely
-  // very long.
-  gain = heatwork.minute_at(estimate.degrees(shelf))
-  Outlook {
-    heat: estimate.heat(shelf) + cooling_minutes * gain,
-    gain: max(gain, 1),
-    wanted: glaze.wanted(),
-  }
-}
-
-fn outlooks(estimate: Estimate, load: Load) -> [Outlook; 4] {
-  claim every shelf: Shelf {
-    result[Int(shelf)] == outlook(estimate, shelf, load[Int(shelf)])
-  }
-
-  [
-    outlook(estimate, :top, load[0]), outlook(estimate, :upper, load[1]),
-    outlook(estimate, :lower, load[2]), outlook(estimate, :bottom, load[3]),
-  ]
-}
-
-// What the console expects of a shelf if the kiln is held for this long and then shut off.
-pub spec fn expected(notebook: Notebook, load: Load, shelf: Shelf, wait: Int) -> Fate {
-  shutoff.fate_after(outlook(notebook.estimate, shelf, load[Int(shelf)]), wait)
-}
-
-// How many shelves it expects to suffer by that.
-pub spec fn expected_losses(notebook: Notebook, load: Load, wait: Int) -> Int {
-  Shelf.all.count(shelf => expected(notebook, load, shelf, wait) != :mature)
 }
 
 // The times that it chooses from. Until the last hour of gas, a time that's too far off for the gas
@@ -144,7 +103,7 @@ pub fn advise(notebook: Notebook, load: Load) -> Advice {
 
   // It never has a finished load reheated. Nor does it keep one waiting for a time that's over an
   // hour away, however much gas is left.
-  spec aim = shutoff.plan(outlooks(notebook.estimate, load)).wait
+  spec aim = shutoff.plan(forecast.outlooks(notebook.estimate, load)).wait
   claim if is_done_and_cooled(notebook, load) { result.action != :climb }
   claim if is_done_and_cooled(notebook, load) and aim > 60 { result.action == :shut_off }
   claim result.is_for_cooled_kiln == (is_done_and_cooled(notebook, load) and aim > 60)
@@ -162,7 +121,7 @@ pub fn advise(notebook: Notebook, load: Load) -> Advice {
   spec is_promised = result.action != :climb and result.plan.suits_all()
   claim every shelf: Shelf {
     glaze = load[Int(shelf)]
-    heat = shutoff.heat_after(outlook(notebook.estimate, shelf, glaze), result.plan.wait)
+    heat = shutoff.heat_after(forecast.outlook(notebook.estimate, shelf, glaze), result.plan.wait)
     result.close_calls.underfired.has(shelf)
         == (is_promised and heat < heatwork.of_rating(glaze.from().celsius + 4))
       and result.close_calls.overfired.has(shelf)
@@ -193,7 +152,7 @@ pub fn advise(notebook: Notebook, load: Load) -> Advice {
     result.action == :shut_off
   }
 
-  forecasts = outlooks(notebook.estimate, load)
+  forecasts = forecast.outlooks(notebook.estimate, load)
   prove every wait: Int {
     expected_losses(notebook, load, wait) == shutoff.spoiled_after(forecasts, wait)
   }
@@ -241,7 +200,7 @@ fn close_calls(forecasts: [Outlook; 4], load: Load, wait: Int) -> CloseCalls {
       and result.overfired.has(shelf) == (heat > inner.most)
   }
 
-  heats = forecasts.map(forecast => forecast.heat + wait * forecast.gain)
+  heats = forecasts.map(outlook => outlook.heat + wait * outlook.gain)
   CloseCalls {
     underfired: Shelf.all.filter(shelf => heats[Int(shelf)] < load[Int(shelf)].inner().least),
     overfired: Shelf.all.filter(shelf => heats[Int(shelf)] > load[Int(shelf)].inner().most),
@@ -301,8 +260,8 @@ pub proof fn color_never_changes_the_advice(notebook: Notebook, one: Load, other
     one[i].wanted() == other[i].wanted() and one[i].inner() == other[i].inner()
   }
 
-  spec forecasts = outlooks(notebook.estimate, one)
-  prove identical(forecasts, outlooks(notebook.estimate, other))
+  spec forecasts = forecast.outlooks(notebook.estimate, one)
+  prove identical(forecasts, forecast.outlooks(notebook.estimate, other))
   prove every wait: Int {
     close_calls(forecasts, one, wait) == close_calls(forecasts, other, wait)
   }

@@ -111,7 +111,7 @@ test "a cooled kiln is shut off even if a shelf is overfired already, which is n
 
 // A shelf of celadon that would end with this much after a hold of three minutes.
 fn ending_with(heat: Int) -> Outlook {
-  Outlook { heat: heat - 3 * 1000, gain: 1000, wanted: Glaze.celadon.wanted() }
+  Outlook { heat: heat - 3 * 1000, gain: 1000, wanted: glazes.Glaze.celadon.wanted() }
 }
 
 test "a shelf that's just 4 °C inside its range isn't a close call, and one that's any nearer is" {

@@ -1,3 +1,4 @@
+import ./forecast
 import ./glazes { Fate }
 import ./setup { Figures, Model }
 
@@ -77,10 +78,10 @@ test "early cooling does a good share of the work, and about as much as the cons
   var firing = warmed(Setup {})
   firing.adjust(Burners { gas: 66, air: 58, damper: 50 })
   _ = follow_advice(edit firing, true)
-  forecast = advice.outlook(firing.notebook.estimate, :upper, :celadon).heat
+  allowed = forecast.outlook(firing.notebook.estimate, :upper, :celadon).heat
   outcome = cooled(firing).outcomes[1]
   expect 15 <= outcome.cooling_share() <= 30
-  expect heatwork.rating(outcome.estimated).is_near(heatwork.rating(forecast), 1.0)
+  expect heatwork.rating(outcome.estimated).is_near(heatwork.rating(allowed), 1.0)
 }
 
 test "kilns that differ only in their lean get the same advice until a cone is seen" {

@@ -2,6 +2,7 @@
 // and the tally, and never the kiln, so it tells the potter nothing that only a look should.
 import ./advice { Advice }
 import ./cracks
+import ./forecast
 import ./glazes { Glaze, Load }
 import ./notebook { Notebook }
 import ./shelves { Shelf }
@@ -31,7 +32,7 @@ pub fn foresee(notebook: Notebook, load: Load, tally: Int) -> Preview {
     found = result.prospects[Int(shelf)]
     found.shelf == shelf
       and found.glaze == load[Int(shelf)]
-      and found.finish.fate == advice.expected(notebook, load, shelf, 0)
+      and found.finish.fate == forecast.expected(notebook, load, shelf, 0)
       and found.finish.is_reduced == (tally >= 45)
       and found.finish.is_cracked == (cracks.strained_minutes(notebook.readings()) >= 20)
   }
@@ -56,7 +57,7 @@ fn prospect(
   is_cracked: Bool,
 ) -> Prospect {
   glaze = load[Int(shelf)]
-  fate = glaze.fate(advice.outlook(notebook.estimate, shelf, glaze).heat)
+  fate = glaze.fate(forecast.outlook(notebook.estimate, shelf, glaze).heat)
   Prospect { shelf, glaze, finish: Finish { fate, is_reduced, is_cracked } }
 }
 
@@ -77,7 +78,7 @@ pub proof fn the_same_notes_give_the_same_preview(
 pub proof fn no_loss_goes_unasked(notebook: Notebook, load: Load, tally: Int, given: Advice) {
   require not foresee(notebook, load, tally).calls_for_a_question(given)
 
-  claim every shelf: Shelf { advice.expected(notebook, load, shelf, 0) == :mature }
+  claim every shelf: Shelf { forecast.expected(notebook, load, shelf, 0) == :mature }
   claim every glaze in load {
     if glaze.flame() == :reduction { tally >= 45 }
   }

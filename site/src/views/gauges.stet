@@ -1,6 +1,6 @@
 // Each shelf's progress, on a scale of cones.
-import ../rules/advice
 import ../rules/cones { Cone }
+import ../rules/forecast
 import ../rules/glazes { Load }
 import ../rules/heatwork { Heat }
 import ../rules/shelves { Shelf }
@@ -92,7 +92,7 @@ view Row(shelf: Shelf) {
       load={session.current.setup.load}
       shelf={shelf}
       heat={@heat}
-      cooled={advice.outlook(@estimate, shelf, @glaze).heat}
+      cooled={forecast.outlook(@estimate, shelf, @glaze).heat}
     />
   </li>
 }
