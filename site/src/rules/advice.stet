@@ -1,6 +1,7 @@
 // What the console tells the potter. It's given the notebook and the load, and never the kiln or
 // its settings.
 import ./burners
+import ./close_calls { CloseCalls }
 import ./cracks
 import ./forecast { expected, expected_losses }
 import ./glazes { Load }
@@ -19,11 +20,6 @@ pub type Action = climb | hold | shut_off
 
 // Something to see to on the way up.
 pub type Reminder = too_fast | look(List<Spyhole>) | stalled
-
-// The shelves that are only just inside their range, under the way that each could spoil.
-pub data CloseCalls { underfired: List<Shelf> = [], overfired: List<Shelf> = [] }
-
-pub fn CloseCalls.is_empty(self) -> Bool { @underfired.is_empty() and @overfired.is_empty() }
 
 pub data Advice {
   action: Action,
@@ -182,7 +178,7 @@ pub fn advise(notebook: Notebook, load: Load) -> Advice {
     action,
     plan,
     close_calls: if action != :climb and plan.suits_all() {
-      close_calls(forecasts, load, plan.wait)
+      close_calls.after(forecasts, load, plan.wait)
     } else {
       CloseCalls {}
     },
@@ -190,20 +186,6 @@ pub fn advise(notebook: Notebook, load: Load) -> Advice {
     gas_left,
     is_for_cooled_kiln,
     is_cracked: cracks.are_likely(notebook),
-  }
-}
-
-fn close_calls(forecasts: [Outlook; 4], load: Load, wait: Int) -> CloseCalls {
-  claim every shelf: Shelf {
-    (heat, inner) = (shutoff.heat_after(forecasts[Int(shelf)], wait), load[Int(shelf)].inner())
-    result.underfired.has(shelf) == (heat < inner.least)
-      and result.overfired.has(shelf) == (heat > inner.most)
-  }
-
-  heats = forecasts.map(outlook => outlook.heat + wait * outlook.gain)
-  CloseCalls {
-    underfired: Shelf.all.filter(shelf => heats[Int(shelf)] < load[Int(shelf)].inner().least),
-    overfired: Shelf.all.filter(shelf => heats[Int(shelf)] > load[Int(shelf)].inner().most),
   }
 }
 
@@ -263,6 +245,6 @@ pub proof fn color_never_changes_the_advice(notebook: Notebook, one: Load, other
   spec forecasts = forecast.outlooks(notebook.estimate, one)
   prove identical(forecasts, forecast.outlooks(notebook.estimate, other))
   prove every wait: Int {
-    close_calls(forecasts, one, wait) == close_calls(forecasts, other, wait)
+    close_calls.after(forecasts, one, wait) == close_calls.after(forecasts, other, wait)
   }
 }

@@ -109,26 +109,6 @@ test "a cooled kiln is shut off even if a shelf is overfired already, which is n
   expect advice.action == :shut_off and advice.plan.shelves(:overfired) == [Shelf.upper]
 }
 
-// A shelf of celadon that would end with this much after a hold of three minutes.
-fn ending_with(heat: Int) -> Outlook {
-  Outlook { heat: heat - 3 * 1000, gain: 1000, wanted: glazes.Glaze.celadon.wanted() }
-}
-
-test "a shelf that's just 4 °C inside its range isn't a close call, and one that's any nearer is" {
-  (low, high) = (heatwork.of_rating(1264), heatwork.of_rating(1290))
-  forecasts = [ending_with(low - 1), ending_with(low), ending_with(high), ending_with(high + 1)]
-  expect close_calls(forecasts, celadons, 3)
-    == CloseCalls { underfired: [:top], overfired: [:bottom] }
-}
-
-// The claim on `advise` compares heatwork, and this holds it to degrees on the scale of cone
-// ratings.
-test "every glaze's close calls are the 4 °C at each end of its range" {
-  glaze = each(glazes.every_range() + glazes.built_in)
-  expect heatwork.rating(glaze.inner().least).is_near(F64(glaze.from().celsius + 4), 1e-6)
-  expect heatwork.rating(glaze.inner().most).is_near(F64(glaze.to().celsius - 4), 1e-6)
-}
-
 // As above, the window is from 10 to 84 minutes off, and 4 °C inside is 24 × e^(4/24) - 14, or
 // 14.4.
 test "a hold that the gas cuts short is judged at its end" {

@@ -1,6 +1,6 @@
 // How times and amounts are written.
-import ../rules/advice { CloseCalls }
 import ../rules/burners
+import ../rules/close_calls { CloseCalls }
 import ../rules/cones { Cone }
 import ../rules/glazes { Fate, Glaze, Load }
 import ../rules/heatwork { Heat }
