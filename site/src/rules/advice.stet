@@ -7,6 +7,7 @@ import ./forecast { expected, expected_losses }
 import ./glazes { Load }
 import ./heatwork
 import ./notebook { Notebook, highest_in }
+import ./reminders { Reminder }
 import ./shelves { Shelf, Spyhole }
 import ./shutoff { Outlook, Plan }
 
@@ -17,9 +18,6 @@ const longest_hold = 60
 const cooled_degrees = 20
 
 pub type Action = climb | hold | shut_off
-
-// Something to see to on the way up.
-pub type Reminder = too_fast | look(List<Spyhole>) | stalled
 
 pub data Advice {
   action: Action,
@@ -137,7 +135,7 @@ pub fn advise(notebook: Notebook, load: Load) -> Advice {
 
   // It warns of a stall whether or not a look is due.
   claim if not result.reminders.has(:too_fast) {
-    result.reminders.has(:stalled) == (result.action == :climb and has_stalled(notebook))
+    result.reminders.has(:stalled) == (result.action == :climb and reminders.has_stalled(notebook))
   }
 
   // It says that the pots have cracked after 20 minutes of strain, whatever else it says.
@@ -182,7 +180,7 @@ pub fn advise(notebook: Notebook, load: Load) -> Advice {
     } else {
       CloseCalls {}
     },
-    reminders: reminders(notebook, action),
+    reminders: reminders.due(notebook, action == :climb),
     gas_left,
     is_for_cooled_kiln,
     is_cracked: cracks.are_likely(notebook),
@@ -196,29 +194,6 @@ fn action_for(plan: Plan, gas_left: Size) -> Action {
   }
 
   if plan.wait <= longest_hold { :hold } else { :climb }
-}
-
-// These are in °C and °C an hour. The first two leave a margin for the shelves that are hotter or
-// cooler than the thermometer.
-const brisk_climb = 270
-const fragile_below = 620
-const stalled_climb = 30
-
-fn reminders(notebook: Notebook, action: Action) -> List<Reminder> {
-  if notebook.estimate.reading < fragile_below and notebook.climb(5) > brisk_climb {
-    return [:too_fast]
-  }
-
-  var found = List<Reminder>()
-  due = Spyhole.all.filter(spyhole => notebook.is_look_due(spyhole))
-  if not due.is_empty() { found.push(:look(due)) }
-  if action == :climb and has_stalled(notebook) { found.push(:stalled) }
-  found
-}
-
-fn has_stalled(notebook: Notebook) -> Bool {
-  has_settled = notebook.notes.size >= 20
-  has_settled and notebook.climb(20) < stalled_climb
 }
 
 // A notebook holds nothing that its notes don't settle, so all of the advice follows from them,

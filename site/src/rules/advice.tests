@@ -1,16 +1,17 @@
 import ./cones
 import ./shutoff { Window }
 
-const celadons: Load = [:celadon; 4]
+// The tests of the advice's parts use these three too.
+pub const celadons: Load = [:celadon; 4]
 
 // A notebook in which the thermometer has read the same for this long.
-fn held(celsius: Int, minutes: Int) -> Notebook {
+pub fn held(celsius: Int, minutes: Int) -> Notebook {
   var notebook = Notebook()
   for _ in 0..=minutes { notebook.record(:reading(celsius)) }
   notebook
 }
 
-fn see(edit notebook: Notebook, spyhole: Spyhole, rating: Int) {
+pub fn see(edit notebook: Notebook, spyhole: Spyhole, rating: Int) {
   notebook.record(:look(spyhole, cones.glimpse(heatwork.of_rating(rating))))
 }
 
@@ -46,23 +47,6 @@ test "a look can show that no time suits every shelf" {
   see(edit notebook, :top, 1262)
   see(edit notebook, :bottom, 1221)
   expect advise(notebook, celadons).plan.shelves(:underfired) == [Shelf.bottom]
-}
-
-test "it warns of a fast climb only while the clay is fragile" {
-  (start, step, is_warned) = each((100, 5, true), (100, 4, false), (700, 5, false))
-  var notebook = held(start, 0)
-  for minute in 1..=5 { notebook.record(:reading(start + step * minute)) }
-  expect (advise(notebook, celadons).reminders == [:too_fast]) == is_warned
-}
-
-test "it calls a level thermometer a stall only if the kiln should be climbing" {
-  expect advise(held(900, 20), celadons).reminders == [:stalled]
-  var notebook = held(1260, 24)
-  expect advise(notebook, celadons).reminders == [:look([:top, :bottom])]
-  see(edit notebook, :top, 1260)
-  expect advise(notebook, celadons).reminders == [:look([:bottom])]
-  see(edit notebook, :bottom, 1260)
-  expect advise(notebook, celadons).reminders.is_empty()
 }
 
 test "a cold kiln's advice gives a shelf up just when two glazes share no range" {
@@ -107,14 +91,4 @@ test "a cooled kiln is shut off even if a shelf is overfired already, which is n
   notebook.record(:reading(1100))
   advice = advise(notebook, [:celadon, :satin_white, :celadon, :celadon])
   expect advice.action == :shut_off and advice.plan.shelves(:overfired) == [Shelf.upper]
-}
-
-// As above, the window is from 10 to 84 minutes off, and 4 °C inside is 24 × e^(4/24) - 14, or
-// 14.4.
-test "a hold that the gas cuts short is judged at its end" {
-  (gas_left, named) = each((15, 0), (14, 4), (10, 4), (9, 0))
-  var notebook = held(20, 954 - gas_left)
-  for _ in 0..5 { notebook.record(:reading(1260)) }
-  close = advise(notebook, celadons).close_calls
-  expect close.underfired.size == named and close.overfired.is_empty()
 }

@@ -1,4 +1,5 @@
-import ./advice { Action, Reminder }
+import ./advice { Action }
+import ./reminders { Reminder }
 import ./shutoff { Plan, Window }
 
 fn saying(action: Action, reminders: List<Reminder> = [], wait: Int = 5) -> Advice {

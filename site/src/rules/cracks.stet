@@ -1,8 +1,19 @@
-// Whether the pots have cracked, as far as the thermometer can tell. The advice and the question
-// before a shutoff both go by this.
+// Whether the pots are about to crack, or have cracked, as far as the thermometer can tell. The
+// advice and the question before a shutoff both go by this.
 import ./kiln { fragile_below_celsius, safe_degrees_an_hour }
 import ./notebook { Notebook }
 import ./unloading
+
+// A shelf may be cooler than the thermometer reads, or climbing faster. So the warning lasts this
+// many °C past the point where clay stops being fragile, and starts this many °C an hour short of
+// the climb that strains it.
+const reading_margin = 20
+const climb_margin = 30
+
+pub fn are_threatened(notebook: Notebook) -> Bool {
+  notebook.estimate.reading < fragile_below_celsius + reading_margin
+    and notebook.climb(5) > safe_degrees_an_hour - climb_margin
+}
 
 pub fn are_likely(notebook: Notebook) -> Bool {
   strained_minutes(notebook.readings()) >= unloading.minutes_to_crack

@@ -2,10 +2,11 @@
 import icons { Icon }
 
 import ../logbook
-import ../rules/advice { Advice, Reminder }
+import ../rules/advice { Advice }
 import ../rules/heatwork
 import ../rules/kiln
 import ../rules/notebook { Notebook }
+import ../rules/reminders { Reminder }
 import ../rules/shelves { Shelf }
 import ../rules/shutoff
 import ../session
