@@ -1,6 +1,6 @@
 // What the console tells the potter. It's given the notebook and the load, and never the kiln or
-// its settings.
-import ./burners
+// its settings. Each part is worked out in its own module, and this one puts them together and
+// claims what the whole promises.
 import ./close_calls { CloseCalls }
 import ./cracks
 import ./forecast { expected, expected_losses }
@@ -9,15 +9,8 @@ import ./heatwork
 import ./notebook { Notebook, highest_in }
 import ./reminders { Reminder }
 import ./shelves { Shelf, Spyhole }
-import ./shutoff { Outlook, Plan }
-
-// Beyond this, holding would waste gas, and it's better to go hotter.
-const longest_hold = 60
-
-// A kiln that reads this many °C below its highest has cooled.
-const cooled_degrees = 20
-
-pub type Action = climb | hold | shut_off
+import ./shutoff { Plan }
+import ./timing { Action }
 
 pub data Advice {
   action: Action,
@@ -33,7 +26,9 @@ pub data Advice {
 }
 
 // At this temperature, the gas will run out within the hour, before every shelf is ready.
-pub fn Advice.is_short_of_gas(self) -> Bool { @action == :climb and @gas_left <= longest_hold }
+pub fn Advice.is_short_of_gas(self) -> Bool {
+  @action == :climb and @gas_left <= timing.longest_hold
+}
 
 // The spyholes that it asks the potter to look through.
 pub fn Advice.looks(self) -> List<Spyhole> {
@@ -147,31 +142,18 @@ pub fn advise(notebook: Notebook, load: Load) -> Advice {
   }
 
   forecasts = forecast.outlooks(notebook.estimate, load)
-  prove every wait: Int {
-    expected_losses(notebook, load, wait) == shutoff.spoiled_after(forecasts, wait)
+  gas_left = timing.gas_left(notebook)
+  is_for_cooled_kiln = timing.is_for_cooled_kiln(notebook, forecasts)
+  plan = timing.plan(forecasts, gas_left, is_for_cooled_kiln)
+  action = timing.action_for(plan, gas_left)
+
+  // A finished load has no underfired shelf to climb for as the gas runs out. So only a long wait
+  // could have it reheated, and the plan for a cooled kiln rules that out.
+  prove if is_done_and_cooled(notebook, load) { shutoff.needs_no_more(forecasts) }
+  prove if shutoff.needs_no_more(forecasts) {
+    (action == :climb) == (plan.wait > timing.longest_hold)
   }
 
-  gas_left: Size = max(burners.longest_burn - notebook.minutes(), 0)
-  is_for_cooled_kiln = notebook.estimate.reading <= notebook.highest_reading - cooled_degrees
-    and shutoff.needs_no_more(forecasts)
-    and shutoff.plan(forecasts).wait > longest_hold
-
-  // A cooled kiln gets no more time. That costs no shelf, since none needs more.
-  deadline: Size? = if is_for_cooled_kiln {
-    0
-  } else if gas_left <= longest_hold {
-    gas_left
-  } else {
-    none
-  }
-
-  plan = shutoff.plan(forecasts, deadline)
-  spec losses = shutoff.spoiled_after(forecasts, plan.wait)
-  prove (losses == 0) == plan.suits_all()
-  prove (losses < 4) == any shelf: Shelf { plan.fate(shelf) == :mature }
-
-  action = action_for(plan, gas_left)
-  prove if shutoff.needs_no_more(forecasts) { (action == :climb) == (plan.wait > longest_hold) }
   Advice {
     action,
     plan,
@@ -185,15 +167,6 @@ pub fn advise(notebook: Notebook, load: Load) -> Advice {
     is_for_cooled_kiln,
     is_cracked: cracks.are_likely(notebook),
   }
-}
-
-fn action_for(plan: Plan, gas_left: Size) -> Action {
-  if plan.wait == 0 { return :shut_off }
-  if plan.wait == gas_left and Shelf.all.any(shelf => plan.fate(shelf) == :underfired) {
-    return :climb
-  }
-
-  if plan.wait <= longest_hold { :hold } else { :climb }
 }
 
 // A notebook holds nothing that its notes don't settle, so all of the advice follows from them,
@@ -213,6 +186,7 @@ pub proof fn color_never_changes_the_advice(notebook: Notebook, one: Load, other
 
   claim advise(notebook, one) == advise(notebook, other)
 
+  // The advice reads a glaze only through these two ranges, for the forecasts and the close calls.
   prove every i in 0..4 {
     one[i].wanted() == other[i].wanted() and one[i].inner() == other[i].inner()
   }

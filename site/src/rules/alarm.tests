@@ -1,6 +1,6 @@
-import ./advice { Action }
 import ./reminders { Reminder }
 import ./shutoff { Plan, Window }
+import ./timing { Action }
 
 fn saying(action: Action, reminders: List<Reminder> = [], wait: Int = 5) -> Advice {
   plan = Plan { wait, windows: [Window { opens: 0, closes: 9 }; 4] }

@@ -45,5 +45,8 @@ pub spec fn expected(notebook: Notebook, load: Load, shelf: Shelf, wait: Int) ->
 
 // How many shelves it expects to suffer by that.
 pub spec fn expected_losses(notebook: Notebook, load: Load, wait: Int) -> Int {
+  // That's the count which `shutoff.plan` makes as small as it can.
+  claim result == shutoff.spoiled_after(outlooks(notebook.estimate, load), wait)
+
   Shelf.all.count(shelf => expected(notebook, load, shelf, wait) != :mature)
 }

@@ -106,13 +106,21 @@ pub fn plan(outlooks: [Outlook; 4], deadline: Size? = none) -> Plan {
     or spoiled_after(outlooks, result.wait) < 4
     or (result.wait == deadline and any shelf: Shelf { result.fate(shelf) == :underfired })
 
-  windows = [outlooks[0].window(), outlooks[1].window(), outlooks[2].window(), outlooks[3].window()]
+  windows = windows_of(outlooks)
   ideal = with_margin(windows, earliest_best(windows, none))
   if deadline is some(last) and ideal > last {
     return Plan { wait: cut_short(windows, last), windows }
   }
 
   Plan { wait: ideal, windows }
+}
+
+pub fn at_once(outlooks: [Outlook; 4]) -> Plan { Plan { wait: 0, windows: windows_of(outlooks) } }
+
+fn windows_of(outlooks: [Outlook; 4]) -> [Window; 4] {
+  claim every wait: Int { spoiled(result, wait) == spoiled_after(outlooks, wait) }
+
+  [outlooks[0].window(), outlooks[1].window(), outlooks[2].window(), outlooks[3].window()]
 }
 
 // The ideal time is out of reach, so this uses every minute that's left, unless that would spoil
