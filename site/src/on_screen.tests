@@ -5,6 +5,7 @@ import ./potter { text, time }
 import ./rules/burners { Burners }
 import ./rules/firing { Firing }
 import ./rules/glazes { Pick }
+import ./rules/helpers
 import ./rules/shelves { Spyhole }
 import ./views/words
 
@@ -108,9 +109,7 @@ test "whatever is pressed, the page shows the firing that those presses make" (
   }
 
   potter.unload(tab)
-  model.shut_off()
-  model.cool()
-  found = model.unload() else panic("a cold kiln can be unloaded")
+  found = helpers.unload(edit model)
   expect tab.texts(css(".verdict"))
     == found.outcomes.map(it => "{words.verdict(it.finish, it.glaze)} · {words.cone(it.heat)}")
   saved = json.decode<Saved>(tab.stored(:session, "bookmark") else "")

@@ -4,9 +4,9 @@ import random
 
 import ./advice
 import ./burners { Burners }
-import ./firing { Firing }
 import ./glazes { Glaze, Load }
 import ./heatwork
+import ./helpers { follow_advice, unloaded }
 import ./script { Script }
 import ./setup { Figures, Model, Setup }
 
@@ -35,19 +35,6 @@ fn moderate_spell(edit rng: random.Rng) -> Spell {
   }
 }
 
-fn obey(edit firing: Firing, until: Int) {
-  while firing.minute < until {
-    given = firing.advice() else return
-    if not given.looks().is_empty() {
-      for spyhole in given.looks() { firing.look(spyhole) }
-    } else if given.action == :shut_off {
-      firing.shut_off()
-    } else {
-      firing.pass_minute()
-    }
-  }
-}
-
 // `errors` are in °C on the scale of cone ratings, from the top down. `was_to_suit_all` and
 // `was_close_call` are what the console said at the shutoff. `sound` counts the shelves that are
 // mature and uncracked, since the advice says nothing of color.
@@ -65,13 +52,12 @@ fn fire(setup: Setup, schedule: [Spell]) -> Ending {
   var fired = Script { setup, steps: script.to_red_heat }.replay()
   for next in schedule {
     fired.adjust(next.burners)
-    obey(edit fired, fired.minute + next.minutes)
+    _ = follow_advice(edit fired, until: fired.minute + next.minutes)
   }
 
-  obey(edit fired, burners.longest_burn)
+  _ = follow_advice(edit fired)
   last_advice = advice.advise(fired.notebook, setup.load)
-  fired.cool()
-  found = fired.unload() else panic("a cold kiln can be unloaded")
+  found = unloaded(fired)
   Ending {
     errors: found.outcomes.map(
       it => (heatwork.rating(it.estimated) - heatwork.rating(it.heat)).abs()

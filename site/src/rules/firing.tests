@@ -1,5 +1,6 @@
 import ./forecast
 import ./glazes { Fate }
+import ./helpers { Move, follow_advice, unloaded }
 import ./setup { Figures, Model }
 
 fn run(
@@ -22,54 +23,34 @@ fn warmed(setup: Setup) -> Firing {
   firing
 }
 
-fn cooled(take firing: Firing) -> Unloading {
-  firing.shut_off()
-  firing.cool()
-  firing.unload() else panic("a cold kiln can be unloaded")
-}
-
-// Goes on until the console says to shut off, and returns the advice that it gave then.
-fn follow_advice(edit firing: Firing, looks_at_cones: Bool) -> Advice {
-  loop {
-    given = firing.advice() else panic("the gas ran out")
-    if looks_at_cones and not given.looks().is_empty() {
-      for spyhole in given.looks() { firing.look(spyhole) }
-      continue
-    }
-
-    if given.action == :shut_off { return given }
-    firing.pass_minute()
-  }
-}
-
 fn fates(found: Unloading) -> List<Fate> { found.outcomes.map(outcome => outcome.finish.fate) }
 
 test "following the advice in the faithful kiln matures every shelf" {
   var firing = warmed(Setup {})
   firing.adjust(Burners { gas: 66, air: 58, damper: 50 })
-  expect follow_advice(edit firing, true).plan.suits_all()
-  expect cooled(firing).outcomes.all(it => it.finish.fate == :mature and not it.finish.is_cracked)
+  expect follow_advice(edit firing)?.plan.suits_all() == true
+  expect unloaded(firing).outcomes.all(it => it.finish.fate == :mature and not it.finish.is_cracked)
 }
 
 test "trusting the hothead's thermometer overfires the top, with no warning" {
   var firing = warmed(Setup { model: :hothead })
   firing.adjust(Burners { gas: 66, air: 58, damper: 50 })
-  expect follow_advice(edit firing, false).plan.suits_all()
-  expect fates(cooled(firing)) == [:overfired, :overfired, :mature, :mature]
+  expect follow_advice(edit firing, takes_looks: false)?.plan.suits_all() == true
+  expect fates(unloaded(firing)) == [:overfired, :overfired, :mature, :mature]
 }
 
 test "cones and an open damper save the hothead's whole load" {
   var firing = warmed(Setup { model: :hothead })
   firing.adjust(Burners { gas: 66, air: 43, damper: 80 })
-  expect follow_advice(edit firing, true).plan.suits_all()
-  expect cooled(firing).outcomes.all(it => it.finish.fate == :mature and not it.finish.is_cracked)
+  expect follow_advice(edit firing)?.plan.suits_all() == true
+  expect unloaded(firing).outcomes.all(it => it.finish.fate == :mature and not it.finish.is_cracked)
 }
 
 test "on one schedule, with the cones watched, 40 borrowed kilns end within 8 °C of their estimates" {
   var firing = warmed(Setup { model: :borrowed, seed: each(0..40) })
   firing.adjust(Burners { gas: 66, air: 58, damper: 50 })
-  _ = follow_advice(edit firing, true)
-  for outcome in cooled(firing).outcomes {
+  expect follow_advice(edit firing) is not none
+  for outcome in unloaded(firing).outcomes {
     expect heatwork.rating(outcome.estimated).is_near(heatwork.rating(outcome.heat), 8.0)
   }
 }
@@ -77,9 +58,9 @@ test "on one schedule, with the cones watched, 40 borrowed kilns end within 8 °
 test "early cooling does a good share of the work, and about as much as the console allows" {
   var firing = warmed(Setup {})
   firing.adjust(Burners { gas: 66, air: 58, damper: 50 })
-  _ = follow_advice(edit firing, true)
+  expect follow_advice(edit firing) is not none
   allowed = forecast.outlook(firing.notebook.estimate, :upper, :celadon).heat
-  outcome = cooled(firing).outcomes[1]
+  outcome = unloaded(firing).outcomes[1]
   expect 15 <= outcome.cooling_share() <= 30
   expect heatwork.rating(outcome.estimated).is_near(heatwork.rating(allowed), 1.0)
 }
@@ -111,24 +92,25 @@ test "a kiln left on full cracks and melts its load, and runs out of gas" {
   var firing = Firing(Setup { model: each(Model.faithful, Model.hothead) })
   run(edit firing, 1000, 100, 100)
   expect firing.shut_off_at() == 960
-  expect cooled(firing).outcomes.all(it => it.finish.is_cracked and it.finish.fate == :overfired)
+  expect unloaded(firing).outcomes.all(it => it.finish.is_cracked and it.finish.fate == :overfired)
 }
 
-type Whim = set(Burners) | peek(Spyhole) | wait(u8)
-
-test "any firing gives advice throughout, cools and unloads" (seed: Int, whims: List<Whim>) {
+test "any firing gives advice throughout, cools and unloads" (seed: Int, moves: List<Move>) {
+  // A drawn shutoff tends to come early, so the same moves are tried with the gas left on too.
+  may_stop = each(false, true)
   var firing = Firing(Setup { model: :borrowed, seed })
-  for whim in whims {
-    match whim {
+  for move in moves {
+    match move {
       :set(setting) => firing.adjust(setting)
       :peek(spyhole) => firing.look(spyhole)
-      :wait(minutes) => for _ in 0..minutes { firing.pass_minute() }
+      :pass(minutes) => for _ in 0..minutes { firing.pass_minute() }
+      :stop => if may_stop { firing.shut_off() }
     }
 
     expect (firing.advice() is not none) == firing.is_lit()
   }
 
-  expect cooled(firing).outcomes.all(outcome => outcome.heat >= outcome.heat_at_shutoff)
+  expect unloaded(firing).outcomes.all(outcome => outcome.heat >= outcome.heat_at_shutoff)
 }
 
 fn extreme_kilns() -> List<Setup> {
@@ -146,7 +128,7 @@ test "the head start cracks nothing in my kiln, however it's set" {
   run(edit firing, 120, 30, 20)
   run(edit firing, 120, 45, 32)
   run(edit firing, 60, 60, 50)
-  expect cooled(firing).outcomes.all(outcome => not outcome.finish.is_cracked)
+  expect unloaded(firing).outcomes.all(outcome => not outcome.finish.is_cracked)
 }
 
 test "no steady start with the damper half open cracks a pot without a warning" {
@@ -158,5 +140,5 @@ test "no steady start with the damper half open cracks a pot without a warning" 
     if firing.advice() is some(given) and given.reminders.has(:too_fast) { was_warned = true }
   }
 
-  expect was_warned or cooled(firing).outcomes.all(outcome => not outcome.finish.is_cracked)
+  expect was_warned or unloaded(firing).outcomes.all(outcome => not outcome.finish.is_cracked)
 }

@@ -3,6 +3,7 @@ import random
 import ./burners { Burners, Percent }
 import ./firing { Firing }
 import ./glazes { Fate, Pick }
+import ./helpers { follow_advice, unloaded }
 import ./script { Script, Step }
 import ./setup { Setup }
 
@@ -10,12 +11,7 @@ fn valves(gas: Percent, air: Percent) -> Step { :adjust(Burners { gas, air, damp
 
 fn expected(firing: Firing) -> List<Finish> { firing.preview().prospects.map(it => it.finish) }
 
-fn unloaded(take firing: Firing) -> List<Finish> {
-  firing.shut_off()
-  firing.cool()
-  found = firing.unload() else panic("a cold kiln can be unloaded")
-  found.outcomes.map(outcome => outcome.finish)
-}
+fn actual(firing: Firing) -> List<Finish> { unloaded(firing).outcomes.map(it => it.finish) }
 
 // Reduced for 45 minutes from red heat, and then left on a neutral flame until this minute.
 fn reduced_until(setup: Setup, minute: Int) -> Firing {
@@ -26,14 +22,14 @@ fn reduced_until(setup: Setup, minute: Int) -> Firing {
 test "it counts the heatwork that cooling will add" {
   firing = reduced_until(Setup { load: [:tenmoku, :shino, :shino, :shino] }, 8 * 60 + 36)
   expect Glaze.tenmoku.fate(firing.notebook.estimate.heat(:top)) == :underfired
-  expect firing.preview().saleable() == 4 and expected(firing) == unloaded(firing)
+  expect firing.preview().saleable() == 4 and expected(firing) == actual(firing)
 }
 
 test "it knows nothing of an uneven kiln until the cones are seen" {
   var firing = reduced_until(Setup { model: :hothead }, 9 * 60)
-  while firing.advice() is some(given) and given.action != :shut_off { firing.pass_minute() }
+  expect follow_advice(edit firing, takes_looks: false) is not none
   expect firing.preview().saleable() == 4
-  expect unloaded(firing)[0].fate == Fate.overfired
+  expect actual(firing)[0].fate == Fate.overfired
   firing.look(:top)
   expect expected(firing)[0].fate == Fate.overfired
 }
@@ -43,7 +39,7 @@ test "a fast start is expected to crack the pots from its twentieth minute, howe
   steps = [valves(100, 100), :wait(minutes), valves(30, 20), :wait(each(0, 600))]
   firing = Script { setup: Setup {}, steps }.replay()
   expect expected(firing).all(finish => finish.is_cracked == is_cracked)
-  expect expected(firing) == unloaded(firing)
+  expect expected(firing) == actual(firing)
 }
 
 test "the head start is never expected to crack anything" (setup_seed: Int, mine: setup.Figures) {
@@ -65,7 +61,7 @@ test "over brisk starts in borrowed kilns, it's right about cracks for 19 shelve
     }
 
     foreseen = expected(firing)
-    for i, finish in unloaded(firing) {
+    for i, finish in actual(firing) {
       if finish.is_cracked { cracked += 1 }
       if finish.is_cracked != foreseen[i].is_cracked { wrong += 1 }
     }

@@ -1,6 +1,5 @@
+import ./helpers { Move, unloaded }
 import ./setup { Model }
-
-type Move = pass(u8) | set(Burners) | peek(Spyhole) | stop
 
 test "a script replays the firing that it recorded, and every minute on the way" (
   seed: Int,
@@ -9,14 +8,7 @@ test "a script replays the firing that it recorded, and every minute on the way"
   setup = Setup { model: :borrowed, seed }
   var script = Script { setup }, firing = Firing(setup), earlier = List<Firing>()
   for move in moves {
-    step: Step = match move {
-      :pass(minutes) => :wait(minutes)
-      :set(setting) => :adjust(setting)
-      :peek(spyhole) => :look(spyhole)
-      :stop => :shut_off
-    }
-
-    started = firing.minute
+    (step, started) = (move.step(), firing.minute)
     perform(edit firing, step)
     script.add(step)
     if firing.is_lit() and firing.minute > started { earlier.push(firing) }
@@ -35,9 +27,7 @@ test "going back to any minute, even within a wait, finds the firing as it was" 
   for move in moves {
     match move {
       :pass(minutes) => for _ in 0..minutes { steps.push(:wait(1)) }
-      :set(setting) => steps.push(:adjust(setting))
-      :peek(spyhole) => steps.push(:look(spyhole))
-      :stop => steps.push(:shut_off)
+      else => steps.push(move.step())
     }
   }
 
@@ -75,11 +65,9 @@ test "an endless wait ends when the kiln is cold" {
 
 test "the head start reaches red heat and cracks nothing" {
   setup = Setup { model: each(Model.faithful, Model.hothead, Model.borrowed), seed: each(0..10) }
-  var firing = Script { setup, steps: to_red_heat }.replay()
+  firing = Script { setup, steps: to_red_heat }.replay()
   expect 920 <= firing.notebook.estimate.reading <= 970
-  firing.shut_off()
-  firing.cool()
-  expect firing.unload()?.outcomes.all(outcome => not outcome.finish.is_cracked) == true
+  expect unloaded(firing).outcomes.all(outcome => not outcome.finish.is_cracked)
 }
 
 test "a saved script that ends in an endless wait can still be added to" {

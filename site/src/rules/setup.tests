@@ -1,11 +1,10 @@
+import ./helpers { unloaded }
 import ./script { Script }
 import ./shelves { Shelf }
 
 // The gap and the thermometer's error that the unloading reports, after a shutoff at 9:00.
 fn reported(setup: Setup) -> (Int, Int) {
-  var fired = Script { setup, steps: script.to_red_heat + [:wait(240), :shut_off] }.replay()
-  fired.cool()
-  found = fired.unload() else panic("a cold kiln can be unloaded")
+  found = unloaded(Script { setup, steps: script.to_red_heat + [:wait(240)] }.replay())
   wares = found.history[found.shut_off_at]
   (wares[Int(Shelf.top)].degrees() - wares[Int(Shelf.bottom)].degrees(), found.drift)
 }

@@ -7,6 +7,7 @@ import ../potter {
 }
 import ../rules/burners { Burners, Percent }
 import ../rules/glazes { Glaze, Load }
+import ../rules/helpers { unloaded }
 import ../rules/script { Script }
 import ../rules/setup { Setup }
 import ../rules/shutoff { Plan, Window }
@@ -165,10 +166,7 @@ test "a shelf that needs more heat than the one above it calls for an open dampe
 // here. The air is trimmed to keep the flame the same.
 fn ratings_with(damper: Percent) -> List<F64> {
   burners = Burners { gas: 66, air: (660 - 4 * damper) / 8, damper }
-  steps: List<script.Step> = [:adjust(burners), :wait(420), :shut_off]
-  var fired = Script { setup: Setup {}, steps }.replay()
-  fired.cool()
-  found = fired.unload() else panic("a cold kiln can be unloaded")
+  found = unloaded(Script { setup: Setup {}, steps: [:adjust(burners), :wait(420)] }.replay())
   found.outcomes.map(outcome => heatwork.rating(outcome.heat))
 }
 
