@@ -119,16 +119,16 @@ test "whatever is pressed, the page shows the firing that those presses make" (
 // These can crack the pots or not, and can end where the tip would call them safe. None is long
 // enough for one press to shut off.
 type Gas = Int where 25 <= it <= 65
-type Spell = Int where 1 <= it <= 120
+type UpToTwoHours = Int where 1 <= it <= 120
 
 test "whatever the start, the advice speaks of cracks just when the question lists them" (
   seed: Int,
-  spells: [(Gas, Spell); 3],
+  schedule: [(Gas, UpToTwoHours); 3],
 ) with test_tabs {
   set_time_limit(120s)
 
   var start = Script { setup: Setup { model: :borrowed, seed } }
-  for (gas, minutes) in spells {
+  for (gas, minutes) in schedule {
     start.add(:adjust(Burners { gas, air: gas - 10, damper: 50 }))
     start.add(:wait(minutes))
   }

@@ -125,17 +125,17 @@ table Setting | gas: Int | air: Int {
   fierce      | 66       | 58
 }
 
-type Spell = Int where 1 <= it <= 6
-type Spells = List<(Setting, Spell)> where it.size <= 4
+type FewMinutes = Int where 1 <= it <= 6
+type Schedule = List<(Setting, FewMinutes)> where it.size <= 4
 
 test "however the gas is worked, the clock never runs past a new warning of cracks" (
-  spells: Spells,
+  schedule: Schedule,
 ) {
   set_time_limit(120s)
 
   tab = lit_kiln()
   var minutes_without = 2
-  for (setting, minutes) in spells {
+  for (setting, minutes) in schedule {
     set(tab, setting.gas, setting.air)
     for _ in 0..minutes {
       _ = run(tab, 1)

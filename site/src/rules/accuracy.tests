@@ -10,22 +10,22 @@ import ./helpers { follow_advice, unloaded }
 import ./script { Script }
 import ./setup { Figures, Model, Setup }
 
-// The valves are left at a setting for some minutes. The last spell lasts until the shutoff.
-data Spell { burners: Burners, minutes: Int = 0 }
+// The valves are left at a setting for some minutes. The last one lasts until the shutoff.
+data HeldSetting { burners: Burners, minutes: Int = 0 }
 
-fn spell(
+fn held(
   gas: burners.Percent,
   air: burners.Percent,
   damper: burners.Percent,
   minutes: Int = 0,
-) -> Spell {
-  Spell { burners: Burners { gas, air, damper }, minutes }
+) -> HeldSetting {
+  HeldSetting { burners: Burners { gas, air, damper }, minutes }
 }
 
 // Gas 60 to 80, the damper 30 to 70, and air that makes a reducing or a neutral flame.
-fn moderate_spell(edit rng: random.Rng) -> Spell {
+fn moderate_setting(edit rng: random.Rng) -> HeldSetting {
   loop {
-    drawn = spell(
+    drawn = held(
       rng.between(60, 80),
       rng.between(0, 100),
       rng.between(30, 70),
@@ -48,7 +48,7 @@ data Ending {
 
 fn Ending.error(self) -> F64 { @errors.max() else panic("there are four shelves") }
 
-fn fire(setup: Setup, schedule: [Spell]) -> Ending {
+fn fire(setup: Setup, schedule: [HeldSetting]) -> Ending {
   var fired = Script { setup, steps: script.to_red_heat }.replay()
   for next in schedule {
     fired.adjust(next.burners)
@@ -74,7 +74,7 @@ test "with the usual glazes and one moderate setting, they end within 25 °C, if
   seed: Int,
 ) {
   var rng = random.new(seed)
-  ending = fire(Setup { model, seed: rng.below(1_000_000) }, [moderate_spell(edit rng)])
+  ending = fire(Setup { model, seed: rng.below(1_000_000) }, [moderate_setting(edit rng)])
   if not ending.ran_out_of_gas { expect ending.error() <= 25.0 }
 }
 
@@ -84,9 +84,10 @@ test "with any glazes and up to four moderate settings, 19 firings in 20 end wit
 
   var rng = random.new(1), errors = List<F64>()
   for _ in 0..1000 {
-    var setup = Setup { model: :borrowed, seed: rng.below(1_000_000) }, schedule = List<Spell>()
+    var setup = Setup { model: :borrowed, seed: rng.below(1_000_000) }
+    var schedule = List<HeldSetting>()
     for edit glaze in setup.load { glaze = glazes.built_in[rng.below(glazes.built_in.size)] }
-    for _ in 0..rng.between(1, 4) { schedule.push(moderate_spell(edit rng)) }
+    for _ in 0..rng.between(1, 4) { schedule.push(moderate_setting(edit rng)) }
     ending = fire(setup, schedule)
     if not ending.ran_out_of_gas { errors.push(ending.error()) }
   }
@@ -104,9 +105,9 @@ test "with any of my glazes in any kiln of mine, 19 firings in 20 end within 11 
   ranges = glazes.every_range()
   var rng = random.new(1), errors = List<F64>()
   for _ in 0..1000 {
-    var setup = mine(rng.between(-80, 80), rng.between(-40, 40)), schedule = List<Spell>()
+    var setup = mine(rng.between(-80, 80), rng.between(-40, 40)), schedule = List<HeldSetting>()
     for edit glaze in setup.load { glaze = ranges[rng.below(ranges.size)] }
-    for _ in 0..rng.between(1, 4) { schedule.push(moderate_spell(edit rng)) }
+    for _ in 0..rng.between(1, 4) { schedule.push(moderate_setting(edit rng)) }
     ending = fire(setup, schedule)
     if not ending.ran_out_of_gas { errors.push(ending.error()) }
   }
@@ -121,8 +122,8 @@ test "with the usual glazes, one shutoff in eight belies \"suits every shelf\", 
 
   var rng = random.new(7), promised = List<Ending>()
   for _ in 0..1000 {
-    var setup = borrowed(rng.below(1_000_000)), schedule = List<Spell>()
-    for _ in 0..rng.between(1, 4) { schedule.push(moderate_spell(edit rng)) }
+    var setup = borrowed(rng.below(1_000_000)), schedule = List<HeldSetting>()
+    for _ in 0..rng.between(1, 4) { schedule.push(moderate_setting(edit rng)) }
     ending = fire(setup, schedule)
     if ending.was_to_suit_all and not ending.ran_out_of_gas { promised.push(ending) }
   }
@@ -146,18 +147,18 @@ fn mine(gap: setup.Gap, error: setup.Misreading) -> Setup {
   Setup { model: :mine, my_kiln: Figures { gap, error } }
 }
 
-fn error_at_shutoff(setup: Setup, schedule: [Spell]) -> F64 {
+fn error_at_shutoff(setup: Setup, schedule: [HeldSetting]) -> F64 {
   ending = fire(setup, schedule)
   if ending.ran_out_of_gas { panic("the console never said to shut off") }
   ending.error()
 }
 
 test "one moderate setting can end 21 °C out" {
-  expect error_at_shutoff(borrowed(458624), [spell(65, 55, 34)]).is_near(21.0, 0.5)
+  expect error_at_shutoff(borrowed(458624), [held(65, 55, 34)]).is_near(21.0, 0.5)
 }
 
 test "in my kiln at its extremes, one moderate setting can end 26 °C out" {
-  expect error_at_shutoff(mine(-80, -40), [spell(78, 47, 70)]).is_near(26.0, 0.5)
+  expect error_at_shutoff(mine(-80, -40), [held(78, 47, 70)]).is_near(26.0, 0.5)
 }
 
 test "my own glazes in a very uneven kiln can end 62 °C out" {
@@ -165,7 +166,7 @@ test "my own glazes in a very uneven kiln can end 62 °C out" {
     glazes.own(:eleven, :twelve), glazes.own(:six, :seven), glazes.own(:five, :six),
     glazes.own(:five, :thirteen),
   ]
-  schedule = [spell(66, 53, 69, minutes: 238), spell(77, 80, 65)]
+  schedule = [held(66, 53, 69, minutes: 238), held(77, 80, 65)]
   expect error_at_shutoff(Setup { ..mine(-80, 11), load }, schedule).is_near(62.5, 0.5)
 }
 
@@ -173,41 +174,41 @@ const clashing: Load = [:satin_white, :rutile_blue, :satin_white, :rutile_blue]
 
 test "glazes that call for an uneven kiln can end 55 °C out" {
   setup = Setup { ..borrowed(463945), load: clashing }
-  expect error_at_shutoff(setup, [spell(78, 69, 30)]).is_near(55.0, 0.5)
+  expect error_at_shutoff(setup, [held(78, 69, 30)]).is_near(55.0, 0.5)
 }
 
 test "swinging the damper can end 73 °C out" {
   setup = Setup { ..borrowed(316586), load: [:tenmoku, :celadon, :satin_white, :satin_white] }
   schedule = [
-    spell(63, 51, 70, minutes: 13),
-    spell(78, 71, 30, minutes: 217),
-    spell(61, 33, 49, minutes: 240),
-    spell(80, 72, 70),
+    held(63, 51, 70, minutes: 13),
+    held(78, 71, 30, minutes: 217),
+    held(61, 33, 49, minutes: 240),
+    held(80, 72, 70),
   ]
   expect error_at_shutoff(setup, schedule).is_near(73.0, 0.5)
 }
 
 test "a kiln that stalls and runs out of gas ends 58 °C out, but within 5 °C on the top shelf" {
-  ending = fire(Setup { model: :hothead }, [spell(93, 83, 0)])
+  ending = fire(Setup { model: :hothead }, [held(93, 83, 0)])
   expect ending.ran_out_of_gas and ending.error().is_near(58.0, 0.5) and ending.errors[0] <= 5.0
 }
 
 test "a kiln that stalls below 1000 °C is never looked at, and can end over 100 °C out" {
-  ending = fire(Setup { model: :hothead }, [spell(100, 84, 0)])
+  ending = fire(Setup { model: :hothead }, [held(100, 84, 0)])
   expect ending.ran_out_of_gas and ending.error() > 100.0
 }
 
-// With looks only as the estimates grow, these end 13, 27, 59 and 83 °C out.
-test "hourly looks help in firings that mislead the estimates" {
-  expect error_at_shutoff(Setup { model: :hothead }, [spell(64, 52, 40)]).is_near(2.0, 0.5)
-  expect error_at_shutoff(borrowed(15815), [spell(64, 69, 46)]).is_near(7.0, 0.5)
+// These mislead the estimates, so how well they end depends on the hourly looks.
+test "with hourly looks, four misleading firings end 2, 7, 49 and 7 °C out" {
+  expect error_at_shutoff(Setup { model: :hothead }, [held(64, 52, 40)]).is_near(2.0, 0.5)
+  expect error_at_shutoff(borrowed(15815), [held(64, 69, 46)]).is_near(7.0, 0.5)
   uneven = Setup { ..borrowed(59425), load: clashing }
-  expect error_at_shutoff(uneven, [spell(79, 68, 30)]).is_near(49.0, 0.5)
+  expect error_at_shutoff(uneven, [held(79, 68, 30)]).is_near(49.0, 0.5)
   swinging = [
-    spell(75, 80, 30, minutes: 104),
-    spell(60, 45, 36, minutes: 214),
-    spell(74, 43, 70, minutes: 240),
-    spell(80, 71, 70),
+    held(75, 80, 30, minutes: 104),
+    held(60, 45, 36, minutes: 214),
+    held(74, 43, 70, minutes: 240),
+    held(80, 71, 70),
   ]
   expect error_at_shutoff(borrowed(31223), swinging).is_near(7.0, 0.5)
 }
