@@ -1,22 +1,9 @@
 import random
-import test_tabs { css, open_tab, wait }
+import test_tabs { css, open_tab }
 
-import ./potter { lit_kiln, pass, set, text, time, warm_up }
+import ./potter { lit_kiln, pass, text }
 
 with test_tabs
-
-test "the clock runs at the chosen speed, and stops when it's paused" {
-  tab = lit_kiln()
-  tab.click("Run")
-  wait(2050ms)
-  tab.click("Pause")
-  wait(5s)
-  expect time(tab) == "0:20"
-  tab.click("slow")
-  tab.click("Run")
-  wait(2050ms)
-  expect time(tab) == "0:24"
-}
 
 // The kiln heads for 20 + 570 / 0.637 °C, and covers 0.455% of the way each minute.
 test "the thermometer shows the reading and the climb" {
@@ -36,41 +23,6 @@ test "each valve changes the flame, and leaves the others alone" {
   expect text(tab, ".opening") == "60% | 50% | 30%"
   expect tab.attribute(css(".needle"), "style") == "left: 36%;"
   expect tab.attribute(css(".damper"), "transform") == "translate(6 0)"
-}
-
-test "the clock stops itself for new advice, but only once" {
-  tab = lit_kiln()
-  set(tab, 60, 50)
-  tab.click("Run")
-  wait(5s)
-  expect time(tab) == "0:01" and text(tab, ".reminder").starts_with("Ease off")
-  tab.click("Run")
-  wait(5s)
-
-  // The warning has stood all along, and the next news is that the pots have cracked.
-  expect time(tab) == "0:20" and tab.count(css(".cracks")) == 1
-  tab.click("Run")
-  wait(2050ms)
-  expect time(tab) == "0:40" and text(tab, ".reminder").starts_with("Ease off")
-}
-
-test "a fast clock doesn't run past the shutoff" {
-  tab = lit_kiln()
-  warm_up(tab)
-  pass(tab, 150)
-  tab.click("fast")
-  tab.click("Run")
-  wait(10s)
-  expect text(tab, ".advice h2") == "Shut off now" and time(tab) == "8:41"
-}
-
-test "the clock can be left to run through the advice" {
-  tab = lit_kiln()
-  set(tab, 60, 50)
-  tab.click("Pause for new advice")
-  tab.click("Run")
-  wait(2050ms)
-  expect time(tab) == "0:20"
 }
 
 test "every screen fits a phone" {

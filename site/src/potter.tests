@@ -160,3 +160,13 @@ pub fn stroke(tab: BrowserTab, x: F64, y: F64, path: [(F64, F64)]) {
 pub fn scrolled(tab: BrowserTab) -> F64 { -tab.bounding_box(css("body")).y }
 
 pub fn scroll(tab: BrowserTab, down: F64) { tab.scroll_by(css("body"), 0.0, down) }
+
+// What the console asks for, such as "top and bottom", or "" if no look is due.
+pub fn asked_for(tab: BrowserTab) -> Text {
+  (_, some(rest)) = text(tab, ".reminder span").cut_text("Check the ") else return ""
+  rest.cut_text(" cones").0
+}
+
+pub fn says_cracked(tab: BrowserTab) -> Bool {
+  text(tab, ".advice").contains("The pots have probably cracked")
+}

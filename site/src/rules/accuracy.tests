@@ -4,7 +4,7 @@ import random
 
 import ./advice
 import ./burners { Burners }
-import ./glazes { Glaze, Load }
+import ./glazes { Load }
 import ./heatwork
 import ./helpers { follow_advice, unloaded }
 import ./script { Script }

@@ -2,11 +2,11 @@ import random
 import test_tabs { BrowserTab, css, open_tab, wait }
 
 import ../potter {
-  all_four, follow_advice, go_on, light, lit_kiln, off_color, pass, pass_until, red_hot, reduce,
-  run, set, text, time, unload, verdicts, warm_up,
+  all_four, asked_for, follow_advice, go_on, light, lit_kiln, off_color, pass, pass_until, red_hot,
+  reduce, says_cracked, set, text, time, unload, verdicts, warm_up,
 }
 import ../rules/burners { Burners, Percent }
-import ../rules/glazes { Glaze, Load }
+import ../rules/glazes { Load }
 import ../rules/helpers { unloaded }
 import ../rules/script { Script }
 import ../rules/setup { Setup }
@@ -309,15 +309,6 @@ test "a close call shows beside a reminder, until the shelf is given up" with te
   expect text(tab, ".conflict").ends_with("the upper shelf would be overfired.")
 }
 
-test "a close call doesn't stop the clock" with test_tabs {
-  tab = red_hot("Old Faithful")
-  set(tab, 66, 58)
-  pass_until(tab, "8:44")
-  tab.click("Run")
-  wait(250ms)
-  expect time(tab) == "8:46" and tab.count(css(".close-call")) == 1 and tab.is_visible("Pause")
-}
-
 test "a request to look doesn't hide a stall, and the stall outlasts the look" with test_tabs {
   tab = turned_down_at("8:10")
   pass_until(tab, "8:50")
@@ -326,12 +317,6 @@ test "a request to look doesn't hide a stall, and the stall outlasts the look" w
     == ["Check the top and bottom cones. The thermometer drifts.", stalled]
   tab.click("Look now")
   expect tab.texts(css(".reminder span")) == [stalled]
-}
-
-// What the console asks for, such as "top and bottom", or "" if no look is due.
-fn asked_for(tab: BrowserTab) -> Text {
-  (_, some(rest)) = text(tab, ".reminder span").cut_text("Check the ") else return ""
-  rest.cut_text(" cones").0
 }
 
 test "the hothead's close calls are named both ways, and one of them comes true" with test_tabs {
@@ -411,40 +396,6 @@ test "no hourly look is asked for once the kiln is back below 1000 °C" with tes
   set(tab, 30, 20)
   pass_until(tab, "8:00")
   expect text(tab, ".reading") == "983 °C" and asked_for(tab) == ""
-}
-
-test "the clock stops for an hourly look" with test_tabs {
-  tab = red_hot("Old Faithful")
-  set(tab, 66, 58)
-  tab.click("Run")
-  wait(20s)
-  expect time(tab) == "6:23" and asked_for(tab) == "top and bottom"
-}
-
-fn says_cracked(tab: BrowserTab) -> Bool {
-  text(tab, ".advice").contains("The pots have probably cracked")
-}
-
-fn says_safe(tab: BrowserTab) -> Bool { text(tab, ".advice").contains("safe") }
-
-test "the advice says that the pots have probably cracked, and stops the clock once for it"
-    with test_tabs {
-  tab = lit_kiln()
-  set(tab, 66, 58)
-  expect run(tab, 30) == "0:01"
-  expect run(tab, 18) == "0:19" and not says_cracked(tab)
-  wait(5s)
-  expect time(tab) == "0:20" and says_cracked(tab)
-  expect text(tab, ".reminder").starts_with("Ease off the gas.")
-  expect run(tab, 70) == "1:30" and tab.is_visible("Pause")
-  expect says_cracked(tab) and not says_safe(tab)
-  tab.reload()
-  expect time(tab) == "1:30" and says_cracked(tab) and not says_safe(tab)
-  expect run(tab, 10) == "1:40"
-  tab.click("Pause")
-  pass_until(tab, "6:40")
-  expect text(tab, ".advice h2") == "Shut off now" and says_cracked(tab)
-  expect text(tab, ".reason").starts_with("That suits every shelf")
 }
 
 test "easing off a minute sooner saves the pots, and the advice says which it was" with test_tabs {

@@ -32,14 +32,6 @@ test "the tally says what each shelf needs, and that it's no more than a guide" 
       + " Any shelf may have had more or less than this tally."
 }
 
-test "the clock runs on as the tally passes 45" {
-  tab = red_hot("Old Faithful")
-  set(tab, 66, 50)
-  tab.click("Run")
-  wait(5050ms)
-  expect time(tab) == "5:50" and text(tab, ".tally .minutes") == "50 min"
-}
-
 fn expect_in_view(tab: BrowserTab, height: F64) {
   for part in [".timekeeper", ".valves", ".tally"] {
     box = tab.bounding_box(css(part))

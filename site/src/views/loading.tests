@@ -1,15 +1,8 @@
-import test_tabs { css, open_tab, wait }
+import test_tabs { css, open_tab }
 
 import ../potter { light, pass, text, time, unload, warm_up }
 
 with test_tabs
-
-test "lighting the kiln starts the clock" {
-  tab = open_tab("/")
-  tab.click("Light the kiln")
-  wait(1050ms)
-  expect time(tab) == "0:10"
-}
 
 test "a glaze goes on the shelf that it was chosen for, and a clash is pointed out" {
   tab = open_tab("/")

@@ -1,5 +1,5 @@
 import json
-import test_tabs { BrowserTab, css, open_tab, role }
+import test_tabs { BrowserTab, css, open_tab }
 
 import ../potter { add_glaze, delete_glaze, fill_glaze, stack, text }
 
