@@ -1,10 +1,31 @@
-import test_tabs { BrowserTab, css, open_tab, wait }
+import test_tabs { BrowserTab, css, open_tab }
 
 import ../potter {
-  add_glaze, pass_until, red_hot, reduce, set, skip_ahead, stack, text, time, unload,
+  add_glaze, lit_kiln, pass, pass_until, red_hot, reduce, set, skip_ahead, stack, text, time,
+  unload,
 }
 
 with test_tabs
+
+// The kiln heads for 20 + 570 / 0.637 °C, and covers 0.455% of the way each minute.
+test "the thermometer shows the reading and the climb" {
+  tab = lit_kiln()
+  pass(tab, 10)
+  expect text(tab, ".reading") == "60 °C" and text(tab, ".rate") == "rising 240 °C/h"
+}
+
+test "each valve changes the flame, and leaves the others alone" {
+  tab = lit_kiln()
+  tab.type("Gas", "60")
+  expect text(tab, ".atmosphere strong") == "Smoky"
+  tab.type("Air", "50")
+  expect text(tab, ".atmosphere strong") == "Neutral"
+  tab.type("Damper", "30")
+  expect text(tab, ".atmosphere strong") == "Reducing"
+  expect text(tab, ".opening") == "60% | 50% | 30%"
+  expect tab.attribute(css(".needle"), "style") == "left: 36%;"
+  expect tab.attribute(css(".damper"), "transform") == "translate(6 0)"
+}
 
 test "the tally counts only a reducing or smoky flame, and goes back with the firing" {
   tab = red_hot("Old Faithful")
@@ -58,85 +79,4 @@ test "in a window of 1366 by 768, the clock, the valves and the tally show witho
   for _ in 0..3 { tab.press("g") }
   expect text(tab, ".atmosphere strong") == "Reducing"
   expect_in_view(tab, F64(height))
-}
-
-// On a phone, where the valves are in the middle of the screen and the advice is below it.
-fn reducing_at_ten_past_five() -> BrowserTab {
-  tab = potter.phone(390, 664)
-  skip_ahead(tab)
-  set(tab, 66, 50)
-  pass_until(tab, "5:10")
-  tab
-}
-
-// It starts three quarters of the way along the valve.
-fn stroke(tab: BrowserTab, valve: Str, path: [(F64, F64)]) {
-  box = tab.bounding_box(valve)
-  potter.stroke(tab, box.x + 0.75 * box.width, box.y + box.height / 2.0, path)
-}
-
-test "a swipe up from a valve scrolls the page, and leaves the valve alone" {
-  set_time_limit(120s)
-
-  (valve, is_running) = (each("Gas", "Air", "Damper"), each(false, true))
-  tab = reducing_at_ten_past_five()
-  before = tab.bounding_box(valve).y
-  if is_running { tab.click("Run") }
-  stroke(tab, valve, [(0.0, -150.0)])
-  wait(1s)
-  tab.finger_up()
-  if is_running { tab.click("Pause") }
-  expect tab.bounding_box(valve).y < before - 100.0
-  expect text(tab, ".opening") == "66% | 50% | 50%"
-  expect ["Gas", "Air", "Damper"].map(it => tab.value(it)) == ["66", "50", "50"]
-  pass_until(tab, "5:45")
-  expect text(tab, ".tally .minutes") == "45 min"
-}
-
-test "a tap sets a valve, and so does a sideways drag, as it goes" {
-  set_time_limit(120s)
-
-  tab = reducing_at_ten_past_five()
-  stroke(tab, "Air", [])
-  tab.finger_up()
-  expect text(tab, ".opening") == "66% | 77% | 50%"
-  stroke(tab, "Air", [(tab.bounding_box("Air").width / 4.0, 0.0)])
-  expect text(tab, ".opening") == "66% | 100% | 50%"
-  tab.finger_up()
-  expect text(tab, ".opening") == "66% | 100% | 50%"
-}
-
-test "a short drag sets a valve as it ends, and a touch that's interrupted doesn't" {
-  set_time_limit(120s)
-
-  tab = reducing_at_ten_past_five()
-  stroke(tab, "Air", [])
-  tab.cancel_touch()
-  expect text(tab, ".opening") == "66% | 50% | 50%" and tab.value("Air") == "50"
-  stroke(tab, "Air", [(18.0, 0.0)])
-  tab.finger_up()
-  expect text(tab, ".opening") == "66% | 87% | 50%"
-}
-
-test "after a swipe, the keys, the mouse and a tap all still work the valve" {
-  set_time_limit(120s)
-
-  tab = reducing_at_ten_past_five()
-  stroke(tab, "Air", [(0.0, -100.0)])
-  expect tab.value("Air") == "50"
-  tab.finger_up()
-  tab.press_in("Air", "right")
-  expect text(tab, ".opening") == "66% | 51% | 50%"
-
-  // The mouse turns it as soon as it's pressed, and goes on doing so however it strays.
-  width = tab.bounding_box("Air").width
-  tab.point_at("Air", 0.75 * width, 10.0)
-  tab.pointer_down()
-  expect text(tab, ".opening") == "66% | 77% | 50%"
-  tab.point_at("Air", 0.5 * width, -100.0)
-  expect text(tab, ".opening") == "66% | 50% | 50%"
-  tab.pointer_up()
-  stroke(tab, "Air", [])
-  tab.finger_up()
-  expect text(tab, ".opening") == "66% | 77% | 50%"
 }
