@@ -1,7 +1,7 @@
-import json { Json }
-import test_tabs { BrowserTab, css, open_tab }
+import json
+import test_tabs { BrowserTab, css }
 
-import ./potter { text, time }
+import ./potter { Saved, reopened, text, time }
 import ./rules/burners { Burners }
 import ./rules/firing { Firing }
 import ./rules/glazes { Pick }
@@ -20,17 +20,6 @@ type Press =
   | ask
 
 type Presses = List<Press> where it.size <= 12
-
-// A bookmark, as resume.stet saves it.
-data Saved { script: Script, screen: Text }
-Saved is Json
-
-fn reopened(script: Script) -> BrowserTab {
-  tab = open_tab("/")
-  tab.store(:session, "bookmark", json.encode(Saved { script, screen: "firing" }))
-  tab.reload()
-  tab
-}
 
 // Does the same on the page and to a firing that the page has never touched.
 fn press_on_both(tab: BrowserTab, edit model: Firing, press: Press) {
@@ -114,29 +103,4 @@ test "whatever is pressed, the page shows the firing that those presses make" (
     == found.outcomes.map(it => "{words.verdict(it.finish, it.glaze)} · {words.cone(it.heat)}")
   saved = json.decode<Saved>(tab.stored(:session, "bookmark") else "")
   expect saved.script.replay() == model
-}
-
-// These can crack the pots or not, and can end where the tip would call them safe. None is long
-// enough for one press to shut off.
-type Gas = Int where 25 <= it <= 65
-type UpToTwoHours = Int where 1 <= it <= 120
-
-test "whatever the start, the advice speaks of cracks just when the question lists them" (
-  seed: Int,
-  schedule: [(Gas, UpToTwoHours); 3],
-) with test_tabs {
-  set_time_limit(120s)
-
-  var start = Script { setup: Setup { model: :borrowed, seed } }
-  for (gas, minutes) in schedule {
-    start.add(:adjust(Burners { gas, air: gas - 10, damper: 50 }))
-    start.add(:wait(minutes))
-  }
-
-  tab = reopened(start)
-  said = text(tab, ".advice")
-  tab.click("Shut off")
-  is_listed = text(tab, ".expected").contains("Cracked")
-  expect said.contains("The pots have probably cracked") == is_listed
-  if is_listed { expect not said.contains("safe") }
 }

@@ -1,5 +1,8 @@
 // Steps that the page tests share.
+import json { Json }
 import test_tabs { BrowserTab, css, open_blank_tab, open_tab, role, wait }
+
+import ./rules/script { Script }
 
 pub const off_color = "Mature but off color"
 
@@ -169,4 +172,16 @@ pub fn asked_for(tab: BrowserTab) -> Text {
 
 pub fn says_cracked(tab: BrowserTab) -> Bool {
   text(tab, ".advice").contains("The pots have probably cracked")
+}
+
+// A bookmark, as resume.stet saves it.
+pub data Saved { script: Script, screen: Text }
+pub Saved is Json
+
+// The console, with the clock stopped where this script leaves off.
+pub fn reopened(script: Script) -> BrowserTab {
+  tab = open_tab("/")
+  tab.store(:session, "bookmark", json.encode(Saved { script, screen: "firing" }))
+  tab.reload()
+  tab
 }

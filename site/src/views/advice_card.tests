@@ -1,9 +1,10 @@
+// The card's headline, reason and tip, the shelves that it names, and its hint about the damper.
+// Its close calls and its reminders are tested in the two files beside this one.
 import random
-import test_tabs { BrowserTab, css, open_tab, wait }
+import test_tabs { BrowserTab, css, open_tab }
 
 import ../potter {
-  all_four, asked_for, follow_advice, go_on, light, lit_kiln, off_color, pass, pass_until, red_hot,
-  reduce, says_cracked, set, text, time, unload, verdicts, warm_up,
+  follow_advice, light, lit_kiln, pass, pass_until, red_hot, reduce, set, text, time, warm_up,
 }
 import ../rules/burners { Burners, Percent }
 import ../rules/glazes { Load }
@@ -83,38 +84,77 @@ test "an uneven kiln goes unnoticed until the cones are seen" with test_tabs {
   expect tab.count(css(".reminder")) == 0
 }
 
-test "the estimates go on rising after the shutoff" with test_tabs {
+test "the tip follows the thermometer" with test_tabs {
+  tab = lit_kiln()
+  expect text(tab, ".tip").starts_with("Go gently")
+  pass(tab, 120)
+  set(tab, 45, 32)
+  pass(tab, 120)
+  expect text(tab, ".tip") == "The pots are safe now, so you can turn up the gas."
+
+  // From 900 °C, the tally speaks for color.
+  set(tab, 60, 50)
+  pass(tab, 60)
+  expect tab.count(css(".notice")) == 0
+}
+
+// At 15:50 the bottom is ready and the rest need 17 minutes, but there's gas for only 10.
+test "shelves that the gas won't last for are named" with test_tabs {
+  tab = lit_kiln()
+  pass(tab, 750)
+  set(tab, 66, 58)
+  pass(tab, 200)
+  expect text(tab, ".advice h2") == "Keep climbing"
+  expect text(tab, ".reason") == "At this temperature, the gas runs out first, in 10 min."
+  expect text(tab, ".conflict").ends_with("the top, upper and lower shelves would be underfired.")
+}
+
+test "the time to spare is no longer than the gas would last" with test_tabs {
   tab = lit_kiln()
   warm_up(tab)
-  pass(tab, 170)
-  tab.click("Shut off")
-  tab.click("Shut off anyway")
-  expect text(tab, ".top .progress") == "1266 °C · cone 9.4"
-  pass(tab, 60)
-  expect text(tab, ".top .progress").ends_with("cone 9.7")
-  expect text(tab, ".timing") == "mature | mature | mature | mature"
+  pass(tab, 161)
+  set(tab, 0, 0, damper: 0)
+  pass(tab, 400)
+  expect text(tab, ".reason")
+    == "That suits every shelf, counting the cooling, with 39 min to spare."
 }
 
-test "shutting off early asks first, and stops the clock while it does" with test_tabs {
-  tab = lit_kiln()
-  tab.click("Run")
-  tab.click("Shut off")
-  wait(3s)
-  tab.click("Keep firing")
-  expect time(tab) == "0:00" and text(tab, ".advice h2") == "Keep climbing"
-  tab.click("Shut off")
-  tab.click("Shut off anyway")
-  expect text(tab, ".advice h2") == "Cooling"
+// Old Faithful, fired until this time and then left to cool slowly.
+pub fn turned_down_at(clock: Str) -> BrowserTab {
+  tab = red_hot("Old Faithful")
+  set(tab, 66, 58)
+  pass_until(tab, clock)
+  set(tab, 20, 10)
+  tab
 }
 
-test "a hard start and a stall each get a reminder" with test_tabs {
-  tab = lit_kiln()
-  set(tab, 60, 50)
-  pass(tab, 5)
-  expect text(tab, ".reminder").starts_with("Ease off the gas.")
-  set(tab, 5, 50)
-  pass(tab, 30)
-  expect text(tab, ".reminder").starts_with("The climb has stalled.")
+pub const cooled =
+  "That suits every shelf. The kiln has cooled, and there’s little to gain by waiting."
+
+test "a finished load that has cooled is to be shut off, and not reheated" with test_tabs {
+  tab = turned_down_at("8:26")
+  pass_until(tab, "8:38")
+  expect text(tab, ".reading") == "1231 °C" and text(tab, ".advice h2") == "Hold for 19 minutes"
+  pass_until(tab, "9:06")
+  expect text(tab, ".reading") == "1176 °C"
+  expect text(tab, ".timing") == "ready | ready | ready | ready"
+  expect text(tab, ".advice h2") == "Shut off now" and text(tab, ".reason") == cooled
+}
+
+test "a finished load that has cooled isn't held until the gas runs out" with test_tabs {
+  tab = turned_down_at("8:26")
+  pass_until(tab, "9:06")
+  set(tab, 40, 30)
+  pass_until(tab, "15:10")
+  expect text(tab, ".reading") == "1109 °C"
+  expect text(tab, ".advice h2") == "Shut off now" and text(tab, ".reason") == cooled
+}
+
+test "a kiln that has cooled should still climb if a shelf needs more" with test_tabs {
+  tab = turned_down_at("8:10")
+  pass_until(tab, "8:50")
+  expect text(tab, ".reading") == "1166 °C" and tab.count(css(".timing.underfired")) == 3
+  expect text(tab, ".advice h2") == "Keep climbing"
 }
 
 test "the damper is suggested in the direction that would help" {
@@ -136,20 +176,6 @@ test "the damper is suggested in the direction that would help" {
     reminders: [],
     gas_left: 500,
   }) == expected
-}
-
-test "the tip follows the thermometer" with test_tabs {
-  tab = lit_kiln()
-  expect text(tab, ".tip").starts_with("Go gently")
-  pass(tab, 120)
-  set(tab, 45, 32)
-  pass(tab, 120)
-  expect text(tab, ".tip") == "The pots are safe now, so you can turn up the gas."
-
-  // From 900 °C, the tally speaks for color.
-  set(tab, 60, 50)
-  pass(tab, 60)
-  expect tab.count(css(".notice")) == 0
 }
 
 test "a shelf that needs more heat than the one above it calls for an open damper" with test_tabs {
@@ -219,199 +245,4 @@ fn expect_a_fair_remedy(load: Load, word: Str, moved: [F64]) {
     // It doesn't keep quiet about a move that would save them all.
     expect clash(load, moved) >= 0.0
   }
-}
-
-// At 15:50 the bottom is ready and the rest need 17 minutes, but there's gas for only 10.
-test "shelves that the gas won't last for are named" with test_tabs {
-  tab = lit_kiln()
-  pass(tab, 750)
-  set(tab, 66, 58)
-  pass(tab, 200)
-  expect text(tab, ".advice h2") == "Keep climbing"
-  expect text(tab, ".reason") == "At this temperature, the gas runs out first, in 10 min."
-  expect text(tab, ".conflict").ends_with("the top, upper and lower shelves would be underfired.")
-}
-
-test "the time to spare is no longer than the gas would last" with test_tabs {
-  tab = lit_kiln()
-  warm_up(tab)
-  pass(tab, 161)
-  set(tab, 0, 0, damper: 0)
-  pass(tab, 400)
-  expect text(tab, ".reason")
-    == "That suits every shelf, counting the cooling, with 39 min to spare."
-}
-
-// Old Faithful, fired until this time and then left to cool slowly.
-fn turned_down_at(clock: Str) -> BrowserTab {
-  tab = red_hot("Old Faithful")
-  set(tab, 66, 58)
-  pass_until(tab, clock)
-  set(tab, 20, 10)
-  tab
-}
-
-const cooled = "That suits every shelf. The kiln has cooled, and there’s little to gain by waiting."
-
-test "a finished load that has cooled is to be shut off, and not reheated" with test_tabs {
-  tab = turned_down_at("8:26")
-  pass_until(tab, "8:38")
-  expect text(tab, ".reading") == "1231 °C" and text(tab, ".advice h2") == "Hold for 19 minutes"
-  pass_until(tab, "9:06")
-  expect text(tab, ".reading") == "1176 °C"
-  expect text(tab, ".timing") == "ready | ready | ready | ready"
-  expect text(tab, ".advice h2") == "Shut off now" and text(tab, ".reason") == cooled
-}
-
-test "a finished load that has cooled isn't held until the gas runs out" with test_tabs {
-  tab = turned_down_at("8:26")
-  pass_until(tab, "9:06")
-  set(tab, 40, 30)
-  pass_until(tab, "15:10")
-  expect text(tab, ".reading") == "1109 °C"
-  expect text(tab, ".advice h2") == "Shut off now" and text(tab, ".reason") == cooled
-}
-
-test "a kiln that has cooled should still climb if a shelf needs more" with test_tabs {
-  tab = turned_down_at("8:10")
-  pass_until(tab, "8:50")
-  expect text(tab, ".reading") == "1166 °C" and tab.count(css(".timing.underfired")) == 3
-  expect text(tab, ".advice h2") == "Keep climbing"
-}
-
-fn warning(risks: Str) -> Text {
-  "A close call: {risks}. The margin is less than 4 °C, and the estimate could be out by that much."
-}
-
-test "a look can make a close call of a kiln that has cooled" with test_tabs {
-  tab = turned_down_at("8:26")
-  pass_until(tab, "9:06")
-  expect text(tab, ".advice h2") == "Shut off now" and tab.count(css(".close-call")) == 0
-  tab.click("Look at the top cones")
-  tab.click("Look at the bottom cones")
-  expect time(tab) == "9:08" and text(tab, ".advice h2") == "Shut off now"
-  expect text(tab, ".reason") == cooled
-  expect text(tab, ".close-call") == warning("the lower shelf risks being underfired")
-}
-
-// The upper shelf is 4.2 °C inside its range at 8:44, and 3.4 °C at 8:45.
-test "a close call shows beside a reminder, until the shelf is given up" with test_tabs {
-  tab = red_hot("Old Faithful")
-  set(tab, 66, 58)
-  pass_until(tab, "8:44")
-  expect text(tab, ".advice h2") == "Shut off now" and tab.count(css(".close-call")) == 0
-  pass_until(tab, "8:45")
-  expect text(tab, ".advice h2") == "Shut off now"
-  expect text(tab, ".close-call") == warning("the upper shelf risks being overfired")
-  expect tab.is_visible("Look now")
-  pass_until(tab, "8:50")
-  expect tab.count(css(".close-call")) == 0
-  expect text(tab, ".conflict").ends_with("the upper shelf would be overfired.")
-}
-
-test "a request to look doesn't hide a stall, and the stall outlasts the look" with test_tabs {
-  tab = turned_down_at("8:10")
-  pass_until(tab, "8:50")
-  stalled = "The climb has stalled. Give it more gas, and enough air to burn it."
-  expect tab.texts(css(".reminder span"))
-    == ["Check the top and bottom cones. The thermometer drifts.", stalled]
-  tab.click("Look now")
-  expect tab.texts(css(".reminder span")) == [stalled]
-}
-
-test "the hothead's close calls are named both ways, and one of them comes true" with test_tabs {
-  set_time_limit(120s)
-
-  tab = red_hot("Hothead")
-  set(tab, 67, 53, damper: 60)
-  follow_advice(tab)
-
-  // The lower shelf is 4.3 °C inside its range.
-  expect time(tab) == "8:53"
-  expect text(tab, ".close-call")
-    == warning("the upper shelf risks being overfired, and the bottom shelf risks being underfired")
-  unload(tab)
-  expect verdicts(tab) == [off_color, "Overfired", off_color, off_color]
-}
-
-test "a well watched firing in Old Faithful has no close call" with test_tabs {
-  set_time_limit(120s)
-
-  tab = red_hot("Old Faithful")
-  set(tab, 66, 58)
-  while asked_for(tab) == "" { go_on(tab) }
-  expect time(tab) == "6:23" and asked_for(tab) == "top and bottom"
-  while text(tab, ".advice h2") != "Shut off now" {
-    go_on(tab)
-    expect tab.count(css(".close-call")) == 0
-  }
-
-  expect time(tab) == "8:46"
-  unload(tab)
-  expect verdicts(tab) == all_four(off_color)
-}
-
-// It first reads 1000 °C at 6:31, and never gets hot enough for the estimates to call for a look.
-fn stalling_hothead() -> BrowserTab {
-  tab = red_hot("Hothead")
-  set(tab, 93, 83, damper: 0)
-  tab
-}
-
-test "a stalled kiln is asked for both spyholes every hour, and said to have stalled"
-    with test_tabs {
-  set_time_limit(120s)
-
-  tab = stalling_hothead()
-  pass_until(tab, "7:30")
-  expect asked_for(tab) == ""
-  pass_until(tab, "7:31")
-  expect text(tab, ".reminder span").contains("The climb has stalled.")
-  var requests = List<Text>()
-  while text(tab, ".advice h2") != "Cooling" {
-    if asked_for(tab) != "" { requests.push("{time(tab)} {asked_for(tab)}") }
-    go_on(tab)
-  }
-
-  expect requests == List.filled_by(9, i => "{7 + i}:31 top and bottom")
-}
-
-test "each spyhole's hour is counted from its own last look" with test_tabs {
-  tab = stalling_hothead()
-  pass_until(tab, "7:00")
-  tab.click("Look at the top cones")
-  pass_until(tab, "7:31")
-  expect asked_for(tab) == "bottom"
-  expect tab.count(css(".peephole .primary")) == 1 and tab.count(css(".bottom .primary")) == 1
-  tab.click("Look now")
-  pass_until(tab, "7:59")
-  expect asked_for(tab) == ""
-  pass_until(tab, "8:00")
-  expect asked_for(tab) == "top"
-}
-
-test "no hourly look is asked for once the kiln is back below 1000 °C" with test_tabs {
-  tab = stalling_hothead()
-  pass_until(tab, "7:00")
-  set(tab, 30, 20)
-  pass_until(tab, "8:00")
-  expect text(tab, ".reading") == "983 °C" and asked_for(tab) == ""
-}
-
-test "easing off a minute sooner saves the pots, and the advice says which it was" with test_tabs {
-  set_time_limit(120s)
-
-  (eased_at, is_cracked, verdict) = each((19, false, "Underfired"), (20, true, "Cracked"))
-  tab = lit_kiln()
-  set(tab, 66, 58)
-  for minute in 1..=240 {
-    pass(tab, 1)
-    expect says_cracked(tab) == (is_cracked and minute >= 20)
-    if minute == eased_at { set(tab, 30, 20) }
-    if minute == 120 { set(tab, 45, 32) }
-  }
-
-  expect text(tab, ".advice").contains("The pots are safe now") == not is_cracked
-  unload(tab)
-  expect verdicts(tab) == all_four(verdict)
 }

@@ -56,3 +56,15 @@ test "every range is wide enough to see, and has room on both sides to be missed
   (from, to) = (position(glaze.from().heat(), [glaze; 4]), position(glaze.to().heat(), [glaze; 4]))
   expect from >= 18.0 and to - from >= 6.0 and to <= 97.0
 }
+
+test "the estimates go on rising after the shutoff" with test_tabs {
+  tab = lit_kiln()
+  warm_up(tab)
+  pass(tab, 170)
+  tab.click("Shut off")
+  tab.click("Shut off anyway")
+  expect text(tab, ".top .progress") == "1266 °C · cone 9.4"
+  pass(tab, 60)
+  expect text(tab, ".top .progress").ends_with("cone 9.7")
+  expect text(tab, ".timing") == "mature | mature | mature | mature"
+}

@@ -29,6 +29,18 @@ fn go_ahead(tab: BrowserTab) -> List<Text> {
   verdicts(tab)
 }
 
+test "shutting off early asks first, and stops the clock while it does" {
+  tab = lit_kiln()
+  tab.click("Run")
+  tab.click("Shut off")
+  wait(3s)
+  tab.click("Keep firing")
+  expect time(tab) == "0:00" and text(tab, ".advice h2") == "Keep climbing"
+  tab.click("Shut off")
+  tab.click("Shut off anyway")
+  expect text(tab, ".advice h2") == "Cooling"
+}
+
 test "a potter who forgot to reduce is told so, though the advice is to shut off" {
   tab = red_hot("Old Faithful")
   pass_until(tab, "9:43")
