@@ -2,9 +2,9 @@
 import json { Json }
 import storage
 
-import ./rules/glazes { Glaze }
 import ./rules/script { Script }
-import ./rules/unloading { Finish }
+import ./rules/shelves { Shelf }
+import ./rules/unloading { Finish, Verdict }
 import ./session
 
 pub const most_entries = 30
@@ -13,9 +13,12 @@ pub const most_entries = 30
 // doesn't mean replaying every firing in it.
 pub data Entry { key number: Int, script: Script, shut_off_at: Int, finishes: List<Finish> }
 
-// Each shelf's finish, with the glaze that it was fired with.
-pub fn Entry.shelves(self) -> List<(Finish, Glaze)> {
-  List.filled_by(@finishes.size, i => (@finishes[i], @script.setup.load[i]))
+pub fn Entry.verdicts(self) -> List<Verdict> {
+  List.filled_by(@finishes.size, i => Verdict {
+    shelf: Shelf.all[i],
+    glaze: @script.setup.load[i],
+    finish: @finishes[i],
+  })
 }
 
 // The newest entry comes first.
@@ -39,7 +42,7 @@ pub fn unload() {
     number: 0,
     script: session.recording,
     shut_off_at: found.shut_off_at,
-    finishes: found.outcomes.map(outcome => outcome.finish),
+    finishes: found.finishes(),
   }
 
   @book.change(it => it.add(entry))

@@ -7,6 +7,7 @@ import ./rules/firing { Firing }
 import ./rules/glazes { Pick }
 import ./rules/helpers
 import ./rules/shelves { Spyhole }
+import ./views/verdict
 import ./views/words
 
 type Press =
@@ -52,8 +53,8 @@ fn press_on_both(tab: BrowserTab, edit model: Firing, press: Press) {
 
 // It leaves the button alone if one press would shut off.
 fn ask_and_keep_firing(tab: BrowserTab, model: Firing) {
-  verdicts = model.preview().prospects.map(it => copy words.verdict(it.finish, it.glaze))
-  well = verdicts.count(verdict => verdict == "Mature")
+  verdicts = model.preview().verdicts.map(it => copy verdict.in_words(it))
+  well = verdicts.count(it => it == "Mature")
   is_advised = model.advice()?.action == :shut_off
   if is_advised and well == 4 { return }
   tab.click("Shut off")
@@ -100,7 +101,7 @@ test "whatever is pressed, the page shows the firing that those presses make" (
   potter.unload(tab)
   found = helpers.unload(edit model)
   expect tab.texts(css(".verdict"))
-    == found.outcomes.map(it => "{words.verdict(it.finish, it.glaze)} · {words.cone(it.heat)}")
+    == found.outcomes.map(it => "{verdict.in_words(it.verdict)} · {words.cone(it.heat)}")
   saved = json.decode<Saved>(tab.stored(:session, "bookmark") else "")
   expect saved.script.replay() == model
 }

@@ -65,7 +65,7 @@ fn fire(setup: Setup, schedule: [HeldSetting]) -> Ending {
     ran_out_of_gas: found.shut_off_at >= burners.longest_burn,
     was_to_suit_all: last_advice.plan.suits_all(),
     was_close_call: not last_advice.close_calls.is_empty(),
-    sound: found.outcomes.count(it => it.finish.fate == :mature and not it.finish.is_cracked),
+    sound: found.finishes().count(it => it.fate == :mature and not it.is_cracked),
   }
 }
 

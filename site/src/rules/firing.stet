@@ -10,7 +10,7 @@ import ./notebook { Notebook }
 import ./preview { Preview }
 import ./setup { Setup }
 import ./shelves { Shelf, Spyhole }
-import ./unloading { Outcome, Unloading }
+import ./unloading { Outcome, Unloading, Verdict }
 
 const cool_enough_to_open = 150
 
@@ -141,7 +141,7 @@ pub fn Firing.preview(self) -> Preview {
 // While the gas is on, the question has no news of cracks that the advice has kept back.
 pub proof fn the_advice_and_the_question_agree_on_cracks(firing: Firing) {
   claim if firing.advice() is some(given) {
-    every prospect in firing.preview().prospects { prospect.finish.is_cracked == given.is_cracked }
+    every verdict in firing.preview().verdicts { verdict.finish.is_cracked == given.is_cracked }
   }
 }
 
@@ -264,8 +264,8 @@ pub fn Firing.unload(self) -> Unloading? {
   claim if result is some(found) {
     identical(found.history, @history) and every shelf: Shelf {
       outcome = found.outcomes[Int(shelf)]
-      outcome.shelf == shelf
-        and outcome.glaze == @setup.load[Int(shelf)]
+      outcome.verdict.shelf == shelf
+        and outcome.verdict.glaze == @setup.load[Int(shelf)]
         and outcome.heat == @true_heat(shelf)
         and outcome.estimated == @estimated_heat(shelf)
     }
@@ -274,7 +274,8 @@ pub fn Firing.unload(self) -> Unloading? {
   // Each shelf is judged by its own glaze and all of its true heatwork, with none left to come.
   claim if result is some(found) {
     every shelf: Shelf {
-      found.outcomes[Int(shelf)].finish.fate == @setup.load[Int(shelf)].fate(@true_heat(shelf))
+      found.outcomes[Int(shelf)].verdict.finish.fate
+          == @setup.load[Int(shelf)].fate(@true_heat(shelf))
         and heatwork.minute_at(@kiln.ware(shelf).degrees()) == 0
     }
   }
@@ -288,8 +289,8 @@ pub fn Firing.unload(self) -> Unloading? {
       is_off_color = (glaze.flame() == :reduction and ware.reduced_minutes < 45)
         or (glaze.flame() == :oxidation and ware.reduced_minutes >= 45)
       outcome.reduced_minutes == ware.reduced_minutes
-        and outcome.finish.is_off_color(glaze) == is_off_color
-        and outcome.finish.is_saleable(glaze)
+        and outcome.verdict.finish.is_off_color(glaze) == is_off_color
+        and outcome.verdict.is_saleable()
           == (glaze.fate(ware.heat) == :mature and ware.strained_minutes < 20 and not is_off_color)
     }
   }
@@ -313,9 +314,7 @@ pub fn Firing.unload(self) -> Unloading? {
 fn Firing.outcome(self, shelf: Shelf, at_shutoff: Kiln) -> Outcome {
   (glaze, ware) = (@setup.load[Int(shelf)], @kiln.ware(shelf))
   Outcome {
-    shelf,
-    glaze,
-    finish: unloading.finish(glaze, ware),
+    verdict: Verdict { shelf, glaze, finish: unloading.finish(glaze, ware) },
     heat: ware.heat,
     heat_at_shutoff: at_shutoff.ware(shelf).heat,
     estimated: @notebook.estimate.heat(shelf),

@@ -23,13 +23,13 @@ fn warmed(setup: Setup) -> Firing {
   firing
 }
 
-fn fates(found: Unloading) -> List<Fate> { found.outcomes.map(outcome => outcome.finish.fate) }
+fn fates(found: Unloading) -> List<Fate> { found.finishes().map(finish => finish.fate) }
 
 test "following the advice in the faithful kiln matures every shelf" {
   var firing = warmed(Setup {})
   firing.adjust(Burners { gas: 66, air: 58, damper: 50 })
   expect follow_advice(edit firing)?.plan.suits_all() == true
-  expect unloaded(firing).outcomes.all(it => it.finish.fate == :mature and not it.finish.is_cracked)
+  expect unloaded(firing).finishes().all(it => it.fate == :mature and not it.is_cracked)
 }
 
 test "trusting the hothead's thermometer overfires the top, with no warning" {
@@ -43,7 +43,7 @@ test "cones and an open damper save the hothead's whole load" {
   var firing = warmed(Setup { model: :hothead })
   firing.adjust(Burners { gas: 66, air: 43, damper: 80 })
   expect follow_advice(edit firing)?.plan.suits_all() == true
-  expect unloaded(firing).outcomes.all(it => it.finish.fate == :mature and not it.finish.is_cracked)
+  expect unloaded(firing).finishes().all(it => it.fate == :mature and not it.is_cracked)
 }
 
 test "on one schedule, with the cones watched, 40 borrowed kilns end within 8 °C of their estimates" {
@@ -92,7 +92,7 @@ test "a kiln left on full cracks and melts its load, and runs out of gas" {
   var firing = Firing(Setup { model: each(Model.faithful, Model.hothead) })
   run(edit firing, 1000, 100, 100)
   expect firing.shut_off_at() == 960
-  expect unloaded(firing).outcomes.all(it => it.finish.is_cracked and it.finish.fate == :overfired)
+  expect unloaded(firing).finishes().all(it => it.is_cracked and it.fate == :overfired)
 }
 
 test "any firing gives advice throughout, cools and unloads" (seed: Int, moves: List<Move>) {
@@ -128,7 +128,7 @@ test "the head start cracks nothing in my kiln, however it's set" {
   run(edit firing, 120, 30, 20)
   run(edit firing, 120, 45, 32)
   run(edit firing, 60, 60, 50)
-  expect unloaded(firing).outcomes.all(outcome => not outcome.finish.is_cracked)
+  expect unloaded(firing).finishes().all(it => not it.is_cracked)
 }
 
 test "no steady start with the damper half open cracks a pot without a warning" {
@@ -140,5 +140,5 @@ test "no steady start with the damper half open cracks a pot without a warning" 
     if firing.advice() is some(given) and given.reminders.has(:too_fast) { was_warned = true }
   }
 
-  expect was_warned or unloaded(firing).outcomes.all(outcome => not outcome.finish.is_cracked)
+  expect was_warned or unloaded(firing).finishes().all(it => not it.is_cracked)
 }

@@ -3,33 +3,27 @@
 import ./advice { Advice }
 import ./cracks
 import ./forecast
-import ./glazes { Glaze, Load }
+import ./glazes { Load }
 import ./notebook { Notebook }
 import ./shelves { Shelf }
-import ./unloading { Finish }
-
-pub data Prospect { key shelf: Shelf, glaze: Glaze, finish: Finish }
+import ./unloading { Finish, Verdict }
 
 // The shelves are from the top down.
-pub data Preview { prospects: [Prospect; 4] }
-
-pub fn Preview.saleable(self) -> Int {
-  @prospects.count(prospect => prospect.finish.is_saleable(prospect.glaze))
-}
+pub data Preview { verdicts: [Verdict; 4] }
 
 // A kiln can't be relit, so one press shuts it off only when there's nothing to regret.
 pub fn Preview.calls_for_a_question(self, given: Advice) -> Bool {
-  spec is_all_well = every prospect in @prospects { prospect.finish.is_saleable(prospect.glaze) }
+  spec is_all_well = every verdict in @verdicts { verdict.is_saleable() }
   claim result == not (given.action == :shut_off and is_all_well)
 
-  given.action != :shut_off or @saleable() < Shelf.all.size
+  given.action != :shut_off or unloading.count_saleable(@verdicts) < Shelf.all.size
 }
 
 pub fn foresee(notebook: Notebook, load: Load, tally: Int) -> Preview {
   // Each shelf has its own glaze, and the fate that the advice expects of shutting off now, which
   // counts the cooling. Its color goes by the tally, and its cracks by the readings.
   claim every shelf: Shelf {
-    found = result.prospects[Int(shelf)]
+    found = result.verdicts[Int(shelf)]
     found.shelf == shelf
       and found.glaze == load[Int(shelf)]
       and found.finish.fate == forecast.expected(notebook, load, shelf, 0)
@@ -40,25 +34,25 @@ pub fn foresee(notebook: Notebook, load: Load, tally: Int) -> Preview {
   is_reduced = tally >= unloading.minutes_to_color
   is_cracked = cracks.are_likely(notebook)
   Preview {
-    prospects: [
-      prospect(notebook, load, :top, is_reduced, is_cracked),
-      prospect(notebook, load, :upper, is_reduced, is_cracked),
-      prospect(notebook, load, :lower, is_reduced, is_cracked),
-      prospect(notebook, load, :bottom, is_reduced, is_cracked),
+    verdicts: [
+      verdict_on(notebook, load, :top, is_reduced, is_cracked),
+      verdict_on(notebook, load, :upper, is_reduced, is_cracked),
+      verdict_on(notebook, load, :lower, is_reduced, is_cracked),
+      verdict_on(notebook, load, :bottom, is_reduced, is_cracked),
     ],
   }
 }
 
-fn prospect(
+fn verdict_on(
   notebook: Notebook,
   load: Load,
   shelf: Shelf,
   is_reduced: Bool,
   is_cracked: Bool,
-) -> Prospect {
+) -> Verdict {
   glaze = load[Int(shelf)]
   fate = glaze.fate(forecast.outlook(notebook.estimate, shelf, glaze).heat)
-  Prospect { shelf, glaze, finish: Finish { fate, is_reduced, is_cracked } }
+  Verdict { shelf, glaze, finish: Finish { fate, is_reduced, is_cracked } }
 }
 
 // Two kilns that have shown the console the same get the same question, whatever is inside them.

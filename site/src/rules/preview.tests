@@ -2,16 +2,16 @@ import random
 
 import ./burners { Burners, Percent }
 import ./firing { Firing }
-import ./glazes { Fate, Pick }
+import ./glazes { Fate, Glaze, Pick }
 import ./helpers { follow_advice, unloaded }
 import ./script { Script, Step }
 import ./setup { Setup }
 
 fn valves(gas: Percent, air: Percent) -> Step { :adjust(Burners { gas, air, damper: 50 }) }
 
-fn expected(firing: Firing) -> List<Finish> { firing.preview().prospects.map(it => it.finish) }
+fn expected(firing: Firing) -> List<Finish> { firing.preview().verdicts.map(it => it.finish) }
 
-fn actual(firing: Firing) -> List<Finish> { unloaded(firing).outcomes.map(it => it.finish) }
+fn actual(firing: Firing) -> List<Finish> { unloaded(firing).finishes() }
 
 // Reduced for 45 minutes from red heat, and then left on a neutral flame until this minute.
 fn reduced_until(setup: Setup, minute: Int) -> Firing {
@@ -22,13 +22,14 @@ fn reduced_until(setup: Setup, minute: Int) -> Firing {
 test "it counts the heatwork that cooling will add" {
   firing = reduced_until(Setup { load: [:tenmoku, :shino, :shino, :shino] }, 8 * 60 + 36)
   expect Glaze.tenmoku.fate(firing.notebook.estimate.heat(:top)) == :underfired
-  expect firing.preview().saleable() == 4 and expected(firing) == actual(firing)
+  expect unloading.count_saleable(firing.preview().verdicts) == 4
+    and expected(firing) == actual(firing)
 }
 
 test "it knows nothing of an uneven kiln until the cones are seen" {
   var firing = reduced_until(Setup { model: :hothead }, 9 * 60)
   expect follow_advice(edit firing, takes_looks: false) is not none
-  expect firing.preview().saleable() == 4
+  expect unloading.count_saleable(firing.preview().verdicts) == 4
   expect actual(firing)[0].fate == Fate.overfired
   firing.look(:top)
   expect expected(firing)[0].fate == Fate.overfired

@@ -67,7 +67,7 @@ test "the head start reaches red heat and cracks nothing" {
   setup = Setup { model: each(Model.faithful, Model.hothead, Model.borrowed), seed: each(0..10) }
   firing = Script { setup, steps: to_red_heat }.replay()
   expect 920 <= firing.notebook.estimate.reading <= 970
-  expect unloaded(firing).outcomes.all(outcome => not outcome.finish.is_cracked)
+  expect unloaded(firing).finishes().all(it => not it.is_cracked)
 }
 
 test "a saved script that ends in an endless wait can still be added to" {

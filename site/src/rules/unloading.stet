@@ -1,5 +1,5 @@
 // What's found when the door comes down.
-import ./glazes { Fate, Glaze }
+import ./glazes { Fate, Flame, Glaze }
 import ./heatwork { Heat }
 import ./kiln { Ware }
 import ./shelves { Shelf }
@@ -25,8 +25,14 @@ pub fn Finish.shows_off_color(self, glaze: Glaze) -> Bool {
 }
 
 pub fn Finish.is_saleable(self, glaze: Glaze) -> Bool {
-  // A copper red that has stayed green is never said to have come out well.
-  claim if glaze == :copper_red and not @is_reduced { not result }
+  // Whatever the glaze, the pots have to be mature and whole, and to have had the flame that it
+  // needs.
+  spec wrong_flame = if @is_reduced { Flame.oxidation } else { Flame.reduction }
+  claim result == (@fate == :mature and not @is_cracked and glaze.flame() != wrong_flame)
+
+  // So a copper red that has stayed green is never said to have come out well. Satin white is the
+  // only built-in glaze that can do without reduction.
+  claim if glaze is not :satin_white | :mine(_) and not @is_reduced { not result }
 
   @fate == :mature and not @is_cracked and not @is_off_color(glaze)
 }
@@ -43,10 +49,17 @@ pub fn hoped_for(glaze: Glaze) -> Finish {
   Finish { fate: :mature, is_reduced: glaze.flame() != :oxidation, is_cracked: false }
 }
 
+// How one shelf came out, or is expected to. The question before a shutoff, the results and the
+// logbook all list these.
+pub data Verdict { key shelf: Shelf, glaze: Glaze, finish: Finish }
+
+pub fn Verdict.is_saleable(self) -> Bool { @finish.is_saleable(@glaze) }
+
+pub fn count_saleable(verdicts: [Verdict]) -> Int { verdicts.count(it => it.is_saleable()) }
+
+// A verdict, with the figures behind it.
 pub data Outcome {
-  key shelf: Shelf,
-  glaze: Glaze,
-  finish: Finish,
+  verdict: Verdict,
   heat: Heat,
   heat_at_shutoff: Heat,
   estimated: Heat,
@@ -68,9 +81,9 @@ pub data Unloading {
   drift: Int,
 }
 
-pub fn Unloading.saleable(self) -> Int {
-  @outcomes.count(outcome => outcome.finish.is_saleable(outcome.glaze))
-}
+pub fn Unloading.verdicts(self) -> List<Verdict> { @outcomes.map(outcome => outcome.verdict) }
+
+pub fn Unloading.finishes(self) -> List<Finish> { @outcomes.map(outcome => outcome.verdict.finish) }
 
 expect not finish(:shino, Ware { reduced_minutes: 44 }).is_reduced
 expect finish(:shino, Ware { reduced_minutes: 45 }).is_reduced

@@ -4,7 +4,9 @@ import extra/data_table
 
 import ../logbook { Entry }
 import ../rules/shelves { Shelf }
+import ../rules/unloading
 import ./pots
+import ./verdict
 import ./words
 
 data Line { number: Int, kiln: Text, shut_off_at: Int, saleable: Int }
@@ -15,7 +17,7 @@ fn line_for(entry: Entry) -> Line {
     number: entry.number,
     kiln: entry.script.setup.model.label,
     shut_off_at: entry.shut_off_at,
-    saleable: entry.shelves().count(((finish, glaze)) => finish.is_saleable(glaze)),
+    saleable: unloading.count_saleable(entry.verdicts()),
   }
 }
 
@@ -58,7 +60,7 @@ view Samples(entry: Entry) {
   <svg
     viewBox="-28 -57 206 61"
     role="img"
-    aria-label={entry.shelves().map(((finish, glaze)) => words.verdict(finish, glaze)).join(", ")}
+    aria-label={entry.verdicts().map(it => verdict.in_words(it)).join(", ")}
   >
     for shelf in Shelf.all {
       <g transform="translate({50 * Int(shelf)} 0)">

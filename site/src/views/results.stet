@@ -10,6 +10,7 @@ import ./gauges
 import ./hindsight { Hindsight }
 import ./pots
 import ./slider { Slider }
+import ./verdict { VerdictLabel }
 import ./words
 
 pub view ResultsScreen(found: Unloading) {
@@ -18,7 +19,7 @@ pub view ResultsScreen(found: Unloading) {
       <Cutaway
         load={session.current.setup.load}
         burners={burners.closed}
-        finishes={found.outcomes.map(outcome => outcome.finish)}
+        finishes={found.finishes()}
       />
       <TryAgain shut_off_at={found.shut_off_at}/>
     </section>
@@ -28,10 +29,12 @@ pub view ResultsScreen(found: Unloading) {
           <p class="eyebrow">
             "{session.current.setup.model.label} · {words.gas_off(found.shut_off_at)}"
           </p>
-          <h2 tabindex="-1" autofocus>{headline(found.saleable())}</h2>
+          <h2 tabindex="-1" autofocus>{headline(unloading.count_saleable(found.verdicts()))}</h2>
         </header>
         <ul>
-          for outcome in found.outcomes { <ShelfResult outcome={outcome}/> }
+          for outcome in found.outcomes key outcome.verdict.shelf {
+            <ShelfResult outcome={outcome}/>
+          }
         </ul>
         <div class="under-gauges"><gauges.Scale load={session.current.setup.load}/></div>
       </section>
@@ -72,24 +75,24 @@ table headline(saleable: Int) -> Str {
 }
 
 view ShelfResult(outcome: Outcome) {
-  <li class="outcome {outcome.shelf.name}">
+  (shelf, glaze, finish) = (outcome.verdict.shelf, outcome.verdict.glaze, outcome.verdict.finish)
+
+  <li class="outcome {shelf.name}">
     <svg viewBox="-100 -59 200 66" aria-hidden="true">
-      <pots.Row shelf={outcome.shelf} glaze={outcome.glaze} finish={outcome.finish}/>
+      <pots.Row shelf={shelf} glaze={glaze} finish={finish}/>
       <rect x="-98" width="196" height="4" rx="1"/>
     </svg>
     <div class="findings">
       <h3>
-        <strong>{outcome.shelf.label}</strong>" {outcome.glaze.label()}, {outcome.glaze.range()}"
+        <strong>{shelf.label}</strong>" {glaze.label()}, {glaze.range()}"
       </h3>
-      <strong
-        class="verdict {outcome.finish.fate.name}"
-        class.cracked={outcome.finish.is_cracked}
-        class.off-color={outcome.finish.shows_off_color(outcome.glaze)}
-      >
-        "{words.verdict(outcome.finish, outcome.glaze)} · {words.cone(outcome.heat)}"
-      </strong>
+      <VerdictLabel
+        class="verdict"
+        verdict={outcome.verdict}
+        detail=" · {words.cone(outcome.heat)}"
+      />
       <p>
-        {appearance(outcome.glaze, outcome.finish)}" "
+        {appearance(glaze, finish)}" "
         <span class="reduction">
           "{outcome.reduced_minutes.with_noun("minute", "minutes")} of reduction."
         </span>" "
@@ -97,7 +100,7 @@ view ShelfResult(outcome: Outcome) {
       </p>
       <gauges.Gauge
         load={session.current.setup.load}
-        shelf={outcome.shelf}
+        shelf={shelf}
         heat={outcome.heat_at_shutoff}
         cooled={outcome.heat}
       />

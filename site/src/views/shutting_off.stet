@@ -4,8 +4,9 @@ import widgets/dialog
 
 import ../on_screen
 import ../rules/preview { Preview }
+import ../rules/unloading
 import ../session
-import ./words
+import ./verdict { VerdictLabel }
 
 pub view ShutOffButton(is_advised: Bool) {
   var is_asking = false
@@ -78,23 +79,17 @@ view Question(expected: Preview, is_early: Bool, on.answer: Bool) {
         </p>
         <h3 class="eyebrow">"What to expect at unloading"</h3>
         <ul>
-          for prospect in expected.prospects {
-            (finish, glaze) = (prospect.finish, prospect.glaze)
+          for verdict in expected.verdicts {
             <li>
               <span class="stacked">
-                <strong>{prospect.shelf.label}</strong>" "<span class="glaze">{glaze.label()}</span>
+                <strong>{verdict.shelf.label}</strong>" "
+                <span class="glaze">{verdict.glaze.label()}</span>
               </span>
-              <strong
-                class="expected {finish.fate.name}"
-                class.cracked={finish.is_cracked}
-                class.off-color={finish.shows_off_color(glaze)}
-              >
-                {words.verdict(finish, glaze)}
-              </strong>
+              <VerdictLabel class="expected" verdict={verdict}/>
             </li>
           }
         </ul>
-        <p class="count">{count_in_words(expected.saleable())}</p>
+        <p class="count">{count_in_words(unloading.count_saleable(expected.verdicts))}</p>
         <p class="caveat muted">
           "This counts the cooling. It goes by the thermometer, the tally and any cones that you’ve seen, "
           "so the unloading may differ."

@@ -2,12 +2,11 @@
 import ../rules/burners
 import ../rules/close_calls { CloseCalls }
 import ../rules/cones { Cone }
-import ../rules/glazes { Fate, Glaze, Load }
+import ../rules/glazes { Fate, Load }
 import ../rules/heatwork { Heat }
-import ../rules/preview { Preview }
 import ../rules/shelves { Shelf }
 import ../rules/shutoff { Plan }
-import ../rules/unloading { Finish }
+import ../rules/unloading
 
 // Time since lighting, such as "7:05".
 pub fn clock(minute: Int) -> Text { "{minute / 60}:{(minute % 60).zero_pad(2)}" }
@@ -26,24 +25,6 @@ pub fn cone(heat: Heat) -> Text {
 
 pub fn gas_off(minute: Int) -> Text {
   "{if minute >= burners.longest_burn { "The gas ran out" } else { "Shut off" }} at {clock(minute)}"
-}
-
-pub fn verdict(finish: Finish, glaze: Glaze) -> Str {
-  if finish.shows_off_color(glaze) {
-    return if finish.is_cracked { "Cracked and off color" } else { "Mature but off color" }
-  }
-
-  if finish.is_cracked { return "Cracked" }
-  match finish.fate {
-    :underfired => "Underfired"
-    :mature => "Mature"
-    :overfired => "Overfired"
-  }
-}
-
-pub proof fn the_count_is_of_plain_mature_shelves(expected: Preview) {
-  claim expected.saleable()
-    == expected.prospects.count(prospect => verdict(prospect.finish, prospect.glaze) == "Mature")
 }
 
 // Names the shelves that a plan gives up.

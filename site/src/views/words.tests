@@ -54,14 +54,6 @@ expect close_calls(CloseCalls { underfired: [:lower, :bottom], overfired: [:top]
   == "A close call: the top shelf risks being overfired, and the lower and bottom shelves risk being"
     + " underfired. The margin is less than 4 °C, and the estimate could be out by that much."
 
-test verdict {
-  Finish { fate: :mature, is_reduced: true, is_cracked: false }, :shino       => "Mature"
-  Finish { fate: :mature, is_reduced: false, is_cracked: false }, :shino      => "Mature but off color"
-  Finish { fate: :mature, is_reduced: false, is_cracked: true }, :shino       => "Cracked and off color"
-  Finish { fate: :mature, is_reduced: false, is_cracked: true }, :satin_white => "Cracked"
-  Finish { fate: :underfired, is_reduced: false, is_cracked: false }, :shino  => "Underfired"
-}
-
 test "the tally says \"all four shelves\" just when they have the same need" {
   clear = glazes.own(:eight, :twelve, :oxidation)
   expect color_needs([:shino, :celadon, :tenmoku, :shino]) == "For color, all four shelves need 45."
