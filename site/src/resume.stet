@@ -2,6 +2,7 @@
 import json { Json }
 import storage
 
+import ./next_load
 import ./rules/script { Script }
 import ./rules/setup { Setup }
 import ./session
@@ -15,7 +16,7 @@ live saved = storage.slot("bookmark", Bookmark {}, area: :session)
 
 live here = Bookmark {
   script: if session.stage is :loading {
-    Script { setup: session.setup }
+    Script { setup: next_load.setup }
   } else {
     session.recording
   },

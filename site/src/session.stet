@@ -1,12 +1,12 @@
 // What the potter can do to the firing that's on the screen, and the clock that moves it along.
+import ./next_load
 import ./on_screen
 import ./rules/alarm { Alarm }
 import ./rules/burners { Burners }
 import ./rules/script { Minutes, Script, Step }
-import ./rules/setup { Model, Setup }
-import ./rules/shelves { Shelf, Spyhole }
+import ./rules/setup { Setup }
+import ./rules/shelves { Spyhole }
 import ./rules/unloading { Unloading }
-import ./studio
 
 pub table Speed | minutes_a_second: Int {
   slow          | 2
@@ -21,17 +21,6 @@ pub var is_running = false
 pub var speed = Speed.steady
 pub var pauses_for_news = true
 
-// What's chosen for the next firing. It starts as the last one's.
-var chosen = Setup {}
-
-// The next firing has the potter's glazes and kiln as they're saved now, and not as they were when
-// chosen.
-pub live setup = Setup {
-  ..@chosen,
-  load: studio.glazes.refresh(@chosen.load),
-  my_kiln: studio.kiln,
-}
-
 var alarm = Alarm()
 
 // Code that runs for each minute reads the var and not `current`, which is twice as slow there.
@@ -39,15 +28,12 @@ pub live current = on_screen.rehearsal.firing
 pub live recording = on_screen.rehearsal.recording
 pub live advice = on_screen.rehearsal.firing.advice()
 
-pub fn choose_kiln(model: Model) { @chosen.model = model }
-
-pub fn choose_glaze(shelf: Shelf, id: Str) {
-  @chosen.load[Int(shelf)] =
-    studio.glazes.choices().first_where(glaze => glaze.id() == id) else return
-}
-
 pub fn light(head_start: List<Step> = []) {
-  open(Script { setup: Setup { ..@setup, seed: Random.below(1_000_000) }, steps: head_start })
+  open(Script {
+    setup: Setup { ..next_load.setup, seed: Random.below(1_000_000) },
+    steps: head_start,
+  })
+
   @is_running = true
 }
 
@@ -63,7 +49,8 @@ pub fn open(opened: Script) {
   claim before on_screen.replace(given) { given == opened }
 
   on_screen.replace(opened)
-  (@chosen, @alarm, @stage) = (opened.setup, Alarm(), :firing)
+  next_load.start_from(opened.setup)
+  (@alarm, @stage) = (Alarm(), :firing)
   listen()
   pause()
 }

@@ -2,6 +2,7 @@
 import icons { Icon }
 
 import ../logbook
+import ../next_load
 import ../rules/burners
 import ../rules/glazes { Glaze }
 import ../rules/script
@@ -21,9 +22,9 @@ pub view LoadingScreen() {
   <main class="screen loading">
     <figure>
       <Cutaway
-        load={session.setup.load}
+        load={next_load.setup.load}
         burners={burners.closed}
-        finishes={session.setup.load.map(unloading.hoped_for)}
+        finishes={next_load.setup.load.map(unloading.hoped_for)}
       />
       <figcaption>"A month’s work, as you hope to see it again."</figcaption>
     </figure>
@@ -59,8 +60,8 @@ view Kilns() {
           type="radio"
           name="kiln"
           aria-label={model.label}
-          checked={model == session.setup.model}
-          on.change={session.choose_kiln(model)}
+          checked={model == next_load.setup.model}
+          on.change={next_load.choose_kiln(model)}
         />
         <span>
           <strong>{model.label}</strong>
@@ -72,20 +73,20 @@ view Kilns() {
       </label>
     }
   </div>
-  if session.setup.model == :mine { <my_kiln.Settings/> }
+  if next_load.setup.model == :mine { <my_kiln.Settings/> }
 }
 
 view Stacking() {
   <section class="panel" aria-label="Glazes">
     <h3 class="eyebrow">"Glazes, and the flame and heatwork that each one wants"</h3>
     for shelf in Shelf.all {
-      glaze = session.setup.load[Int(shelf)]
+      glaze = next_load.setup.load[Int(shelf)]
       <div class="stacking">
         <strong>{shelf.label}</strong>
         <select
           aria-label="{shelf.label} glaze"
           value={glaze.id()}
-          on.change={session.choose_glaze(shelf, value)}
+          on.change={next_load.choose_glaze(shelf, value)}
         >
           for choice in studio.glazes.choices() key choice.id() {
             <option value={choice.id()}>
@@ -95,14 +96,14 @@ view Stacking() {
         </select>
         <span class="flame">{glaze.flame().label}</span>
         <div class="range">
-          <gauges.Gauge load={session.setup.load} shelf={shelf} heat={0} cooled={0}/>
+          <gauges.Gauge load={next_load.setup.load} shelf={shelf} heat={0} cooled={0}/>
         </div>
       </div>
     }
-    <div class="stacking"><div class="range"><gauges.Scale load={session.setup.load}/></div></div>
-    <p class="overlap" role="status">{overlap(session.setup.load)}</p>
+    <div class="stacking"><div class="range"><gauges.Scale load={next_load.setup.load}/></div></div>
+    <p class="overlap" role="status">{overlap(next_load.setup.load)}</p>
     <div role="status">
-      if words.flame_clash(session.setup.load) is some(clash) { <p class="clash">{clash}</p> }
+      if words.flame_clash(next_load.setup.load) is some(clash) { <p class="clash">{clash}</p> }
     </div>
   </section>
 }
