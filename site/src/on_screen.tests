@@ -7,6 +7,7 @@ import ./rules/firing { Firing }
 import ./rules/glazes { Pick }
 import ./rules/helpers
 import ./rules/shelves { Spyhole }
+import ./views/shelf_sentences
 import ./views/verdict
 import ./views/words
 
@@ -73,11 +74,12 @@ fn expect_console(tab: BrowserTab, model: Firing) {
   expect tab.texts(css(".progress"))
     == Shelf.all.map(it => "{estimate.degrees(it)} °C · {words.cone(estimate.heat(it))}")
   expect tab.count(css("path.look")) == model.notebook.looks().size
-  expect text(tab, ".close-call") == if close.is_empty() { "" } else { words.close_calls(close) }
+  expect text(tab, ".close-call")
+    == if close.is_empty() { "" } else { shelf_sentences.close_calls(close) }
   if plan.suits_all() {
     expect tab.count(css(".conflict")) == 0
   } else {
-    expect text(tab, ".conflict").starts_with(words.conflict(plan))
+    expect text(tab, ".conflict").starts_with(shelf_sentences.conflict(plan))
   }
 }
 

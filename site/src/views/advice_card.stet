@@ -10,6 +10,7 @@ import ../rules/reminders { Reminder }
 import ../rules/shelves { Shelf }
 import ../rules/shutoff
 import ../session
+import ./shelf_sentences
 import ./shutting_off { ShutOffButton }
 import ./words
 
@@ -43,13 +44,13 @@ view Lit(given: Advice) {
     if not given.plan.suits_all() {
       <p class="notice conflict">
         <Icon name={icons.triangle_alert}/>
-        <span>"{words.conflict(given.plan)}{remedy(given)}"</span>
+        <span>"{shelf_sentences.conflict(given.plan)}{remedy(given)}"</span>
       </p>
     }
     if not given.close_calls.is_empty() {
       <p class="notice close-call">
         <Icon name={icons.scale}/>
-        <span>{words.close_calls(given.close_calls)}</span>
+        <span>{shelf_sentences.close_calls(given.close_calls)}</span>
       </p>
     }
     for i, reminder in given.reminders key i { <Remind reminder={reminder}/> }

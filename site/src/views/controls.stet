@@ -4,6 +4,7 @@ import icons { Icon }
 import ../rules/burners { Burners, Percent }
 import ../rules/kiln
 import ../session { Speed }
+import ./shelf_sentences
 import ./slider { Slider }
 import ./words
 
@@ -48,7 +49,7 @@ pub view Tally() {
       <strong class="minutes">"{session.current.tally} min"</strong>
     </header>
     <p>
-      <span class="needs">{words.color_needs(session.current.setup.load)}</span>
+      <span class="needs">{shelf_sentences.color_needs(session.current.setup.load)}</span>
       " Any shelf may have had more or less than this tally."
     </p>
   </section>

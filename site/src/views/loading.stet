@@ -16,7 +16,7 @@ import ./gauges
 import ./my_glazes { MyGlazes }
 import ./my_kiln
 import ./past_firings { PastFirings }
-import ./words
+import ./shelf_sentences
 
 pub view LoadingScreen() {
   <main class="screen loading">
@@ -103,7 +103,9 @@ view Stacking() {
     <div class="stacking"><div class="range"><gauges.Scale load={next_load.setup.load}/></div></div>
     <p class="overlap" role="status">{overlap(next_load.setup.load)}</p>
     <div role="status">
-      if words.flame_clash(next_load.setup.load) is some(clash) { <p class="clash">{clash}</p> }
+      if shelf_sentences.flame_clash(next_load.setup.load) is some(clash) {
+        <p class="clash">{clash}</p>
+      }
     </div>
   </section>
 }
