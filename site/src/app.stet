@@ -54,17 +54,17 @@ claim never uses session.go_back_to except [results.TryAgain]
 claim never uses logbook.reopen except [past_firings.PastFirings]
 claim never uses resume.reopen except [Resumed]
 
-// Each of these four claims which steps it takes. So there's no look unless the potter asked for
-// one, by either kind of button or by a key.
-claim never uses on_screen.perform except [
+// Every step goes by way of the function that has the alarm listen, so no advice goes unheard.
+claim never uses on_screen.perform except [session.perform]
+
+// Only these four may call that, and each claims which steps it takes. So there's no look unless
+// the potter asked for one, by either kind of button or by a key.
+claim never uses session.perform except [
   session.adjust,
   session.look,
   session.pass,
   session.shut_off,
 ]
-
-// They all go by way of the one that has the alarm listen, so no step's advice goes unheard.
-claim never uses on_screen.perform except [session.perform]
 
 claim never uses session.look except [spyholes.Peephole, advice_card.Remind, keys.press]
 
