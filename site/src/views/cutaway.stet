@@ -49,8 +49,7 @@ view Masonry(degrees: [Int]) {
     </pattern>
     <linearGradient id="inside" x2="0" y2="1">
       for i, celsius in degrees key i {
-        color = glow.color_at(celsius)
-        <stop offset="{20 + 22 * i}%" stop-color="rgb({color.red} {color.green} {color.blue})"/>
+        <stop offset="{20 + 22 * i}%" stop-color={glow.color_at(celsius)}/>
       }
     </linearGradient>
     <radialGradient id="halo">
@@ -68,7 +67,7 @@ view Masonry(degrees: [Int]) {
   />
   <path class="brickwork" d="M350 452V420H370V14H426V452Z"/>
   <path class="brickwork" d={shell}/>
-  <path d={flue} fill="rgb({@exhaust.red} {@exhaust.green} {@exhaust.blue})"/>
+  <path d={flue} fill={@exhaust}/>
   <path class="chamber" d={chamber} fill="url(#inside)"/>
   <path class="steel" d="M26 452V140M354 420V140M366 16h64M10 454H450"/>
 }

@@ -111,14 +111,9 @@ view Glow(form: Form, celsius: Int) {
 
   <g opacity={glow.strength(celsius)}>
     if handle(form) is some(curve) {
-      <path
-        d={curve}
-        fill="none"
-        stroke-width="3.8"
-        stroke="rgb({@color.red} {@color.green} {@color.blue})"
-      />
+      <path d={curve} fill="none" stroke-width="3.8" stroke={@color}/>
     }
-    <path d={outline(form)} fill="rgb({@color.red} {@color.green} {@color.blue})"/>
+    <path d={outline(form)} fill={@color}/>
     <path d={outline(form)} fill="url(#roundness)" opacity="0.55"/>
   </g>
 }

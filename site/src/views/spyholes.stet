@@ -57,12 +57,7 @@ view Pack(look: Look) {
   live scale = (7.0 / F64(look.glimpse.sightings.size)).round_to(3)
 
   <svg viewBox="0 0 240 66" aria-hidden="true">
-    <rect
-      class="flare"
-      width="240"
-      height="66"
-      fill="rgb({@color.red} {@color.green} {@color.blue})"
-    />
+    <rect class="flare" width="240" height="66" fill={@color}/>
     <rect class="pat" x="5" y="46" width="230" height="5" rx="2.5"/>
     for i, seen in look.glimpse.sightings {
       <g transform="translate({14.0 + F64(32 * i) * @scale} 47)">

@@ -30,8 +30,8 @@ test "each spyhole shows its own shelf, corrects its estimate, and then stays as
   }
 
   // The kiln's glow follows the two estimates.
-  expect tab.attribute(css("#inside stop:first-of-type"), "stop-color") == "rgb(255 192 83)"
-  expect tab.attribute(css("#inside stop:last-of-type"), "stop-color") == "rgb(255 188 75)"
+  expect tab.attribute(css("#inside stop:first-of-type"), "stop-color") == "#ffc053ff"
+  expect tab.attribute(css("#inside stop:last-of-type"), "stop-color") == "#ffbc4bff"
 
   pass(tab, 60)
   expect text(tab, ".peephole p") == seen
