@@ -12,7 +12,7 @@ pub fn held(celsius: Int, minutes: Int) -> Notebook {
 }
 
 pub fn see(edit notebook: Notebook, spyhole: Spyhole, rating: Int) {
-  notebook.record(:look(spyhole, cones.glimpse(heatwork.of_rating(rating))))
+  notebook.record(:look(spyhole, cones.usual_glimpse(heatwork.of_rating(rating))))
 }
 
 test "a cold kiln should climb" {

@@ -17,6 +17,9 @@ pub table Cone | number: Int | celsius: Int {
 
 pub fn Cone.heat(self) -> Heat { heatwork.of_rating(@celsius) }
 
+// Cone 4 is only there to give early warning, so no glaze's range begins or ends at it.
+pub const for_ranges: List<Cone> = Cone.all.filter(cone => cone != :four)
+
 // The cones that are always behind each spyhole. The first two fall early, while there's time to
 // even the kiln out.
 pub const usual_pack: [Cone; 7] = [:four, :six, :eight, :nine, :ten, :eleven, :twelve]
@@ -44,7 +47,7 @@ pub data Sighting { key cone: Cone, bend: Bend }
 // How far each cone of a pack has bent.
 pub data Glimpse { sightings: List<Sighting> }
 
-pub fn glimpse(heat: Heat, pack: [Cone] = usual_pack) -> Glimpse {
+pub fn glimpse(heat: Heat, pack: [Cone]) -> Glimpse {
   // It shows the cones of the pack, and no others.
   claim result.sightings.map(seen => seen.cone) == pack
 

@@ -4,7 +4,7 @@ fn even_at(rating: Int) -> Estimate {
 }
 
 fn look(spyhole: Spyhole, rating: Int) -> Note {
-  :look(spyhole, cones.glimpse(heatwork.of_rating(rating)))
+  :look(spyhole, cones.usual_glimpse(heatwork.of_rating(rating)))
 }
 
 fn ratings(estimate: Estimate) -> List<Text> {

@@ -11,8 +11,8 @@ pub fn own(from: Cone, to: Cone, flame: Flame = :either) -> Glaze {
 
 // One for each range that she may choose.
 pub fn every_range() -> List<Glaze> {
-  cones = Cone.all.filter(cone => cone != :four)
-  cones.flat_map(from => cones.filter(to => to.number > from.number).map(to => own(from, to)))
+  ends = cones.for_ranges
+  ends.flat_map(from => ends.filter(to => to.number > from.number).map(to => own(from, to)))
 }
 
 expect every_range().size == 36

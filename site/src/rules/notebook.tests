@@ -13,11 +13,11 @@ test "a new notebook has only the cold kiln's reading" {
 test "a look is filed under the minute and the reading at which it was taken" {
   var notebook = Notebook()
   read(edit notebook, [25, 31])
-  notebook.record(:look(:bottom, cones.glimpse(0)))
+  notebook.record(:look(:bottom, cones.usual_glimpse(0)))
   read(edit notebook, [36])
   expect notebook.readings() == [20, 25, 31, 36]
   expect notebook.looks()
-    == [Look { minute: 2, spyhole: :bottom, glimpse: cones.glimpse(0), reading: 31 }]
+    == [Look { minute: 2, spyhole: :bottom, glimpse: cones.usual_glimpse(0), reading: 31 }]
 }
 
 test "the climb is over the last ten minutes, or as many as there have been" {
@@ -36,7 +36,7 @@ test "a look is due at cone 4, and again once the heatwork has grown fourfold" {
   expect not notebook.is_look_due(:top)
   hold(edit notebook, 1162, 1)
   expect notebook.is_look_due(:top)
-  notebook.record(:look(:top, cones.glimpse(Cone.four.heat())))
+  notebook.record(:look(:top, cones.usual_glimpse(Cone.four.heat())))
   expect not notebook.is_look_due(:top) and notebook.is_look_due(:bottom)
 
   // By then an hourly look is due anyway.
@@ -49,7 +49,7 @@ test "a look is due at cone 4, and again once the heatwork has grown fourfold" {
 test "from cone 6 on, a look is due once the heatwork has doubled" {
   var notebook = Notebook()
   hold(edit notebook, 1222, 25)
-  notebook.record(:look(:top, cones.glimpse(Cone.six.heat())))
+  notebook.record(:look(:top, cones.usual_glimpse(Cone.six.heat())))
   hold(edit notebook, 1222, 23)
   expect not notebook.is_look_due(:top)
   hold(edit notebook, 1222, 1)
@@ -60,7 +60,7 @@ fn due(notebook: Notebook) -> List<Spyhole> { Spyhole.all.filter(it => notebook.
 
 test "a look is due an hour after the first reading of 1000 °C, while it reads that much" {
   var notebook = Notebook()
-  notebook.record(:look(:top, cones.glimpse(0)))
+  notebook.record(:look(:top, cones.usual_glimpse(0)))
   hold(edit notebook, 999, 100)
   hold(edit notebook, 1000, 1)
 
@@ -79,7 +79,7 @@ test "when one spyhole's hour is up, the other is due too if it has gone 55 minu
   unseen = each(54, 55)
   var notebook = Notebook()
   hold(edit notebook, 1000, 61 - unseen)
-  notebook.record(:look(seen, cones.glimpse(0)))
+  notebook.record(:look(seen, cones.usual_glimpse(0)))
   hold(edit notebook, 1000, unseen - 1)
   expect due(notebook).is_empty()
   hold(edit notebook, 1000, 1)
@@ -89,9 +89,9 @@ test "when one spyhole's hour is up, the other is due too if it has gone 55 minu
 test "a look that's due only for the heatwork's growth doesn't bring the other with it" {
   var notebook = Notebook()
   hold(edit notebook, 1162, 25)
-  notebook.record(:look(:top, cones.glimpse(Cone.four.heat())))
+  notebook.record(:look(:top, cones.usual_glimpse(Cone.four.heat())))
   hold(edit notebook, 1162, 4)
-  notebook.record(:look(:bottom, cones.glimpse(Cone.four.heat())))
+  notebook.record(:look(:bottom, cones.usual_glimpse(Cone.four.heat())))
 
   // The top's has grown from 24 minutes' worth to 98, and the bottom's from 28.
   hold(edit notebook, 1168, 55)

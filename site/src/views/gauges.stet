@@ -36,7 +36,7 @@ fn position(heat: Heat, load: Load) -> F64 {
 pub view Scale(load: Load) {
   <div class="scale" aria-hidden="true">
     <span class="unit">"cone"</span>
-    for cone in glazes.pack_for(load).filter(cone => cone != :four) {
+    for cone in glazes.pack_for(load).filter(cone => cones.for_ranges.has(cone)) {
       <span class="mark" style.left="{position(cone.heat(), load)}%">{cone.number}</span>
     }
   </div>

@@ -161,7 +161,7 @@ view ConeField(label: Str, hint: Str, edit cone: Cone) {
   <label>
     {label}
     <select aria-label={label} value={edit @cone}>
-      for choice in Cone.all.filter(it => it != :four) {
+      for choice in cones.for_ranges {
         <option value={choice.name}>{choice.number}</option>
       }
     </select>

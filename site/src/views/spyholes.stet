@@ -3,7 +3,6 @@ import icons { Icon }
 
 import ../rules/cones { Bend, Glimpse }
 import ../rules/glazes
-import ../rules/heatwork
 import ../rules/notebook { Look }
 import ../rules/shelves { Spyhole }
 import ../session
@@ -100,12 +99,3 @@ fn describe(glimpse: Glimpse) -> Text {
   if last_down.is_empty() and bending.is_empty() { return "all standing" }
   (last_down + bending).join(", ")
 }
-
-expect describe(cones.glimpse(0)) == "all standing"
-expect describe(cones.glimpse(heatwork.of_rating(1150))) == "4 at 3 o’clock"
-
-expect describe(cones.glimpse(heatwork.of_rating(1284)))
-  == "9 down, 10 at 5 o’clock, 11 at 3 o’clock"
-
-expect describe(cones.glimpse(heatwork.of_rating(1400))) == "12 down"
-expect silhouette(0) != silhouette(1)

@@ -1,6 +1,7 @@
 import test_tabs { css }
 
 import ../potter { lit_kiln, pass, text, time, warm_up }
+import ../rules/heatwork
 
 with test_tabs
 
@@ -38,3 +39,12 @@ test "each spyhole shows its own shelf, corrects its estimate, and then stays as
   tab.click("Look at the top cones")
   expect text(tab, ".peephole.top p").starts_with("9:12 · 10 down")
 }
+
+expect describe(cones.usual_glimpse(0)) == "all standing"
+expect describe(cones.usual_glimpse(heatwork.of_rating(1150))) == "4 at 3 o’clock"
+
+expect describe(cones.usual_glimpse(heatwork.of_rating(1284)))
+  == "9 down, 10 at 5 o’clock, 11 at 3 o’clock"
+
+expect describe(cones.usual_glimpse(heatwork.of_rating(1400))) == "12 down"
+expect silhouette(0) != silhouette(1)
