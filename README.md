@@ -1,175 +1,228 @@
 # Firing the Gas Kiln
 
-A console on which a potter can rehearse a firing without risking the pots. Gas, air and the chimney
-damper shape the heat on four shelves. The top and bottom heat unevenly, the one thermometer drifts,
-and the pots mature by *heatwork*, which is time and temperature together.
+This is a console on which a potter can rehearse a firing without risking the pots. You work the gas,
+the air and the chimney damper of a kiln with four shelves. Its top and bottom heat unevenly, and its one
+thermometer drifts. The console estimates how each shelf is doing and advises when to shut off, and then
+you unload and see what really happened. The kiln is a simplified one, and no guide to running a real
+kiln safely.
+
+Three of a potter's words come up throughout.
+
+- **Heatwork** is time and temperature together, and it's what matures a pot.
+- **Cones** are small clay spikes that slump as heatwork builds up. A higher number takes more, so a
+  glaze's range is given in cones. You glimpse them through spyholes, to check on the thermometer.
+- **Reduction** is firing with too little air for the gas. Many glazes need a spell of it for their
+  color, and others need *oxidation*, which is a flame with enough air.
+
+## Running it
 
 It's a web page with no server, written in Stet. Stet's pages are experimental, and this one has been
-tried only in Chromium. The kiln is a simplified one, and no guide to running a real kiln safely.
+tried only in Chromium. You need `stet`, and node 22.15 or later.
 
     stet run --watch    # serves it at http://127.0.0.1:8080
     stet test           # runs the tests, some of them in Chromium
     stet prove          # proves the claims
     stet release        # writes the site to site/dist
 
-## Using it
+## Your first firing
 
-1. Pick a kiln and a glaze for each shelf, which can be your own. Light it, or skip the first five hours.
-2. Raise the gas and air as the climb slows. Opening the damper pulls heat down to the bottom. Watch
-   the tally of reduction, since color counts.
-3. Look at the cones when the console asks, about 14 times in all. Each look corrects its estimates.
-4. Hold or shut off as it advises, or as you see fit. The clock stops itself for new advice. If a
-   shutoff is early, or would cost you a shelf, it first says what to expect and asks.
-5. Unload, and see each shelf's pots beside what was really going on. You can then go back to any
-   minute before the shutoff and try something else.
+The times here are on the kiln's clock, which runs at ten minutes a second. It starts by itself and
+stops itself for new advice, so you needn't be quick. If you do pause it, press **Run** to go on.
 
-**Guide** on the page says more, and lists the keys. A reload keeps the firing, and the browser keeps
-your glazes, your kiln and a logbook of the last 30.
+1. Run `stet run --watch`, and open http://127.0.0.1:8080. Leave the kiln as Old Faithful, and the glazes
+   as Tenmoku, Copper red, Celadon and Shino, which are the *usual* ones.
+2. Press **Skip to red heat**, which does the first five hours for you. Wait about nine seconds. The
+   clock stops at 6:27, with the thermometer at 1103 °C, and it says "Check the top and bottom cones".
+3. Press **Look now**. The cones are "all standing", and the clock shows 6:29.
+4. These glazes need reduction, so turn the gas up to 66%, and leave the air and the damper at 50%. You
+   can drag the slider, or press the G key three times. The flame is now "Reducing".
+5. Press **+10 min** five times. At 7:19, the tally of reduction under the valves shows 50 min.
+6. Turn the air up to 58%, or press the A key four times. The flame is "Neutral" again. Leave the valves
+   alone from here on, even when a tip suggests trimming them.
+7. Press **Run**. Whenever the clock stops, press **Look now** for as long as it's offered, and then
+   **Run** again. It first stops at 7:27. At 8:54 it says "Hold for 60 minutes", but the kiln is still
+   rising, so it will be sooner. The eleventh stop is at 9:27 and 1266 °C, and says "Shut off now".
+8. Press **Shut off**. It would ask first if the shutoff were early, or if the console expected to lose a
+   shelf, but it can't warn of a loss that it doesn't expect. This time it doesn't ask.
+9. Press **Let it cool, and unload**. It says "All four shelves came out well".
 
-## The rules that it keeps
+From there you can go back to any minute before the shutoff and try something else, or load another
+kiln. **Guide** on the page says more about firing, and lists the keys.
 
-These hold for your own glazes and kiln too. A rule is proved unless it's called tested, and
-[Where the proofs stop](#where-the-proofs-stop) applies to them all.
+## The rules
 
-A shelf's *estimate* is the heatwork that the console thinks it has had. Its *forecast* is where it
-would end if the present temperature were held until the shutoff, with ten minutes' work added for
-cooling. The rules about advice go by these, and either can be wrong. How wrong is only
-[tested](#how-close-the-estimates-come).
+These hold for your own glazes and kiln too. A rule is only tested unless it's marked **Proved**, and
+[a later section](#what-is-proved-and-what-is-only-tested) says where the proofs stop.
 
-**Accumulated heat never decreases.**
+### Heat
 
-- Nothing that you do in a firing, and no passing of time, lowers a shelf's true heatwork.
-- It can fall on the page only when the firing is replaced: by lighting another, going back, opening
-  one from the logbook, or a reload. Nothing on the console does that, or abandons the firing.
-- An estimate can fall, but only at a look. That may lower the shelf that's seen and the two middle
-  ones, but never the far end.
+- Opening the damper pulls heat down to the bottom shelf, and closing it holds heat up.
+- Each minute adds heatwork to every shelf that's at 700 °C or more, whether or not the gas is on. The
+  amount depends only on that shelf's temperature. **Proved.**
+- A closed kiln cools slowly, and does about a quarter of a usual firing's work meanwhile.
+- Nothing in a firing lowers a shelf's true heatwork. It can fall on the page only when the firing is
+  replaced, by lighting another, going back, opening one from the logbook, or a reload. Nothing on the
+  console does that, or abandons the firing. **Proved.**
+- Shutting off closes the damper too, and is final. The gas runs out after 16 hours. You can unload only
+  when the gas is off and every shelf is too cool to gain. **Proved.**
 
-**It keeps building during early cooling.**
+### How a shelf comes out
 
-- Each minute adds to every shelf that's at 700 °C or more, whether or not the gas is on. The amount
-  depends only on its temperature. An estimate builds in the same way, from the temperature that the
-  console believes.
-- You can unload only when the gas is off and every shelf is too cool to gain.
-- Only tested: that a closed kiln does cool, and does about a quarter of a usual firing's work meanwhile.
+- A glaze is *mature* once the first cone of its range is down, and *overfired* once the last one is.
+  Before that, it's *underfired*.
+- Pots crack after 20 minutes of climbing over 300 °C an hour below 600 °C.
+- A shelf is reduced by 45 minutes of a reducing or smoky flame while it's truly at 900 °C or more. It's
+  *off color* if its glaze needs reduction and it isn't reduced, or needs oxidation and it is. **Proved.**
+- A shelf comes out well exactly when it's mature, uncracked and not off color. Each is judged on its own
+  glaze, and on all of its true heatwork, strain and reduction. **Proved.**
+- Satin white takes either flame, and the other six built-in glazes need reduction. A load that needs both
+  flames is pointed out, but may be lit.
+- An off-color pot is blotched, and one of your own glazes turns muddy. If it's mature and also cracked,
+  it's called "Cracked and off color".
+- The *tally* counts the minutes that began with a reducing or smoky flame and a thermometer reading of
+  900 °C or more, so it can differ from what a shelf has had. **Proved.**
+- Beside the tally, the page says what each shelf needs, or "all four shelves" if they have the same need.
 
-**Advice relies only on the thermometer and cones already inspected.**
+### Cones and estimates
 
-- The console's *notes* gain only each minute's reading and, at a look, that spyhole's cones.
-- The same notes and cone ranges always give the same estimates and advice, including reminders and
-  close calls. So the advice ignores the valves, the tally, your kiln's figures and the glazes' flames.
-- Only the spyholes, the reminder and the keyboard can ask for a look. No hidden copy of the firing
-  is run to peek at.
-- A look shows just the cones that the load calls for. At that instant, the shelf's estimate moves no
-  further from the truth, and agrees with it on whether the shelf is underfired, mature or overfired.
-  That needn't last, even for the minute that the look takes, and it says nothing of the other shelves.
+A shelf's *estimate* is the heatwork that the console thinks it has had. The console's *notes* are all
+that it knows of the kiln.
 
-**If no shutoff time suits every shelf's estimate, it names the shelves that would suffer.**
+- The notes gain only each minute's reading and, at a look, that spyhole's cones. Only the spyholes, the
+  reminder and the keyboard can ask for a look, and no hidden copy of the firing is run. **Proved.**
+- Only the top and bottom shelves have spyholes, so the two between are always inferred. A look takes a
+  minute, and chills that shelf by 3 °C.
+- Both spyholes have cones 4, 6 and 8 to 12. They gain cone 5, 7 or 13 just when it begins or ends a range
+  in the load. **Proved.**
+- The gauges make room for cone 5 or 13 only when the load has it.
+- An estimate builds as true heatwork does, from the temperature that the console believes. It can fall
+  only at a look, which may move the shelf that's seen and the middle two, but never the far end.
+  **Proved.**
+- At the instant of a look, that shelf's estimate moves no further from the truth, and agrees with it on
+  whether the shelf is underfired, mature or overfired. That needn't last, even for the minute that the
+  look takes, and it says nothing of the other shelves. **Proved.**
+- The console asks for a look as a shelf's estimate grows. While the thermometer reads 1000 °C or more, it
+  also asks for a spyhole that has gone 60 minutes unseen, and then for the other too if that has gone 55.
+  Those are counted from the last look, or from the first such reading if that's later. **Proved.**
 
-- It names exactly the shelves that are forecast to be underfired or overfired at the advised time.
-- No other minute is forecast to spoil fewer, so it gives none up while some time suits them all.
-  "Suits" is about heatwork alone, and not color or cracks.
-- It never advises a hold that outlasts the gas. In the last hour of gas, only the times that the gas
-  reaches count. Before that hour, it may pick a time beyond the gas, and then advises climbing.
-- It says to shut off when every shelf is already forecast to be overfired.
+### The advice
 
-**It doesn't have a finished load reheated.**
+A shelf's *forecast* is where it would end if the present temperature were held until the shutoff, with
+ten minutes' work added for cooling. A time *suits* a shelf if it's then forecast to be mature, whatever
+its color or cracks. The advice goes by forecasts, and those can be wrong.
 
-- Suppose that no shelf is forecast to be underfired by shutting off now, and the thermometer is 20 °C
-  or more below its highest reading. The advice is then never to climb. It's to shut off, if the time
-  that it would aim for is over an hour away.
-- A load with an underfired shelf isn't finished, even if the advice has given that shelf up.
+- The same notes and cone ranges always give the same advice. So it ignores the valves, the tally, your
+  kiln's figures and the flames that the glazes need. **Proved.**
+- It advises the time that's forecast to spoil the fewest shelves, and names exactly those that would be
+  underfired or overfired then. So it gives none up while some time suits them all. In the last hour of gas,
+  only the times that the gas reaches count. **Proved.**
+- It aims a third of the way through the times that suit, to leave room for error. When shelves must
+  suffer, a tie goes to the earlier time. But if the gas will run out on a shelf that needs more, it uses
+  all that's left, unless stopping sooner would spoil fewer.
+- It says to keep climbing if its time is over an hour away, or is the end of the gas with a shelf still
+  underfired. So it never advises a hold that outlasts the gas. **Proved.**
+- It says to shut off when every shelf is already forecast to be overfired. **Proved.**
+- It doesn't have a finished load reheated. Suppose that shutting off now would leave no shelf underfired,
+  not even one that it has given up, and that the thermometer is 20 °C or more below its highest reading.
+  It then never says to climb, and says to shut off if the time that it would aim for is over an hour away.
+  **Proved.**
+- In that case it says that the kiln has cooled, and quotes no time to spare. Any other cooled kiln gets
+  the usual advice, which can speak of hours to spare, but never of more than the gas would last.
+- While the advice is to hold or shut off, and suits every shelf, it names the *close calls* and which way
+  each could spoil. Those are just the shelves that are forecast to end less than 4 °C inside their range.
+  At other times it names none. **Proved.**
+- A close call shows beside any reminder, and doesn't change the advised time.
+- It warns of a stalled climb even while it's asking for a look. Only "Ease off the gas", which is its
+  warning that the pots are about to crack, hides either of those. **Proved.**
+- While the gas is on, it says that the pots have probably cracked exactly when the question before a
+  shutoff would list them so. **Proved.**
+- That shows beside any reminder until the shutoff, and the pots are never then called safe. It doesn't
+  change the headline, the advised time or the shelves that are named.
+- It suggests moving the damper only if the same move would ease every clash between shelves that can
+  still be saved.
 
-**It names exactly the close calls.**
+### The clock
 
-- When the advice is to hold or shut off, and suits every shelf, it names just the shelves that are
-  forecast to end less than 4 °C inside their range, each under the right risk. Otherwise it names none.
-- Only tested: turning those 4 °C into heatwork, for every glaze.
+- While "Pause for new advice" is on, the running clock stops for new advice. A close call or the tally
+  never stops it, and "+10 min" always takes all ten, whatever advice comes meanwhile.
+- With that switch on, "Ease off the gas" always stops the clock, unless it was said in one of the last two
+  minutes. So does the first word that the pots have probably cracked. **Proved.**
+- Cracked pots stop it only once, and a warning that was gone for just one minute doesn't stop it again.
+- After a reload or going back, any advice that isn't on the screen counts as new, which may give one
+  extra stop.
 
-**It asks for a look every hour.**
+### Shutting off
 
-- While the thermometer reads 1000 °C or more, it asks for any spyhole that has gone an hour unseen.
-  The first hour starts at the first such reading.
-- A request to look doesn't hide the warning of a stalled climb. Only the warning that the pots are
-  about to crack hides either.
+- "Shut off" asks first, unless the advice is "Shut off now" and the console expects all four shelves to
+  come out well. Nothing is asked when the gas runs out. It's **proved** that one press shuts off only
+  then, and only tested that one press is enough.
+- The question knows no more than the console does. It takes each shelf's heatwork from its forecast for
+  shutting off now, its color from the tally, and its cracks from the thermometer's climb. **Proved.**
+- It lists the shelves from the top down, each with its glaze and the verdict to expect, and says that the
+  unloading may differ. It calls the shutoff early only when the console advises going on.
+- It says how many should come out well, which is the number that it lists as plain "Mature". **Proved.**
+- Asking stops the clock. Neither asking nor answering no changes the firing, or starts the clock again.
+  **Proved.**
+- "Keep firing" and Escape both answer no, and no key reaches the kiln while it's asking.
 
-**The clock never runs past a new warning of cracks,** while "Pause for new advice" is on.
+### Your own glazes and kiln
 
-- The alarm hears the advice after every step. It rings for "Ease off the gas" unless it heard that in
-  one of the last two minutes, and a ring stops the clock.
-- It rings too the first time that it hears that the pots have probably cracked.
-- That's about the running clock. "+10 min" always takes all ten, whatever advice comes meanwhile.
-- Only tested: that a running clock takes one minute at a time, and none once it's stopped, that going
-  back starts the alarm afresh, and that a warning that's gone for just one minute doesn't ring it.
+- You can keep up to 20 glazes. Each has a flame, a color, a first cone and a higher last one from 5 to 13,
+  and a name of 1 to 24 characters once it's trimmed, which no other glaze has. Just those are accepted.
+  A refusal changes nothing, and saving or deleting one glaze leaves the others alone. **Proved.**
+- A refusal gives its reason, and keeps your typing.
+- Names are compared without their capitals or invisible characters, and with any run of spaces, of any
+  kind, counted as one. A name with nothing else in it is refused as empty. Letters that merely look alike,
+  such as a Latin and a Cyrillic "a", aren't caught.
+- A name is kept as it was typed, but for trimming, so its extra spaces and invisible characters can count
+  toward the 24. An accented letter counts as one, however it was typed.
+- An older glaze whose name is now taken or empty still works, and so do its firings. It needs a new name
+  before an edit to it can be saved.
+- A renamed glaze is still the same glaze, and one that's deleted and added again is a new one. If two tabs
+  change one, the later save wins, so saving an edit brings back a glaze that was deleted meanwhile.
+- My kiln is set by two whole numbers: how many °C hotter the top is than the bottom, from −80 to 80, and
+  how many °C high the thermometer reads, from −40 to 40. They're what the unloading reports if you skip to
+  red heat, touch nothing and shut off at 9:00.
+- Only their own forms and buttons can change your glazes or kiln, and no glaze is deleted until you've
+  said yes. **Proved.**
 
-**The advice says that the pots have probably cracked exactly when the question would list them so.**
+### What's kept
 
-- That holds whenever the gas is on. Both go by the same count of minutes in which the thermometer
-  climbed too fast.
-- Only tested: that count, that it stops the clock just once, and that the pots aren't then called safe.
+- The browser keeps your glazes, your kiln and a logbook of your last 30 firings. Those that were saved
+  before color counted are judged by color too. If its storage is full, the page says so, and a reload loses
+  the change.
+- A reload keeps the firing, but closing the tab loses one that isn't unloaded.
+- A firing keeps the glazes and kiln that it was lit with, whatever is edited or deleted later, even when
+  you go back or open it from the logbook. What's on the screen is always the replay of its recording, which
+  holds a copy of them. **Proved.**
+- Opening a firing from the logbook also chooses its kiln and glazes for the next load.
+- The next load has your glazes as they're now saved, and a deleted one gives way to the shelf's usual
+  glaze. It's **proved** that bringing a load up to date does this, and only tested that the page does so.
 
-**A shelf comes out well exactly when it's mature, uncracked and not off color.**
+### Phones and small windows
 
-- Each is judged on its own glaze, and on all of its true heatwork, strain and minutes of reduction.
-- A minute of a reducing or smoky flame counts for a shelf when that shelf is truly at 900 °C or more.
-  It counts for the tally when the thermometer reads that. So a tally of 45 can leave a shelf short.
-- Only tested: the verdicts and counts in the results and the logbook, including older firings'.
+- A swipe that scrolls the page changes nothing, even while the clock runs. A finger sets a slider when it
+  lifts, or once it has gone 20 pixels sideways. One that lands to stop a gliding page isn't a tap.
+- On any screen from 320 pixels wide, everything can be scrolled clear of the clock's bar. The question
+  before a shutoff fits a phone.
+- In a window of 1366 by 768, the clock, the valves and all of the tally show without scrolling.
 
-**It says what to expect before you shut off.**
+## Limits
 
-- The question is made from the notes, the glazes and the tally alone. Each shelf has its own glaze,
-  its forecast for shutting off now, and the color that the tally implies.
-- Its count is the number of shelves that it lists as plain "Mature".
-- One press shuts off only if that's the advice, and the console expects all four to come out well.
-  They may not, since it can be wrong about heatwork, color and cracks. See [Limits](#limits).
-- Only tested: that one press is enough then, and finding cracks from the thermometer. That was right
-  for at least 19 shelves in 20, over 500 brisk starts.
+The owner has chosen to leave these six as they are.
+[site/src/limits.tests](site/src/limits.tests) has the steps for each, in this order.
 
-**Asking changes nothing.**
-
-- Asking stops the clock. Neither asking nor answering no changes the firing, or starts the clock.
-- Only tested: that no key reaches the kiln while it's asking.
-
-**Scrolling never changes a firing.**
-
-- Only tested, with Chromium's emulation of a finger and not on a phone. Drawn swipes start on every
-  slider and button of the console and the results.
-- Only tried by hand: a finger that stops a gliding page, since a test's page doesn't glide.
-
-**A firing keeps the glazes and kiln that it was lit with.**
-
-- The firing on the screen is always the replay of its recording, which holds a copy of them. Nothing
-  in the firing changes that copy, going back keeps it, and the logbook opens the recording that it holds.
-- Only their own forms and buttons can change your saved glazes or kiln, and no glaze is deleted
-  without a yes.
-- Only tested: that going back lands on the right minute, and that your kiln behaves as its figures say,
-  for every value of each.
-
-**It keeps only glazes that are allowed.**
-
-- A glaze is accepted exactly when it meets the rules under "My glazes" below. A refusal changes
-  nothing, and saving or deleting one glaze leaves the others alone.
-- Only tested: which names count as the same or as empty, and that older glazes with such names still work.
-- Bringing a load up to date gives each of your glazes as it's now saved, or the shelf's usual one if
-  it's gone.
-
-### Where the proofs stop
-
-- **What the page shows** is only tested. Page tests read the figures and drawings back, and the
-  sentences for shelves that would suffer, and for close calls, are each tried for all 81 mixes.
-- **What each button, key and form does** is only tested. For example, it's proved that only the code
-  behind "Shut off" can end a firing early, but not that "Keep firing" and Escape answer no. One test
-  makes random presses on both the page and a firing of its own, and compares them.
-- **Saving in the browser** is only tested, including reloads, the logbook and other tabs. If its
-  storage is full, the page says so, and a reload loses the change.
-- **The kiln and the glazes** are only tested: the physics, the thermometer, what makes a flame reducing,
-  what strains a pot, which cones and flame each built-in glaze needs, and the heatwork that a range
-  stands for. `site/src/rules/heatwork.tests` holds that to the usual charted temperatures for cone 10.
-- **The rest of the advice** is only tested: which of several equally good times it picks, what counts
-  as a fast or a stalled climb, what else stops the clock, and which way to move the damper.
-- The proofs don't rule out a panic. Overflow, indexes and the ranges in a saved recording are checked
-  as the page runs.
-- Those about the page rest on Stet's experimental model of vars and handlers. They cover handlers
-  that are added later, but a new function in `on_screen.stet` would need claims of its own.
+1. A tally of only just 45 can leave every shelf off color, if they were cooler than the thermometer
+   read, and one press still shuts off without asking.
+2. A climb that stays near 300 °C an hour can crack pots without the advice or the question saying that
+   they've cracked, even after a long warning.
+3. A close call doesn't make "Shut off" ask first, so one press can lose the shelf that it names.
+4. A look that's due doesn't make it ask either, so one press can lose shelves that the cones would have
+   shown to be at risk.
+5. A cooled kiln can be told to keep climbing for a shelf that the advice has already given up, though
+   reheating would gain none.
+6. "Shut off now" can last a single minute between two long holds, and obeying it can lose a shelf that
+   a later shutoff would have saved.
 
 ## How close the estimates come
 
@@ -203,119 +256,52 @@ that's only off color isn't counted as spoiled here.
 
 So the warning came with a quarter of such shutoffs, and with 517 of the 545 that spoiled a shelf.
 
-## Limits
+**Cracks** were judged rightly from the thermometer for at least 19 shelves in 20, over 500 brisk starts.
 
-The owner has chosen to leave these as they are. [REVIEWS.md](REVIEWS.md) has the steps for each, as
-its cases 1 to 4, 6 and 8.
+## What is proved, and what is only tested
 
-- A tally of only just 45 can leave every shelf off color, if they were cooler than the thermometer
-  read, and one press still shuts off without asking.
-- A climb that stays near 300 °C an hour can crack pots without the advice or the question saying that
-  they've cracked, even after a long warning.
-- A close call doesn't make "Shut off" ask first, so one press can lose the shelf that it names.
-- A look that's due doesn't make it ask either, so one press can lose shelves that the cones would have
-  shown to be at risk.
-- A cooled kiln can be told to keep climbing for a shelf that the advice has already given up, though
-  reheating would gain none.
-- "Shut off now" can last a single minute between two long holds, and obeying it can lose a shelf that
-  a later shutoff would have saved.
+Each rule that's marked **Proved** is a claim on the code that works it out, which `stet prove` checks for
+every input. The other rules are only tested, and so are these things, which the proved ones rest on.
 
-## What the owner has decided
+- **What the page shows** is only tested, including the verdicts and counts in the results and the logbook.
+  Page tests read the figures and drawings back. The sentences for shelves that would suffer, and for close
+  calls, are each tried for all 81 mixes.
+- **What each button, key and form does** is only tested, and so is the minute that going back lands on.
+  For example, it's proved that only the code behind "Shut off" can end a firing early, but not which of
+  its buttons answers yes. One test makes random presses on both the page and a firing of its own, and
+  compares them.
+- **The running clock** is only tested: that it takes one minute at a time, and none once it's stopped.
+- **The kiln and the glazes** are only tested: the physics, the thermometer, what makes a flame reducing,
+  what strains a pot, which cones each built-in glaze needs, and the heatwork that a range or a close call's
+  4 °C stands for. `site/src/rules/heatwork.tests` holds that to the usual charted temperatures for cone 10.
+- **What counts as** a fast climb, a stalled one, or the same name is only tested. So is the console's count
+  of the minutes that climbed too fast, which the advice and the question share.
+- **Saving in the browser** is only tested, including reloads, the logbook and other tabs.
 
-- **A cooled kiln.** It says to shut off now if no shelf needs more, the thermometer is 20 °C or more
-  below its highest reading, and the time that it would aim for is over an hour away. It then says
-  that the kiln has cooled, and quotes no time to spare.
-- **Close calls.** While the advice is to hold or shut off, and suits every shelf, it names each shelf
-  that's forecast to end less than 4 °C inside its glaze's range, and says which way it could spoil.
-  That shows beside any reminder. It doesn't change the advised time, or stop the clock.
-- **Hourly looks.** Besides asking as a shelf's estimate grows, it asks for a spyhole that has gone 60
-  minutes unseen, while the thermometer reads 1000 °C or more. That's counted from the last look, or
-  from the first such reading if that's later. It then asks for the other too, if that has gone 55.
-  A request to look doesn't hide the warning of a stalled climb.
-- "Never decreases" is about the true heat. A look may correct an estimate downward.
-- "No shutoff time suits" supposes that the present temperature is held.
-- Cracking stays, and its warning hides the other reminders. That warning is new advice whenever it
-  returns after two or more minutes in a row without it. A gap of one minute is only a wavering reading.
-- **Pots that have probably cracked.** The advice says so from the minute that the question would list
-  "Cracked" until the shutoff. That shows beside any reminder, and it then never calls the pots safe.
-  It's new advice once, and doesn't change the headline, the advised time or the shelves named.
-- A cooled kiln that's within an hour of its aim, or past it, gets the usual advice. So it can still
-  be told of hours to spare, though never of more than the gas would last.
-- **Color counts.** A shelf is reduced by 45 minutes of a reducing or smoky flame while it's truly at
-  900 °C or more. It's off color if its glaze needs reduction and it isn't reduced, or needs oxidation
-  and it is. It comes out well exactly when it's mature, uncracked and not off color, and that goes for
-  firings that were saved before color counted. Satin white takes either flame, and the other six
-  built-in glazes need reduction. A load that needs both flames is pointed out, but may be lit.
-- **The tally** beside the valves counts the minutes that began with a reducing or smoky flame and a
-  reading of 900 °C or more. Color never changes the advice, or stops the clock. It says "all four
-  shelves" when they have the same need. In a window of 1366 by 768, all of it shows with the valves and
-  the clock, without scrolling.
-- **"Shut off" asks first,** unless the advice is "Shut off now" and all four shelves should come out
-  well. The question lists the shelves from the top down, each with its glaze and the verdict to expect
-  once the kiln has cooled. It says how many should come out well, which is the number that it lists as
-  plain "Mature". It calls the shutoff early only when the console advises going on. It fits a phone.
-  Nothing is asked when the gas runs out.
-- **Asking changes nothing** but to stop the clock, which stays stopped after "Keep firing" or Escape.
-- **A swipe that scrolls the page** leaves the valves alone, even while the clock runs. A tap or a sideways
-  drag sets one.
-- On any screen from 320 wide, everything can be scrolled clear of the clock's bar.
-- **My glazes.** The browser keeps up to 20. Each has a name of 1 to 24 characters once trimmed, unlike
-  any other glaze's whatever the case, a first cone and a higher last one from 5 to 13, a flame and a
-  color. Anything else is refused with a reason, and the typing is kept. Both spyholes gain cone 5, 7
-  or 13 whenever it begins or ends a range in the load.
-- **Names are compared** without their invisible characters, and with any run of spaces, of any kind,
-  counted as one. A name with nothing else in it is refused as empty. Letters that merely look alike,
-  such as a Latin and a Cyrillic "a", aren't caught. Glazes and firings that were already saved under
-  such names still open and work.
-- **My kiln** is set by two whole numbers, which the browser keeps: how many °C hotter the top is than
-  the bottom (−80 to 80), and how many °C high the thermometer reads (−40 to 40). They're what the
-  unloading reports if you skip to red heat, touch nothing and shut off at 9:00.
-- **A firing keeps the glazes and kiln that it was lit with,** whatever is edited or deleted later.
-  Opening one from the logbook chooses its kiln and glazes for the next load, but alters nothing that's
-  saved. That load has them as they're now saved, and a deleted glaze gives way to the shelf's usual one.
-- Closing the tab loses a firing that isn't unloaded.
+Touch is tested with Chromium's emulation of a finger, and not on a phone. A finger that stops a gliding
+page has only been tried by hand, since a test's page doesn't glide.
 
-## What was decided where the brief is silent
-
-- Only the top and bottom shelves have spyholes, so the two between are always inferred.
-- A look takes a minute, and chills that shelf by 3 °C.
-- After a reload or going back, any advice that isn't on the screen counts as new.
-- The advised time is a third of the way through those that suit, to leave room for error. When
-  shelves must suffer, it spoils the fewest, and in a tie takes the earlier time.
-- If the hold would be over an hour, the advice is to keep climbing. So it is if the gas would run
-  out on a shelf that needs more, unless stopping sooner would spoil fewer. The exception is a
-  finished load that has cooled, as above.
-- A glaze is mature once the first cone of its range is down, and overfired once the last one is.
-- It suggests moving the damper only if the same move would ease every clash between shelves that
-  can still be saved.
-- Shutting off closes the damper too, and is final. The gas runs out after 16 hours.
-- The question before a shutoff knows no more than the console does, or it would be a free look at
-  every shelf. So the unloading can differ from it, and it says so. It takes heatwork from the estimates,
-  with the advice's allowance for cooling, color from the tally, and cracks from the thermometer's climb.
-- A finger sets a slider when it lifts, or once it has gone 20 pixels sideways. One that lands to stop a
-  gliding page isn't a tap. The slider for going back works in the same way.
-- An accented letter counts as one character, however it was typed. A name is kept as it was typed, but
-  for trimming, so its extra spaces and invisible characters can count toward the 24.
-- An older glaze whose name is now taken or empty needs a new one before an edit to it can be saved.
-- A renamed glaze is still the same glaze. One that's deleted and added again is a new one.
-- Deleting a glaze asks first. If two tabs change one, the later save wins, so saving an edit brings back
-  a glaze that was deleted meanwhile.
-- An off-color pot is blotched, and one of your own glazes turns muddy. A mature shelf that's also
-  cracked is called "Cracked and off color".
-- The gauges make room for cone 5 or 13 only when the load has it.
-- Pots crack after 20 minutes of climbing over 300 °C an hour below 600 °C.
+The proofs don't rule out a panic. Overflow, indexes and the ranges in a saved recording are checked as the
+page runs. The proofs about the page rest on Stet's experimental model of vars and handlers. They cover
+handlers that are added later, but a new function in `on_screen.stet` would need claims of its own.
 
 ## The code
 
-| In site/src | |
+| In site/src | What it has |
 |-|-|
-| rules/kiln, burners, heatwork, cones | What really happens |
-| rules/notebook, estimate, shutoff, cracks, advice, alarm, preview | What the console knows and advises |
+| rules/kiln, burners, shelves, heatwork, cones | What really happens |
 | rules/glazes, recipes, setup | What can be loaded, and in which kiln |
-| rules/firing, script, rehearsal, unloading | One firing, its record and its result |
-| on_screen, session, resume, logbook, studio, keys | The page's state |
+| rules/notebook, estimate, forecast | What the console knows and expects |
+| rules/advice | The advice and its claims, from rules/shutoff, timing, close_calls, reminders and cracks |
+| rules/alarm, preview | Which advice stops the clock, and what the question before a shutoff expects |
+| rules/firing, script, rehearsal, unloading | One firing, its recording and its verdicts |
+| on_screen, session, next_load, resume, logbook, studio, keys | The page's state |
 | app | The page, and the claims about which handlers may do what |
-| views/ | The screens and drawings, each with its own styles |
+| views/ | The screens, drawings and sentences, with their styles |
+
+A module's tests are beside it, under its name. The clock's are in clock.tests, and the example above is
+first_firing.tests. The page's tests share the steps in potter.tests, and those of the rules share
+rules/helpers.tests.
 
 The page uses Stet's look, icons, dialogs, shortcuts and, for the logbook and your glazes, its data
 table. The shelves, in the gauges and in the question before a shutoff, are a plain list and not a data
