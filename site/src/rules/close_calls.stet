@@ -18,8 +18,9 @@ pub fn after(forecasts: [Outlook; 4], load: Load, wait: Int) -> CloseCalls {
   }
 
   heats = forecasts.map(outlook => outlook.heat + wait * outlook.gain)
+  inners = [load[0].inner(), load[1].inner(), load[2].inner(), load[3].inner()]
   CloseCalls {
-    underfired: Shelf.all.filter(shelf => heats[Int(shelf)] < load[Int(shelf)].inner().least),
-    overfired: Shelf.all.filter(shelf => heats[Int(shelf)] > load[Int(shelf)].inner().most),
+    underfired: Shelf.all.filter(shelf => heats[Int(shelf)] < inners[Int(shelf)].least),
+    overfired: Shelf.all.filter(shelf => heats[Int(shelf)] > inners[Int(shelf)].most),
   }
 }

@@ -48,5 +48,9 @@ pub spec fn expected_losses(notebook: Notebook, load: Load, wait: Int) -> Int {
   // That's the count which `shutoff.plan` makes as small as it can.
   claim result == shutoff.spoiled_after(outlooks(notebook.estimate, load), wait)
 
+  // It's 0 just when every shelf is suited, and 4 just when none is.
+  claim (result == 0) == every shelf: Shelf { expected(notebook, load, shelf, wait) == :mature }
+  claim (result < 4) == any shelf: Shelf { expected(notebook, load, shelf, wait) == :mature }
+
   Shelf.all.count(shelf => expected(notebook, load, shelf, wait) != :mature)
 }
